@@ -1,0 +1,22 @@
+# Notes
+
+## Open questions
+- **How much stronger should an urgent section be?** The spec gives a ranking and a budget, and no
+  formula. Favoring the totals at any price would leave the detail needing every message, so half
+  of the spare room protects the whole report, and the rest goes by rank. A caller who needs a
+  particular strength can ask for it.
+- **Which characters do the gateways carry?** We assume 7-bit SMS, and use only the 85 visible ASCII
+  characters that cost one GSM 03.38 character each. They include `@`, `$` and `_`, which a gateway
+  that mistakes ASCII for GSM would change. Such a message is refused as damaged.
+- **Who sent a message?** We assume that the phone number says so. A message doesn't name its
+  district and isn't signed, so the receiver keeps an inbox for each sender.
+
+## Rules that must always hold
+1. Once as many different messages have arrived as a section's threshold, whichever they are and in
+   whatever order, I get that section back exactly.
+2. A more urgent section never needs more messages than a less urgent one.
+3. A message that arrives twice counts once.
+4. Messages of different revisions are never combined.
+5. I never pay for more messages, or longer ones, than my budget allows.
+6. Every section is either in my hands or listed as pending.
+7. No text that arrives can crash the receiver, and one that's refused changes nothing.
