@@ -1,0 +1,128 @@
+// Turns a report's sections into a slice for each message, and back.
+//
+// The sections are joined into one stream, each after its size as a varint. The stream is cut into
+// columns, and a column of k bytes is encoded as one byte of every slice, so that any k slices give
+// it back. A column's height is the threshold of the section that it starts in.
+//
+// Where a section ends partway down a column, the next one fills the rest. That can't hold up
+// either of them, since thresholds never fall. So only the very last column is padded.
+
+import leb128
+import ./erasure { Interpolator, PointCount, max_points }
+
+// How many messages it takes to recover a section.
+pub type Threshold = PointCount
+
+// A report's sections, joined. `ends` has the offset at which each one ends.
+pub type Stream { pub readonly bytes: List<u8>, pub readonly ends: List<Size> }
+
+// What one message carries: a byte of each column.
+pub data Slice { index: u8, bytes: List<u8> }
+
+pub fn Stream.new(sections: [[u8]]) -> Stream {
+  var bytes = List<u8>(), ends = List<Size>()
+  for section in sections {
+    leb128.put(edit bytes, u64(section.size))
+    bytes.extend(section)
+    ends.push(bytes.size)
+  }
+
+  Stream { bytes, ends }
+}
+
+// Returns the number of columns, which is the size of each slice.
+pub fn count(ends: [Size], thresholds: [Threshold]) -> Int {
+  require ends.size == thresholds.size
+
+  var columns = 0, covered = 0
+  for rank, end in ends {
+    added = max(end - covered, 0).ceil_div(thresholds[rank])
+    columns += added
+    covered += added * thresholds[rank]
+  }
+
+  columns
+}
+
+pub fn spread(stream: Stream, thresholds: [Threshold], message_count: PointCount) -> List<Slice> {
+  require thresholds.size == stream.ends.size
+
+  points = List.filled_by(max_points, point => u8(point))
+  var padded = copy stream.bytes
+  padded.grow_by(max_points, 0)
+
+  // This gets the first column's byte for each message, then the second column's, and so on.
+  var encoded = List<u8>(), covered = 0
+  var encoder = Interpolator([0], message_count)
+  for rank, end in stream.ends {
+    height = thresholds[rank]
+    while covered < end {
+      if encoder.known_count != height { encoder = Interpolator(points[..height], message_count) }
+      encoder.append(padded[covered..covered + height], edit encoded)
+      covered += height
+    }
+  }
+
+  List.filled_by(message_count, index => Slice {
+    index: u8(index),
+    bytes: List.filled_by(encoded.size / message_count, at => encoded[at * message_count + index]),
+  })
+}
+
+// Returns a section for each threshold, which may be just the first few of the report's. Returns
+// none if a section claims to be longer than the slices have room for. The slices have to be of the
+// same size, with different indexes.
+pub fn gather(slices: [Slice], thresholds: [Threshold]) -> List<List<u8>>? {
+  require thresholds.all(threshold => threshold <= slices.size)
+
+  var reader = Reader { slices, decoder: Interpolator([0], 1) }, sections = List<List<u8>>()
+  for threshold in thresholds { sections.push(try reader.section(threshold)) }
+  sections
+}
+
+// Reads the stream, and decodes each column only when it's reached, since that's when its height is
+// known.
+type Reader {
+  slices: [Slice],
+  decoder: Interpolator,
+  columns_done: Size = 0,
+  decoded: List<u8> = [],
+  offset: Size = 0,
+}
+
+fn Reader.section(edit self, height: Threshold) -> List<u8>? {
+  size = try @section_size(height)
+  while @decoded.size - @offset < size {
+    if not @decode_column(height) { return none }
+  }
+
+  @offset += size
+  copy @decoded[@offset - size..@offset]
+}
+
+fn Reader.section_size(edit self, height: Threshold) -> Size? {
+  loop {
+    var end: Int = @offset
+    if leb128.read(@decoded, edit end) is some(size) {
+      @offset = end
+      return Size.of(size)
+    }
+
+    if not @decode_column(height) { return none }
+  }
+}
+
+// Returns false if there are no columns left.
+fn Reader.decode_column(edit self, height: Threshold) -> Bool {
+  used = @slices[..height]
+  if @columns_done >= used[0].bytes.size { return false }
+  if @decoder.known_count != height {
+    @decoder = Interpolator(used.map(slice => slice.index), height)
+  }
+
+  var values = [u8(0); max_points]
+  for at, slice in used { values[at] = slice.bytes[@columns_done] }
+  @decoder.append(values[..height], edit @decoded)
+  @columns_done += 1
+  true
+}
