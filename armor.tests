@@ -1,0 +1,66 @@
+import random
+
+test "the format, worked out separately" {
+  expect write([]) == "_-"
+  expect write([86]) == "11;c"
+  expect write([0, 0, 1, 0, 7]) == "0003107c/"
+  expect write([255, 255, 255, 255]) == "?NsC0Bs"
+}
+
+test "reading undoes writing" (bytes: List<u8>) {
+  text = write(bytes)
+  expect read(text) == some(bytes)
+  expect text.size == text_size(bytes.size)
+}
+
+test "the alphabet is the visible ASCII that costs one character in an SMS" {
+  costly = "[\\]^`\{|}~"
+  for character in u8(0)..=255 {
+    expect alphabet.has(character) == ('!' <= character <= '~' and not costly.bytes.has(character))
+  }
+
+  expect alphabet.size == base
+}
+
+test "a group that stands for no bytes is refused, though its check digits are right" {
+  expect read(each("?NsC1Bm", "31%c", "0;=")) is none
+}
+
+test "other text is refused" {
+  expect read(each("", "0", "Thanks", "Call me back", "11;c ", "1é;c")) is none
+}
+
+fn sample() -> List<u8> {
+  var rng = random.new(1)
+  write(rng.bytes(126)).into_bytes()
+}
+
+fn is_refused(characters: [u8]) -> Bool { read(characters.utf8_lossy()) is none }
+
+test "any one wrong character is noticed" {
+  text = sample()
+  for at, right in text {
+    var damaged = copy text
+    for wrong in alphabet {
+      damaged[at] = wrong
+      expect is_refused(damaged) == (wrong != right)
+    }
+  }
+}
+
+test "any swap of two neighbors is noticed" {
+  text = sample()
+  for at in 1..text.size {
+    var damaged = copy text
+    damaged.swap(at - 1, at)
+    expect is_refused(damaged) == (damaged != text)
+  }
+}
+
+test "a sample that's cut short or loses a character is refused" {
+  text = sample()
+  for at in 0..text.size {
+    expect is_refused(text[..at])
+    expect is_refused(concat([text[..at], text[at + 1..]]))
+  }
+}
