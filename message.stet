@@ -1,0 +1,137 @@
+// One message: a header and then a slice, written as text by armor.stet.
+//
+// Any message may be the only one to arrive, so each has the whole header. Its fields are packed
+// from the highest bit down:
+//
+//   number   the report's number
+//   number   its revision
+//   number   how many messages were sent, less 1
+//   number   how many sections there are, less 1
+//   numbers  for each section from the last to the first, how far its threshold is below the next
+//            one's. The last section's is measured from the number of messages
+//   0-8 bits this message's index, in as many bits as the highest index needs
+//   24 bits  a fingerprint of the report's content
+//   0-7 bits zeros, up to a whole byte
+//
+// A number is an Exp-Golomb code, so 0 is `1`, 1 is `010`, 2 is `011`, 3 is `00100`, and so on.
+
+import cursor/bits
+import ./armor
+import ./columns { Slice, Threshold }
+import ./erasure { PointCount, max_points }
+
+pub const fingerprint_bits = 24
+
+pub type Fingerprint = Int where 0 <= it < 1 << fingerprint_bits
+
+// The sender's name for a report, such as its week, and for a correction of it.
+pub data Label { report: u32, revision: u32 }
+
+// All that the messages from one encoding have in common. Messages are combined only if their
+// editions are equal in every field.
+pub type Edition {
+  pub readonly label: Label,
+  pub readonly message_count: PointCount,
+  pub readonly thresholds: List<Threshold>,
+  pub readonly fingerprint: Fingerprint,
+  pub readonly slice_size: Size,
+} where thresholds.size > 0 and are_ranked(thresholds, message_count)
+
+pub data Message { edition: Edition, slice: Slice }
+  where slice.index < edition.message_count and slice.bytes.size == edition.slice_size
+
+// Whether no threshold is above a later one, or above the number of messages.
+pub fn are_ranked(thresholds: [Threshold], message_count: PointCount) -> Bool {
+  thresholds.is_sorted() and thresholds.all(threshold => threshold <= message_count)
+}
+
+pub fn Edition.new(
+  label: Label,
+  message_count: PointCount,
+  take thresholds: List<Threshold>,
+  fingerprint: Fingerprint,
+  slice_size: Size,
+) -> Edition {
+  require thresholds.size > 0, are_ranked(thresholds, message_count)
+
+  Edition { label, message_count, thresholds, fingerprint, slice_size }
+}
+
+// Returns the bytes that each message's header would take.
+pub fn header_size(label: Label, message_count: PointCount, thresholds: [Threshold]) -> Int {
+  var size = index_bits(message_count) + fingerprint_bits
+  each_number(label, message_count, thresholds, number => { size += 2 * extra_bits(number) + 1 })
+  size.ceil_div(8)
+}
+
+pub fn Message.text(self) -> Text {
+  var writer = bits.Writer.new()
+  each_number(@edition.label, @edition.message_count, @edition.thresholds, number => {
+    writer.unary(u32(extra_bits(number)))
+    writer.put(Int(number) + 1, extra_bits(number))
+  })
+
+  writer.put(@slice.index, index_bits(@edition.message_count))
+  writer.put(@edition.fingerprint, fingerprint_bits)
+  armor.write(writer.finish() + @slice.bytes)
+}
+
+// Returns none if the text is damaged, or isn't one of these messages. Whitespace around it is
+// ignored, since gateways add line ends.
+pub fn parse(text: Str) -> Message? {
+  bytes = try armor.read(text.trim())
+  parse_bytes(bytes) catch _ { none }
+}
+
+// This fails if the bytes end inside the header, and returns none if a field is impossible.
+fn parse_bytes(bytes: [u8]) -> Message? {
+  var reader = bits.reader(bytes)
+  label = Label { report: try read_number(edit reader), revision: try read_number(edit reader) }
+  message_count = try PointCount.of(Int(try read_number(edit reader)) + 1)
+
+  var thresholds = List<Threshold>(), threshold: Threshold = message_count
+  for _ in 0..=Int(try read_number(edit reader)) {
+    threshold = try Threshold.of(threshold - Int(try read_number(edit reader)))
+    thresholds.push(threshold)
+  }
+
+  thresholds.reverse()
+  index = reader.unsigned(index_bits(message_count))
+  fingerprint = reader.unsigned(fingerprint_bits)
+  if index >= message_count or reader.align() != 0 { return none }
+
+  slice = Slice { index: u8(index), bytes: copy bytes[reader.position / 8..] }
+  Message {
+    edition: Edition(label, message_count, thresholds, fingerprint, slice.bytes.size),
+    slice,
+  }
+}
+
+// Visits the header's Exp-Golomb numbers in order.
+inline fn each_number(
+  label: Label,
+  message_count: PointCount,
+  thresholds: [Threshold],
+  visit: fn(u32),
+) {
+  visit(label.report)
+  visit(label.revision)
+  visit(u32(message_count - 1))
+  visit(u32(thresholds.size - 1))
+  var next = message_count
+  for threshold in reverse thresholds {
+    visit(u32(next - threshold))
+    next = threshold
+  }
+}
+
+fn read_number(edit reader: bits.Reader) -> u32? {
+  extra = reader.unary()
+  if extra > 32 { return none }
+  u32.of((1 << extra) + reader.unsigned(extra) - 1)
+}
+
+// A number's code is this many zeros, a 1, and this many more bits.
+fn extra_bits(number: u32) -> Int { (u64(number) + 1).bit_width() - 1 }
+
+fn index_bits(message_count: PointCount) -> Int { u64(message_count - 1).bit_width() }
