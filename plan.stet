@@ -1,0 +1,89 @@
+// Chooses each section's threshold. A lower one is safer, and makes every message longer.
+//
+// It starts with the highest thresholds that are allowed, and spends the room that's left over:
+//   1. Half goes to the whole report, so that even the detail can survive some losses.
+//   2. Each section, most urgent first, may have half of what's left.
+//   3. Each section, most urgent first, may have all that's left.
+
+import ./armor
+import ./columns { Threshold }
+import ./erasure { PointCount }
+import ./message { Label }
+
+// The most that a report may cost: how many messages, and how many characters in each.
+pub data Budget { messages: PointCount, characters: Size = 160 }
+
+// The report would fit in this many messages if each could have `characters_needed` characters.
+pub data TooLarge { messages: PointCount, characters_needed: Int }
+
+TooLarge is Shown {
+  fn text(self) -> Text {
+    count = @messages.with_noun("message", "messages")
+    "the report is over budget: it would take {count} of {@characters_needed} characters"
+  }
+}
+
+// What decides a message's size, apart from the thresholds. `ends` is from the report's Stream.
+pub data Job { label: Label, ends: [Size], budget: Budget }
+
+// Returns the characters in each message.
+pub fn Job.message_size(self, thresholds: [Threshold]) -> Int {
+  header_size = message.header_size(@label, @budget.messages, thresholds)
+  armor.text_size(header_size + columns.count(@ends, thresholds))
+}
+
+// Returns a threshold for each section, which is no higher than its limit.
+pub fn Job.choose(self, limits: [Threshold]) -> List<Threshold> fails TooLarge {
+  require limits.size == @ends.size, limits.size > 0
+
+  var thresholds = highest_allowed(limits, @budget.messages)
+  characters_needed = @message_size(thresholds)
+  if characters_needed > @budget.characters {
+    fail TooLarge { messages: @budget.messages, characters_needed }
+  }
+
+  @strengthen(edit thresholds, limits.size - 1, @halfway_size(thresholds))
+  for rank in 0..limits.size {
+    @strengthen(edit thresholds, rank, @halfway_size(thresholds))
+  }
+
+  for rank in 0..limits.size { @strengthen(edit thresholds, rank, @budget.characters) }
+  thresholds
+}
+
+// A section's limit also holds for all the more urgent ones.
+fn highest_allowed(limits: [Threshold], message_count: PointCount) -> List<Threshold> {
+  var thresholds = copy limits, lowest = message_count
+  for rank in reverse 0..limits.size {
+    lowest = min(lowest, limits[rank])
+    thresholds[rank] = lowest
+  }
+
+  thresholds
+}
+
+// The size that a message would have once half of its spare room was spent.
+fn Job.halfway_size(self, thresholds: [Threshold]) -> Int {
+  (@message_size(thresholds) + @budget.characters) / 2
+}
+
+// Lowers one section's threshold as far as messages of `max_size` characters allow.
+fn Job.strengthen(self, edit thresholds: List<Threshold>, rank: Size, max_size: Int) {
+  require rank < thresholds.size
+
+  var too_low = 0
+  while too_low + 1 < thresholds[rank] {
+    middle = (too_low + thresholds[rank]) / 2
+    candidate = lowered(thresholds, rank, middle)
+    if @message_size(candidate) <= max_size { thresholds = candidate } else { too_low = middle }
+  }
+}
+
+// The more urgent sections come down too, so that none of them needs more than this one.
+fn lowered(thresholds: [Threshold], rank: Size, limit: Threshold) -> List<Threshold> {
+  List.filled_by(thresholds.size, at => if at <= rank {
+    min(thresholds[at], limit)
+  } else {
+    thresholds[at]
+  })
+}

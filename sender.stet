@@ -1,0 +1,37 @@
+// The sender's side: a report goes in, and its messages come out.
+
+import sha256
+import ./columns { Stream, Threshold }
+import ./erasure { max_points }
+import ./message { Edition, Fingerprint, Label, Message, fingerprint_bits }
+import ./plan { Budget, Job, TooLarge }
+
+// `max_threshold` insists that this section, and so each more urgent one, needs no more messages
+// than that.
+pub data Section { content: [u8], max_threshold: Threshold = max_points }
+
+// `edition.thresholds` says how many of the messages each section needs.
+pub data Encoded { edition: Edition, messages: List<Text> }
+
+pub data NoSections {}
+
+NoSections is Shown {
+  fn text(self) -> Text { "a report needs at least one section" }
+}
+
+pub fn encode(label: Label, sections: [Section], budget: Budget) -> Encoded {
+  if sections.is_empty() { fail NoSections {} }
+
+  stream = Stream(sections.map(section => section.content))
+  job = Job { label, ends: stream.ends, budget }
+  thresholds = job.choose(sections.map(section => section.max_threshold))
+  slice_size = columns.count(stream.ends, thresholds)
+  edition = Edition(label, budget.messages, thresholds, fingerprint(stream), slice_size)
+  slices = columns.spread(stream, thresholds, budget.messages)
+  Encoded { edition, messages: slices.map(slice => Message { edition, slice }.text()) }
+}
+
+// Tells apart two reports that were given the same label by mistake.
+pub fn fingerprint(stream: Stream) -> Fingerprint {
+  Int(sha256.sha256(stream.bytes).load_be32(0) >> (32 - fingerprint_bits))
+}

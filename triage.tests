@@ -1,0 +1,34 @@
+const label = Label { report: 41, revision: 2 }
+
+// Offices won't all upgrade at once, so these must never change. They were worked out by a separate
+// program, from the description of the format.
+const known_messages: List<Text> = [
+  `1x##@5v);@Xl!yIB2zLfX%;9Rcxh-jBe`,
+  `1x#$25v)=3Z'IUKParTLZZj*xX.4vaWD`,
+  `1x#$65v)>eW=0x"QZX-kV.BRdV>9M(4l`,
+  `1x#$A5v)>2VRuIrKSDBgWG6gha$m/5Sb`,
+]
+
+test "a whole report, as it's sent" {
+  sections = [
+    Section { content: "cholera 3" },
+    Section { content: "ORS 1200, zinc 340, amoxicillin 75" },
+  ]
+
+  sent = encode(label, sections, Budget { messages: 4, characters: 32 })
+  expect sent.edition.thresholds == [2, 3]
+  expect sent.messages == known_messages
+}
+
+test "a report with no sections is refused" {
+  expect encode(label, [], Budget { messages: 4 }) fails NoSections {}
+}
+
+test "a report that's over budget is refused" {
+  content = "x".repeat(500)
+  expect encode(label, [Section { content }], Budget { messages: 4 }) fails TooLarge { .. }
+  expect encode(label, [Section { content }], Budget { messages: 5 }) succeeds
+  expect encode(label, [Section { content, max_threshold: 4 }], Budget {
+    messages: 5,
+  }) fails TooLarge { .. }
+}
