@@ -5,27 +5,40 @@ pub module
 
 import ./columns
 import ./erasure
+import ./inbox
 import ./message
 import ./plan
 import ./sender
 
-pub type Fingerprint = message.Fingerprint
-
 // From 1 to 256. The erasure code works on bytes, and has no room for more.
 pub type MessageCount = erasure.PointCount
 
-pub type Budget = plan.Budget
-pub type Edition = message.Edition
-pub type Encoded = sender.Encoded
-pub type Label = message.Label
-pub type NoSections = sender.NoSections
-pub type Section = sender.Section
+// How many messages it takes to recover a section.
 pub type Threshold = columns.Threshold
+
+// What a report is called, and which encoding of it a message comes from.
+pub type Label = message.Label
+pub type Edition = message.Edition
+pub type Fingerprint = message.Fingerprint
+
+// For sending.
+pub type Section = sender.Section
+pub type Budget = plan.Budget
+pub type Encoded = sender.Encoded
+pub type NoSections = sender.NoSections
 pub type TooLarge = plan.TooLarge
+
+// For receiving.
+pub type Inbox = inbox.Inbox
+pub type Arrival = inbox.Arrival
+pub type Reading = inbox.Reading
+pub type Pending = inbox.Pending
+pub type Refusal = inbox.Refusal
+pub type Corrupt = inbox.Corrupt
 
 // Returns the messages to send for a report, whose sections are given most urgent first. The same
 // arguments always give the same messages, so a lost one can be made again.
 pub fn encode(label: Label, sections: [Section], budget: Budget) -> Encoded
-    fails plan.TooLarge | sender.NoSections {
+    fails NoSections | TooLarge {
   sender.encode(label, sections, budget)
 }

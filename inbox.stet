@@ -1,0 +1,86 @@
+// The receiver's side: texts go in as they arrive, and sections come out.
+
+import ./columns { Slice, Stream, Threshold }
+import ./message { Edition }
+import ./sender
+
+// The messages that have arrived from one sender, for any number of reports and revisions.
+pub type Inbox { held: Map<Edition, List<Slice>> }
+
+pub data Arrival { edition: Edition, is_duplicate: Bool }
+
+// A conflict is a message with the same edition and index as an earlier one, and other content.
+pub type Refusal = unreadable | conflict
+
+Refusal is Shown {
+  fn text(self) -> Text {
+    match self {
+      :unreadable => "the text is damaged, or isn't part of a report"
+      :conflict => "the message contradicts an earlier copy of it"
+    }
+  }
+}
+
+// `sections` has the most urgent sections, in order, and `pending` has all the rest.
+pub data Reading { sections: List<List<u8>>, pending: List<Pending> }
+
+// `rank` is the section's position in the report, from 0.
+pub data Pending { rank: Size, threshold: Threshold, more_needed: Int }
+
+// A message was forged, or was damaged in a way that its check digits missed.
+pub data Corrupt {}
+
+Corrupt is Shown {
+  fn text(self) -> Text { "the messages don't add up to the report that they describe" }
+}
+
+pub fn Inbox.new() -> Inbox { Inbox { held: Map() } }
+
+// Keeps a message, and says which edition it belongs to.
+pub fn Inbox.receive(edit self, text: Str) -> Arrival fails Refusal {
+  arrived = message.parse(text) else fail :unreadable
+  earlier = @slices(arrived.edition).first_where(slice => slice.index == arrived.slice.index)
+  if earlier is some(slice) {
+    if slice != arrived.slice { fail :conflict }
+    return Arrival { edition: arrived.edition, is_duplicate: true }
+  }
+
+  @held.get_or_insert(arrived.edition, []).push(arrived.slice)
+  Arrival { edition: arrived.edition, is_duplicate: false }
+}
+
+// Decodes each section whose threshold has been reached, and lists the others.
+pub fn Inbox.read(self, edition: Edition) -> Reading fails Corrupt {
+  slices = @slices(edition)
+  thresholds = edition.thresholds
+  ready = thresholds.find_where(threshold => threshold > slices.size) else thresholds.size
+  sections = columns.gather(slices, thresholds[..ready]) else fail Corrupt {}
+
+  // The fingerprint covers the whole report, so it can't be checked any sooner.
+  if ready == thresholds.size and not has_fingerprint(sections, edition) { fail Corrupt {} }
+
+  var pending = List<Pending>()
+  for rank in ready..thresholds.size {
+    threshold = thresholds[rank]
+    pending.push(Pending { rank, threshold, more_needed: threshold - slices.size })
+  }
+
+  Reading { sections, pending }
+}
+
+// Returns how many different messages of an edition have arrived.
+pub fn Inbox.count(self, edition: Edition) -> Size { @slices(edition).size }
+
+// Returns the editions of which any message is held, in the order that they first arrived.
+pub fn Inbox.editions(self) -> List<Edition> { @held.keys() }
+
+// Drops an edition's messages. Any that arrive later are counted afresh.
+pub fn Inbox.forget(edit self, edition: Edition) { @held.retain((other, _) => other != edition) }
+
+fn Inbox.slices(self, edition: Edition) -> [Slice] {
+  if @held.get(edition) is some(slices) { slices } else { [] }
+}
+
+fn has_fingerprint(sections: [List<u8>], edition: Edition) -> Bool {
+  sender.fingerprint(Stream(sections.map(section => section[..]))) == edition.fingerprint
+}

@@ -1,0 +1,119 @@
+import random
+import ./message { Label, Message }
+import ./plan { Budget }
+import ./sender { Encoded, Section }
+
+const label = Label { report: 41, revision: 0 }
+const budget = Budget { messages: 4, characters: 32 }
+const totals = "cholera 3"
+const stock = "ORS 1200, zinc 340, amoxicillin 75"
+
+fn encoded(name: Label, contents: [Str], limits: Budget) -> Encoded {
+  sender.encode(name, contents.map(content => Section { content }), limits)
+}
+
+// Its thresholds are 2 and 3.
+fn sample() -> Encoded { encoded(label, [totals, stock], budget) }
+
+fn inbox_of(texts: [Text]) -> Inbox {
+  var inbox = Inbox()
+  for text in texts { _ = inbox.receive(text) }
+  inbox
+}
+
+fn Inbox.texts(self, edition: Edition) -> List<Text> {
+  @read(edition).sections.map(section => section.utf8_lossy())
+}
+
+// Changes a byte of a message's slice, and makes its check digits right again.
+fn forged(text: Str, at: Size) -> Text {
+  var changed = message.parse(text) else panic("not a message")
+  changed.slice.bytes[at] ^= 0x40
+  changed.text()
+}
+
+test "sections appear as messages arrive, and the rest are listed" {
+  sent = sample()
+  var inbox = Inbox()
+  expect inbox.receive(sent.messages[3]) == Arrival { edition: sent.edition, is_duplicate: false }
+  expect inbox.texts(sent.edition).is_empty()
+  expect inbox.read(sent.edition).pending == [
+    Pending { rank: 0, threshold: 2, more_needed: 1 },
+    Pending { rank: 1, threshold: 3, more_needed: 2 },
+  ]
+
+  _ = inbox.receive(sent.messages[1])
+  expect inbox.texts(sent.edition) == [totals]
+  expect inbox.read(sent.edition).pending == [Pending { rank: 1, threshold: 3, more_needed: 1 }]
+
+  _ = inbox.receive(sent.messages[2])
+  expect inbox.texts(sent.edition) == [totals, stock]
+  expect inbox.read(sent.edition).pending.is_empty()
+}
+
+test "a duplicate doesn't count, even with a line end" {
+  sent = sample()
+  var inbox = inbox_of(sent.messages[..1])
+  expect inbox.receive(sent.messages[0]).is_duplicate
+  expect inbox.receive("{sent.messages[0]}\n").is_duplicate
+  expect inbox.count(sent.edition) == 1 and inbox.texts(sent.edition).is_empty()
+}
+
+test "another revision, report, content or budget is kept apart" {
+  sent = sample()
+  other = each(
+    encoded(Label { report: 41, revision: 1 }, [totals, stock], budget),
+    encoded(Label { report: 42, revision: 0 }, [totals, stock], budget),
+    encoded(label, ["cholera 8", stock], budget),
+    encoded(label, [totals, stock], Budget { messages: 5, characters: 32 }),
+    encoded(label, [totals, stock], Budget { messages: 4, characters: 40 }),
+  )
+
+  inbox = inbox_of([sent.messages[0], other.messages[1], other.messages[2]])
+  expect inbox.editions() == [sent.edition, other.edition]
+  expect inbox.count(sent.edition) == 1 and inbox.texts(sent.edition).is_empty()
+}
+
+test "a refused text changes nothing" {
+  sent = sample()
+  var inbox = inbox_of(sent.messages[..2])
+  expect inbox.receive("Please call the depot") fails :unreadable
+  expect inbox.receive(sent.messages[2][..20]) fails :unreadable
+  expect inbox.receive(forged(sent.messages[0], 3)) fails :conflict
+  expect inbox == inbox_of(sent.messages[..2])
+}
+
+test "damage that gets past the check digits is caught once the report is complete" {
+  sent = sample()
+  inbox =
+    inbox_of([forged(sent.messages[0], each(0..sent.edition.slice_size))] + sent.messages[1..])
+  expect inbox.read(sent.edition) fails Corrupt {}
+}
+
+test "an edition can be forgotten, and received again" {
+  sent = sample()
+  others =
+    [1, 2].map(revision => encoded(Label { report: 41, revision: u32(revision) }, [totals], budget))
+  var inbox = inbox_of(sent.messages + others[0].messages + others[1].messages)
+  inbox.forget(sent.edition)
+  expect inbox.editions() == [others[0].edition, others[1].edition]
+  expect inbox.read(sent.edition).pending.size == 2
+  expect not inbox.receive(sent.messages[0]).is_duplicate
+}
+
+test "well-formed messages with any slices can be read without a panic" (
+  low: Threshold,
+  high: Threshold,
+  size: u8,
+  seed: Int,
+) {
+  thresholds = [low, high].sorted()
+  edition = Edition(label, thresholds[1], thresholds, 0, size)
+  var rng = random.new(seed), inbox = Inbox()
+  for index in 0..edition.message_count {
+    slice = Slice { index: u8(index), bytes: rng.bytes(size) }
+    _ = inbox.receive(Message { edition, slice }.text())
+  }
+
+  expect inbox.read(edition) fails Corrupt {}
+}
