@@ -1,0 +1,124 @@
+// Sends reports over a channel that loses, repeats and reorders messages, using only what the
+// package's users can see. The model just remembers which messages got through.
+
+import random
+import triage { Budget, Encoded, Inbox, Label, MessageCount, Section, TooLarge }
+
+// Encodes a report in messages that have `spare` more characters than it needs.
+fn encoded(revision: u32, contents: [List<u8>], messages: MessageCount, spare: Size) -> Encoded {
+  label = Label { report: 7, revision }
+  sections = contents.map(content => Section { content })
+  var budget = Budget { messages, characters: 0 }
+  _ = triage.encode(label, sections, budget) catch TooLarge(too_large) {
+    budget.characters = too_large.characters_needed + spare
+  }
+
+  sent = triage.encode(label, sections, budget)
+  expect sent.messages.size == messages
+  expect sent.messages.all(text => text.size <= budget.characters)
+  expect sent.edition.thresholds.is_sorted()
+  sent
+}
+
+fn expect_reading(inbox: Inbox, sent: Encoded, contents: [List<u8>], arrived: Size) {
+  reading = inbox.read(sent.edition)
+  expect inbox.count(sent.edition) == arrived
+  expect reading.sections.size + reading.pending.size == contents.size
+  for rank, threshold in sent.edition.thresholds {
+    if arrived >= threshold {
+      expect reading.sections[rank] == contents[rank]
+    } else {
+      expect reading.pending.has(triage.Pending {
+        rank,
+        threshold,
+        more_needed: threshold - arrived,
+      })
+    }
+  }
+}
+
+test "every set of up to 10 messages yields exactly the sections that it should" {
+  var rng = random.new(1)
+  messages = each(1..=10)
+  contents = [12, 0, 45, 140].map(size => rng.bytes(size))
+  sent = encoded(0, contents, messages, 20)
+  for choice in 0..1 << messages {
+    var inbox = Inbox()
+    for index, text in sent.messages {
+      if (choice >> index) & 1 == 1 { _ = inbox.receive(text) }
+    }
+
+    expect_reading(inbox, sent, contents, u64(choice).count_ones())
+  }
+}
+
+test "any report is recovered at each threshold, and not before" (
+  first: List<u8>,
+  rest: List<List<u8>>,
+  messages: MessageCount,
+  spare: u8,
+  seed: Int,
+) {
+  contents = [first] + rest
+  sent = encoded(0, contents, messages, spare)
+  thresholds = sent.edition.thresholds
+  var texts = copy sent.messages, rng = random.new(seed), inbox = Inbox()
+  rng.shuffle(edit texts)
+  for at, text in texts {
+    _ = inbox.receive(text)
+    if thresholds.any(threshold => threshold == at + 1 or threshold == at + 2) {
+      expect_reading(inbox, sent, contents, at + 1)
+    }
+  }
+
+  expect_reading(inbox, sent, contents, messages)
+}
+
+// The sender forgot to give the last one a new revision number.
+type Version = original | corrected | relabeled | unlabeled
+type Index = Int where 0 <= it < 6
+type Step = deliver(Version, Index) | garble(Version, Index, u8) | forget(Version)
+
+test "revisions that arrive jumbled are never mixed" (steps: List<Step>) {
+  var rng = random.new(2)
+  totals = rng.bytes(10)
+  contents = [rng.bytes(90), rng.bytes(90), rng.bytes(90)].map(detail => [totals, detail])
+  reports = [(0, contents[0]), (1, contents[1]), (2, contents[1]), (2, contents[2])]
+  sent = reports.map(((revision, sections)) => encoded(u32(revision), sections, 6, 15))
+
+  var inbox = Inbox(), model = Set<(Version, Int)>()
+  for step in steps {
+    match step {
+      :deliver(version, index) => {
+        arrival = inbox.receive(sent[Int(version)].messages[index])
+        expect arrival.edition == sent[Int(version)].edition
+        expect arrival.is_duplicate == model.has((version, index))
+        model.add((version, index))
+      }
+      :garble(version, index, place) => {
+        var bytes = copy sent[Int(version)].messages[index].bytes
+        at = Int(place) % bytes.size
+        bytes[at] = if bytes[at] == 'x' { 'y' } else { 'x' }
+        expect inbox.receive(bytes.utf8_lossy()) fails :unreadable
+      }
+      :forget(version) => {
+        inbox.forget(sent[Int(version)].edition)
+        model.retain(key => key.0 != version)
+      }
+    }
+
+    for version in Version.all {
+      arrived = model.count(key => key.0 == version)
+      expect_reading(inbox, sent[Int(version)], reports[Int(version)].1, arrived)
+    }
+  }
+}
+
+test "a typical report's header and check digits take 14 characters" {
+  var rng = random.new(3)
+  contents = [24, 110, 260, 420].map(size => rng.bytes(size))
+  sections = contents.map(content => Section { content })
+  sent = triage.encode(Label { report: 41, revision: 0 }, sections, Budget { messages: 12 })
+  slice_characters = (sent.edition.slice_size * 5).ceil_div(4)
+  expect sent.messages.all(text => text.size - slice_characters <= 14)
+}
