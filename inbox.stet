@@ -1,7 +1,7 @@
 // The receiver's side: texts go in as they arrive, and sections come out.
 
 import ./columns { Slice, Stream, Threshold }
-import ./message { Edition }
+import ./message { Edition, Message }
 import ./sender
 
 // The messages that have arrived from one sender, for any number of reports and revisions.
@@ -38,15 +38,14 @@ pub fn Inbox.new() -> Inbox { Inbox { held: Map() } }
 
 // Keeps a message, and says which edition it belongs to.
 pub fn Inbox.receive(edit self, text: Str) -> Arrival fails Refusal {
-  arrived = message.parse(text) else fail :unreadable
-  earlier = @slices(arrived.edition).first_where(slice => slice.index == arrived.slice.index)
-  if earlier is some(slice) {
-    if slice != arrived.slice { fail :conflict }
-    return Arrival { edition: arrived.edition, is_duplicate: true }
+  Message { edition, slice } = message.parse(text) else fail :unreadable
+  if @slices(edition).first_where(held => held.index == slice.index) is some(earlier) {
+    if earlier != slice { fail :conflict }
+    return Arrival { edition, is_duplicate: true }
   }
 
-  @held.get_or_insert(arrived.edition, []).push(arrived.slice)
-  Arrival { edition: arrived.edition, is_duplicate: false }
+  @held.get_or_insert(edition, []).push(slice)
+  Arrival { edition, is_duplicate: false }
 }
 
 // Decodes each section whose threshold has been reached, and lists the others.

@@ -1,5 +1,5 @@
 import random
-import ./message { Label, Message }
+import ./message { Label }
 import ./plan { Budget }
 import ./sender { Encoded, Section }
 
@@ -29,7 +29,7 @@ fn Inbox.texts(self, edition: Edition) -> List<Text> {
 fn forged(text: Str, at: Size) -> Text {
   var changed = message.parse(text) else panic("not a message")
   changed.slice.bytes[at] ^= 0x40
-  changed.text()
+  message.write(changed.edition, changed.slice)
 }
 
 test "sections appear as messages arrive, and the rest are listed" {
@@ -112,7 +112,7 @@ test "well-formed messages with any slices can be read without a panic" (
   var rng = random.new(seed), inbox = Inbox()
   for index in 0..edition.message_count {
     slice = Slice { index: u8(index), bytes: rng.bytes(size) }
-    _ = inbox.receive(Message { edition, slice }.text())
+    _ = inbox.receive(message.write(edition, slice))
   }
 
   expect inbox.read(edition) fails Corrupt {}

@@ -64,16 +64,16 @@ pub fn header_size(label: Label, message_count: PointCount, thresholds: [Thresho
   size.ceil_div(8)
 }
 
-pub fn Message.text(self) -> Text {
+pub fn write(edition: Edition, slice: Slice) -> Text {
   var writer = bits.Writer.new()
-  each_number(@edition.label, @edition.message_count, @edition.thresholds, number => {
+  each_number(edition.label, edition.message_count, edition.thresholds, number => {
     writer.unary(u32(extra_bits(number)))
     writer.put(Int(number) + 1, extra_bits(number))
   })
 
-  writer.put(@slice.index, index_bits(@edition.message_count))
-  writer.put(@edition.fingerprint, fingerprint_bits)
-  armor.write(writer.finish() + @slice.bytes)
+  writer.put(slice.index, index_bits(edition.message_count))
+  writer.put(edition.fingerprint, fingerprint_bits)
+  armor.write(writer.finish() + slice.bytes)
 }
 
 // Returns none if the text is damaged, or isn't one of these messages. Whitespace around it is

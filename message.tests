@@ -13,7 +13,7 @@ test "the header, worked by hand" {
   }
 
   text = text_of("00100 010 00110 010 010 00100 100 {ones} 00000 00000111")
-  expect message.text() == text
+  expect write(message.edition, message.slice) == text
   expect parse(text) == message
   expect parse(" {text}\r\n") == message
 }
@@ -28,7 +28,7 @@ test "parsing undoes writing, and the header's size is known beforehand" (
   thresholds = (others + [first]).sorted()
   message_count = max(thresholds[thresholds.size - 1], Int(slice.index) + 1)
   edition = Edition(label, message_count, thresholds, fingerprint, slice.bytes.size)
-  text = Message { edition, slice }.text()
+  text = write(edition, slice)
   expect parse(text) == Message { edition, slice }
   expect text.size
     == armor.text_size(header_size(label, message_count, thresholds) + slice.bytes.size)
@@ -41,7 +41,7 @@ test "the largest numbers" {
     slice: Slice { index: 255, bytes: [] },
   }
 
-  expect parse(message.text()) == message
+  expect parse(write(message.edition, message.slice)) == message
 }
 
 test "an impossible header is refused" {
@@ -63,5 +63,5 @@ test "an impossible header is refused" {
 // Random text would seldom get past the check digits.
 test "whatever is accepted would be written the same way" (bytes: List<u8>) {
   text = armor.write(bytes)
-  if parse(text) is some(message) { expect message.text() == text }
+  if parse(text) is some(message) { expect write(message.edition, message.slice) == text }
 }

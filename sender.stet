@@ -3,7 +3,7 @@
 import sha256
 import ./columns { Stream, Threshold }
 import ./erasure { max_points }
-import ./message { Edition, Fingerprint, Label, Message, fingerprint_bits }
+import ./message { Edition, Fingerprint, Label, fingerprint_bits }
 import ./plan { Budget, Job, TooLarge }
 
 // `max_threshold` insists that this section, and so each more urgent one, needs no more messages
@@ -28,7 +28,7 @@ pub fn encode(label: Label, sections: [Section], budget: Budget) -> Encoded {
   slice_size = columns.count(stream.ends, thresholds)
   edition = Edition(label, budget.messages, thresholds, fingerprint(stream), slice_size)
   slices = columns.spread(stream, thresholds, budget.messages)
-  Encoded { edition, messages: slices.map(slice => Message { edition, slice }.text()) }
+  Encoded { edition, messages: slices.map(slice => message.write(edition, slice)) }
 }
 
 // Tells apart two reports that were given the same label by mistake.
