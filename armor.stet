@@ -21,7 +21,11 @@ type Remainder = Int where 0 <= it < modulus
 const digit_of: [Digit?; 256] = digit_table()
 
 // The number of characters that `write` returns for this many bytes.
-pub fn text_size(byte_count: Size) -> Int { byte_count + byte_count.ceil_div(4) + check_size }
+pub fn text_size(byte_count: Int) -> Int {
+  require 0 <= byte_count <= 1 << 60
+
+  byte_count + byte_count.ceil_div(4) + check_size
+}
 
 pub fn write(bytes: [u8]) -> Text {
   var digits = List<Digit>()

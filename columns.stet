@@ -15,11 +15,14 @@ pub type Threshold = PointCount
 
 // A report's sections, joined. `ends` has the offset at which each one ends.
 pub type Stream { pub readonly bytes: List<u8>, pub readonly ends: List<Size> }
+  claim every end in @ends { end <= @bytes.size }
 
 // What one message carries: a byte of each column.
 pub data Slice { index: u8, bytes: List<u8> }
 
 pub fn Stream.new(sections: [[u8]]) -> Stream {
+  claim result.ends.size == sections.size
+
   var bytes = List<u8>(), ends = List<Size>()
   for section in sections {
     leb128.put(edit bytes, u64(section.size))
@@ -31,11 +34,13 @@ pub fn Stream.new(sections: [[u8]]) -> Stream {
 }
 
 // Returns the number of columns, which is the size of each slice.
-pub fn count(ends: [Size], thresholds: [Threshold]) -> Int {
+pub fn count(ends: [Size], thresholds: [Threshold]) -> Size {
   require ends.size == thresholds.size
 
   var columns = 0, covered = 0
   for rank, end in ends {
+    invariant 0 <= columns <= covered < (1 << 56) + max_points and columns <= 1 << 56
+
     added = max(end - covered, 0).ceil_div(thresholds[rank])
     columns += added
     covered += added * thresholds[rank]
@@ -70,10 +75,11 @@ pub fn spread(stream: Stream, thresholds: [Threshold], message_count: PointCount
 }
 
 // Returns a section for each threshold, which may be just the first few of the report's. Returns
-// none if a section claims to be longer than the slices have room for. The slices have to be of the
-// same size, with different indexes.
+// none if a section claims to be longer than the slices have room for. The slices all have to have
+// different indexes.
 pub fn gather(slices: [Slice], thresholds: [Threshold]) -> List<List<u8>>? {
-  require thresholds.all(threshold => threshold <= slices.size)
+  proved require thresholds.all(threshold => threshold <= slices.size)
+  proved require slices.all(slice => slice.bytes.size == slices[0].bytes.size)
 
   var reader = Reader { slices, decoder: Interpolator([0], 1) }, sections = List<List<u8>>()
   for threshold in thresholds { sections.push(try reader.section(threshold)) }
@@ -89,10 +95,15 @@ type Reader {
   decoded: List<u8> = [],
   offset: Size = 0,
 }
+  claim every slice in @slices { slice.bytes.size == @slices[0].bytes.size }
 
 fn Reader.section(edit self, height: Threshold) -> List<u8>? {
+  require height <= @slices.size
+
   size = try @section_size(height)
   while @decoded.size - @offset < size {
+    decreases @slices[0].bytes.size - @columns_done
+
     if not @decode_column(height) { return none }
   }
 
@@ -101,7 +112,11 @@ fn Reader.section(edit self, height: Threshold) -> List<u8>? {
 }
 
 fn Reader.section_size(edit self, height: Threshold) -> Size? {
+  require height <= @slices.size
+
   loop {
+    decreases @slices[0].bytes.size - @columns_done
+
     var end: Int = @offset
     if leb128.read(@decoded, edit end) is some(size) {
       @offset = end
@@ -114,6 +129,8 @@ fn Reader.section_size(edit self, height: Threshold) -> Size? {
 
 // Returns false if there are no columns left.
 fn Reader.decode_column(edit self, height: Threshold) -> Bool {
+  require height <= @slices.size
+
   used = @slices[..height]
   if @columns_done >= used[0].bytes.size { return false }
   if @decoder.known_count != height {

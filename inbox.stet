@@ -6,6 +6,9 @@ import ./sender
 
 // The messages that have arrived from one sender, for any number of reports and revisions.
 pub type Inbox { held: Map<Edition, List<Slice>> }
+  claim every edition, slices in @held {
+    every slice in slices { slice.bytes.size == edition.slice_size }
+  }
 
 pub data Arrival { edition: Edition, is_duplicate: Bool }
 

@@ -22,6 +22,9 @@ import ./erasure { PointCount, max_points }
 
 pub const fingerprint_bits = 24
 
+// The header counts them in a u32, from 1.
+pub const max_sections = 1 << 32
+
 pub type Fingerprint = Int where 0 <= it < 1 << fingerprint_bits
 
 // The sender's name for a report, such as its week, and for a correction of it.
@@ -35,14 +38,18 @@ pub type Edition {
   pub readonly thresholds: List<Threshold>,
   pub readonly fingerprint: Fingerprint,
   pub readonly slice_size: Size,
-} where thresholds.size > 0 and are_ranked(thresholds, message_count)
+}
+  claim are_ranked(@thresholds, @message_count)
 
 pub data Message { edition: Edition, slice: Slice }
   where slice.index < edition.message_count and slice.bytes.size == edition.slice_size
 
-// Whether no threshold is above a later one, or above the number of messages.
-pub fn are_ranked(thresholds: [Threshold], message_count: PointCount) -> Bool {
-  thresholds.is_sorted() and thresholds.all(threshold => threshold <= message_count)
+// Whether these could be a report's thresholds: none is above a later one, or above the number of
+// messages.
+pub spec fn are_ranked(thresholds: [Threshold], message_count: Int) -> Bool {
+  1 <= thresholds.size <= max_sections and every rank, threshold in thresholds {
+    threshold <= message_count and every earlier in 0..rank { thresholds[earlier] <= threshold }
+  }
 }
 
 pub fn Edition.new(
@@ -52,13 +59,15 @@ pub fn Edition.new(
   fingerprint: Fingerprint,
   slice_size: Size,
 ) -> Edition {
-  require thresholds.size > 0, are_ranked(thresholds, message_count)
+  proved require are_ranked(thresholds, message_count)
 
   Edition { label, message_count, thresholds, fingerprint, slice_size }
 }
 
 // Returns the bytes that each message's header would take.
-pub fn header_size(label: Label, message_count: PointCount, thresholds: [Threshold]) -> Int {
+pub fn header_size(label: Label, message_count: PointCount, thresholds: [Threshold]) -> Size {
+  proved require are_ranked(thresholds, message_count)
+
   var size = index_bits(message_count) + fingerprint_bits
   each_number(label, message_count, thresholds, number => { size += 2 * extra_bits(number) + 1 })
   size.ceil_div(8)
@@ -90,7 +99,13 @@ fn parse_bytes(bytes: [u8]) -> Message? {
   message_count = try PointCount.of(Int(try read_number(edit reader)) + 1)
 
   var thresholds = List<Threshold>(), threshold: Threshold = message_count
-  for _ in 0..=Int(try read_number(edit reader)) {
+  section_count = Int(try read_number(edit reader)) + 1
+  for done in 0..section_count {
+    invariant thresholds.size == done and threshold <= message_count
+    invariant every at, later in thresholds {
+      threshold <= later <= message_count and every after in 0..at { later <= thresholds[after] }
+    }
+
     threshold = try Threshold.of(threshold - Int(try read_number(edit reader)))
     thresholds.push(threshold)
   }

@@ -8,7 +8,7 @@
 import ./armor
 import ./columns { Threshold }
 import ./erasure { PointCount }
-import ./message { Label }
+import ./message { Label, are_ranked, max_sections }
 
 // The most that a report may cost: how many messages, and how many characters in each.
 pub data Budget { messages: PointCount, characters: Size = 160 }
@@ -26,15 +26,23 @@ TooLarge is Shown {
 // What decides a message's size, apart from the thresholds. `ends` is from the report's Stream.
 pub data Job { label: Label, ends: [Size], budget: Budget }
 
+pub spec fn Job.is_plan(self, thresholds: [Threshold]) -> Bool {
+  thresholds.size == @ends.size and are_ranked(thresholds, @budget.messages)
+}
+
 // Returns the characters in each message.
 pub fn Job.message_size(self, thresholds: [Threshold]) -> Int {
+  proved require @is_plan(thresholds)
+
   header_size = message.header_size(@label, @budget.messages, thresholds)
   armor.text_size(header_size + columns.count(@ends, thresholds))
 }
 
 // Returns a threshold for each section, which is no higher than its limit.
 pub fn Job.choose(self, limits: [Threshold]) -> List<Threshold> fails TooLarge {
-  require limits.size == @ends.size, limits.size > 0
+  require limits.size == @ends.size, 1 <= limits.size <= max_sections
+
+  claim if succeeds { @is_plan(result) }
 
   var thresholds = highest_allowed(limits, @budget.messages)
   characters_needed = @message_size(thresholds)
@@ -53,8 +61,18 @@ pub fn Job.choose(self, limits: [Threshold]) -> List<Threshold> fails TooLarge {
 
 // A section's limit also holds for all the more urgent ones.
 fn highest_allowed(limits: [Threshold], message_count: PointCount) -> List<Threshold> {
+  require 1 <= limits.size <= max_sections
+
+  claim result.size == limits.size and are_ranked(result, message_count)
+
   var thresholds = copy limits, lowest = message_count
   for rank in reverse 0..limits.size {
+    invariant thresholds.size == limits.size and lowest <= message_count
+    invariant every at in rank..limits.size {
+      lowest <= thresholds[at] <= message_count
+        and every earlier in rank..at { thresholds[earlier] <= thresholds[at] }
+    }
+
     lowest = min(lowest, limits[rank])
     thresholds[rank] = lowest
   }
@@ -64,15 +82,22 @@ fn highest_allowed(limits: [Threshold], message_count: PointCount) -> List<Thres
 
 // The size that a message would have once half of its spare room was spent.
 fn Job.halfway_size(self, thresholds: [Threshold]) -> Int {
+  proved require @is_plan(thresholds)
+
   (@message_size(thresholds) + @budget.characters) / 2
 }
 
 // Lowers one section's threshold as far as messages of `max_size` characters allow.
 fn Job.strengthen(self, edit thresholds: List<Threshold>, rank: Size, max_size: Int) {
   require rank < thresholds.size
+  proved require @is_plan(thresholds)
+
+  claim @is_plan(thresholds)
 
   var too_low = 0
   while too_low + 1 < thresholds[rank] {
+    decreases thresholds[rank] - too_low
+
     middle = (too_low + thresholds[rank]) / 2
     candidate = lowered(thresholds, rank, middle)
     if @message_size(candidate) <= max_size { thresholds = candidate } else { too_low = middle }

@@ -3,7 +3,7 @@
 import sha256
 import ./columns { Stream, Threshold }
 import ./erasure { max_points }
-import ./message { Edition, Fingerprint, Label, fingerprint_bits }
+import ./message { Edition, Fingerprint, Label, fingerprint_bits, max_sections }
 import ./plan { Budget, Job, TooLarge }
 
 // `max_threshold` insists that this section, and so each more urgent one, needs no more messages
@@ -20,6 +20,8 @@ NoSections is Shown {
 }
 
 pub fn encode(label: Label, sections: [Section], budget: Budget) -> Encoded {
+  require sections.size <= max_sections
+
   if sections.is_empty() { fail NoSections {} }
 
   stream = Stream(sections.map(section => section.content))

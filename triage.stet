@@ -3,6 +3,9 @@
 
 pub module
 
+// Anyone can text the receiver, so every index and sum in the package has to be proved safe.
+must only panic explicitly
+
 import ./columns
 import ./erasure
 import ./inbox
@@ -40,5 +43,7 @@ pub type Corrupt = inbox.Corrupt
 // arguments always give the same messages, so a lost one can be made again.
 pub fn encode(label: Label, sections: [Section], budget: Budget) -> Encoded
     fails NoSections | TooLarge {
+  require sections.size <= message.max_sections
+
   sender.encode(label, sections, budget)
 }
