@@ -20,6 +20,12 @@ pub type Stream { pub readonly bytes: List<u8>, pub readonly ends: List<Size> }
 // What one message carries: a byte of each column.
 pub data Slice { index: u8, bytes: List<u8> }
 
+pub spec fn have_distinct_indexes(slices: [Slice]) -> Bool {
+  every at, slice in slices {
+    every earlier in 0..at { slices[earlier].index != slice.index }
+  }
+}
+
 pub fn Stream.new(sections: [[u8]]) -> Stream {
   claim result.ends.size == sections.size
 
@@ -75,11 +81,13 @@ pub fn spread(stream: Stream, thresholds: [Threshold], message_count: PointCount
 }
 
 // Returns a section for each threshold, which may be just the first few of the report's. Returns
-// none if a section claims to be longer than the slices have room for. The slices all have to have
-// different indexes.
+// none if a section claims to be longer than the slices have room for.
 pub fn gather(slices: [Slice], thresholds: [Threshold]) -> List<List<u8>>? {
   proved require thresholds.all(threshold => threshold <= slices.size)
   proved require slices.all(slice => slice.bytes.size == slices[0].bytes.size)
+  proved require have_distinct_indexes(slices)
+
+  claim if result is some(sections) { sections.size == thresholds.size }
 
   var reader = Reader { slices, decoder: Interpolator([0], 1) }, sections = List<List<u8>>()
   for threshold in thresholds { sections.push(try reader.section(threshold)) }

@@ -1,6 +1,6 @@
 // The receiver's side: texts go in as they arrive, and sections come out.
 
-import ./columns { Slice, Stream, Threshold }
+import ./columns { Slice, Stream, Threshold, have_distinct_indexes }
 import ./message { Edition, Message }
 import ./sender
 
@@ -9,6 +9,9 @@ pub type Inbox { held: Map<Edition, List<Slice>> }
   claim every edition, slices in @held {
     every slice in slices { slice.bytes.size == edition.slice_size }
   }
+
+  // No message is held twice.
+  claim every _, slices in @held { have_distinct_indexes(slices) }
 
 pub data Arrival { edition: Edition, is_duplicate: Bool }
 
@@ -37,10 +40,37 @@ Corrupt is Shown {
   fn text(self) -> Text { "the messages don't add up to the report that they describe" }
 }
 
-pub fn Inbox.new() -> Inbox { Inbox { held: Map() } }
+pub fn Inbox.new() -> Inbox {
+  claim every edition: Edition { result.count(edition) == 0 }
+
+  Inbox { held: Map() }
+}
 
 // Keeps a message, and says which edition it belongs to.
 pub fn Inbox.receive(edit self, text: Str) -> Arrival fails Refusal {
+  claim if fails { identical(self, old self) }
+  claim if message.parse(text) is some(arrived) {
+    if (old self).slices(arrived.edition).any(held => held.index == arrived.slice.index) {
+      identical(self, old self)
+        and succeeds == (old self).slices(arrived.edition).has(arrived.slice)
+        and if succeeds { result.is_duplicate and result.edition == arrived.edition }
+    } else {
+      succeeds
+        and not result.is_duplicate
+        and result.edition == arrived.edition
+        and @slices(arrived.edition) == (old self).slices(arrived.edition) + [arrived.slice]
+    }
+  } else {
+    fails :unreadable
+  }
+
+  // A message never adds to another report or revision.
+  claim if succeeds {
+    every other: Edition {
+      other == result.edition or @slices(other) == (old self).slices(other)
+    }
+  }
+
   Message { edition, slice } = message.parse(text) else fail :unreadable
   if @slices(edition).first_where(held => held.index == slice.index) is some(earlier) {
     if earlier != slice { fail :conflict }
@@ -53,6 +83,24 @@ pub fn Inbox.receive(edit self, text: Str) -> Arrival fails Refusal {
 
 // Decodes each section whose threshold has been reached, and lists the others.
 pub fn Inbox.read(self, edition: Edition) -> Reading fails Corrupt {
+  claim if succeeds {
+    result.sections.size + result.pending.size == edition.thresholds.size
+  }
+
+  claim if succeeds {
+    every rank, threshold in edition.thresholds {
+      (rank < result.sections.size) == (threshold <= @count(edition))
+    }
+  }
+
+  claim if succeeds {
+    every at, pending in result.pending {
+      pending.rank == result.sections.size + at
+        and pending.threshold == edition.thresholds[pending.rank]
+        and pending.more_needed == pending.threshold - @count(edition)
+    }
+  }
+
   slices = @slices(edition)
   thresholds = edition.thresholds
   ready = thresholds.find_where(threshold => threshold > slices.size) else thresholds.size
@@ -77,7 +125,14 @@ pub fn Inbox.count(self, edition: Edition) -> Size { @slices(edition).size }
 pub fn Inbox.editions(self) -> List<Edition> { @held.keys() }
 
 // Drops an edition's messages. Any that arrive later are counted afresh.
-pub fn Inbox.forget(edit self, edition: Edition) { @held.retain((other, _) => other != edition) }
+pub fn Inbox.forget(edit self, edition: Edition) {
+  claim @count(edition) == 0
+  claim every other: Edition {
+    other == edition or @slices(other) == (old self).slices(other)
+  }
+
+  @held.retain((other, _) => other != edition)
+}
 
 fn Inbox.slices(self, edition: Edition) -> [Slice] {
   if @held.get(edition) is some(slices) { slices } else { [] }
