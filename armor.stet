@@ -28,8 +28,13 @@ pub fn text_size(byte_count: Int) -> Int {
 }
 
 pub fn write(bytes: [u8]) -> Text {
+  claim result.size == text_size(bytes.size)
+
   var digits = List<Digit>()
-  for group in bytes.chunks(4) {
+  for done in 0..bytes.size.ceil_div(4) {
+    invariant digits.size == min(4 * done, bytes.size) + done
+
+    group = bytes[4 * done..].first_items(4)
     var number = 0
     for byte in group { number = number * 256 + byte }
     append_digits(edit digits, number, group.size + 1)

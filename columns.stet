@@ -58,6 +58,9 @@ pub fn count(ends: [Size], thresholds: [Threshold]) -> Size {
 pub fn spread(stream: Stream, thresholds: [Threshold], message_count: PointCount) -> List<Slice> {
   require thresholds.size == stream.ends.size
 
+  claim result.size == message_count
+  claim every slice in result { slice.bytes.size == count(stream.ends, thresholds) }
+
   points = List.filled_by(max_points, point => u8(point))
   var padded = copy stream.bytes
   padded.grow_by(max_points, 0)
@@ -66,8 +69,19 @@ pub fn spread(stream: Stream, thresholds: [Threshold], message_count: PointCount
   var encoded = List<u8>(), covered = 0
   var encoder = Interpolator([0], message_count)
   for rank, end in stream.ends {
+    invariant covered == count.given(stream.ends, thresholds).after(rank).covered
+    invariant encoded.size
+      == count.given(stream.ends, thresholds).after(rank).columns * message_count
+    invariant encoder.wanted_count == message_count
+
     height = thresholds[rank]
-    while covered < end {
+    spec covered_before = covered
+    spec size_before = encoded.size
+    for done in 0..max(end - covered, 0).ceil_div(height) {
+      invariant covered == covered_before + done * height
+      invariant encoded.size == size_before + done * message_count
+      invariant encoder.wanted_count == message_count
+
       if encoder.known_count != height { encoder = Interpolator(points[..height], message_count) }
       encoder.append(padded[covered..covered + height], edit encoded)
       covered += height

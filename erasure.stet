@@ -25,6 +25,8 @@ pub type Interpolator {
 pub fn Interpolator.new(known: [u8], wanted_count: PointCount) -> Interpolator {
   require 1 <= known.size <= max_points
 
+  claim result.known_count == known.size and result.wanted_count == wanted_count
+
   // In Lagrange's formula, the weight of known point p at another point x is
   //   distances(x) / ((x - p) * distances(p))
   // which takes only sums and differences of logarithms.
@@ -54,7 +56,11 @@ pub fn Interpolator.new(known: [u8], wanted_count: PointCount) -> Interpolator {
 pub fn Interpolator.append(self, values: [u8], edit output: List<u8>) {
   require values.size == @known_count
 
+  claim output.size == old output.size + @wanted_count
+
   for block in 0..@wanted_count.ceil_div(lane_count) {
+    invariant output.size == old output.size + min(block * lane_count, @wanted_count)
+
     sum = field.weighted_sum(@rows[block * @known_count..(block + 1) * @known_count], values)
     output.extend(sum.first_items(@wanted_count - block * lane_count))
   }

@@ -73,7 +73,11 @@ pub fn header_size(label: Label, message_count: PointCount, thresholds: [Thresho
   size.ceil_div(8)
 }
 
+fn Edition.header_size(self) -> Size { header_size(@label, @message_count, @thresholds) }
+
 pub fn write(edition: Edition, slice: Slice) -> Text {
+  claim result.size == armor.text_size(edition.header_size() + slice.bytes.size)
+
   var writer = bits.Writer.new()
   each_number(edition.label, edition.message_count, edition.thresholds, number => {
     writer.unary(u32(extra_bits(number)))
@@ -82,7 +86,11 @@ pub fn write(edition: Edition, slice: Slice) -> Text {
 
   writer.put(slice.index, index_bits(edition.message_count))
   writer.put(edition.fingerprint, fingerprint_bits)
-  armor.write(writer.finish() + slice.bytes)
+  header = writer.finish()
+
+  // The budget depends on this, and a Writer claims nothing about how much it writes.
+  if header.size != edition.header_size() { panic("the header's size was miscounted") }
+  armor.write(header + slice.bytes)
 }
 
 // Returns none if the text is damaged, or isn't one of these messages. Whitespace around it is

@@ -30,6 +30,10 @@ pub spec fn Job.is_plan(self, thresholds: [Threshold]) -> Bool {
   thresholds.size == @ends.size and are_ranked(thresholds, @budget.messages)
 }
 
+pub spec fn none_above(thresholds: [Threshold], limits: [Threshold]) -> Bool {
+  thresholds.size == limits.size and every rank, limit in limits { thresholds[rank] <= limit }
+}
+
 // Returns the characters in each message.
 pub fn Job.message_size(self, thresholds: [Threshold]) -> Int {
   proved require @is_plan(thresholds)
@@ -42,7 +46,12 @@ pub fn Job.message_size(self, thresholds: [Threshold]) -> Int {
 pub fn Job.choose(self, limits: [Threshold]) -> List<Threshold> fails TooLarge {
   require limits.size == @ends.size, 1 <= limits.size <= max_sections
 
-  claim if succeeds { @is_plan(result) }
+  claim if succeeds {
+    @is_plan(result) and @message_size(result) <= @budget.characters
+  }
+
+  claim if succeeds { none_above(result, limits) }
+  claim fails == (@message_size(highest_allowed(limits, @budget.messages)) > @budget.characters)
 
   var thresholds = highest_allowed(limits, @budget.messages)
   characters_needed = @message_size(thresholds)
@@ -63,13 +72,13 @@ pub fn Job.choose(self, limits: [Threshold]) -> List<Threshold> fails TooLarge {
 fn highest_allowed(limits: [Threshold], message_count: PointCount) -> List<Threshold> {
   require 1 <= limits.size <= max_sections
 
-  claim result.size == limits.size and are_ranked(result, message_count)
+  claim are_ranked(result, message_count) and none_above(result, limits)
 
   var thresholds = copy limits, lowest = message_count
   for rank in reverse 0..limits.size {
     invariant thresholds.size == limits.size and lowest <= message_count
     invariant every at in rank..limits.size {
-      lowest <= thresholds[at] <= message_count
+      lowest <= thresholds[at] <= min(message_count, limits[at])
         and every earlier in rank..at { thresholds[earlier] <= thresholds[at] }
     }
 
@@ -92,7 +101,8 @@ fn Job.strengthen(self, edit thresholds: List<Threshold>, rank: Size, max_size: 
   require rank < thresholds.size
   proved require @is_plan(thresholds)
 
-  claim @is_plan(thresholds)
+  claim @is_plan(thresholds) and none_above(thresholds, old thresholds)
+  claim @message_size(thresholds) <= max(max_size, @message_size(old thresholds))
 
   var too_low = 0
   while too_low + 1 < thresholds[rank] {

@@ -45,5 +45,23 @@ pub fn encode(label: Label, sections: [Section], budget: Budget) -> Encoded
     fails NoSections | TooLarge {
   require sections.size <= message.max_sections
 
+  claim if succeeds {
+    result.edition.label == label and result.edition.thresholds.size == sections.size
+  }
+
+  // A more urgent section never needs more messages than a less urgent one, or than its limit.
+  claim if succeeds {
+    every rank, threshold in result.edition.thresholds {
+      threshold <= min(budget.messages, sections[rank].max_threshold)
+        and every urgent in 0..rank { result.edition.thresholds[urgent] <= threshold }
+    }
+  }
+
+  // The budget is never exceeded.
+  claim if succeeds {
+    result.messages.size == budget.messages
+      and every text in result.messages { text.size <= budget.characters }
+  }
+
   sender.encode(label, sections, budget)
 }
