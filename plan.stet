@@ -76,7 +76,6 @@ fn highest_allowed(limits: [Threshold], message_count: PointCount) -> List<Thres
 
   var thresholds = copy limits, lowest = message_count
   for rank in reverse 0..limits.size {
-    invariant thresholds.size == limits.size and lowest <= message_count
     invariant every at in rank..limits.size {
       lowest <= thresholds[at] <= min(message_count, limits[at])
         and every earlier in rank..at { thresholds[earlier] <= thresholds[at] }
