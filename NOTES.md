@@ -20,3 +20,17 @@
 5. I never pay for more messages, or longer ones, than my budget allows.
 6. Every section is either in my hands or listed as pending.
 7. No text that arrives can crash the receiver, and one that's refused changes nothing.
+
+## Other rules
+- The whole budget is used. A short report is still sent in every message that the budget gives, and
+  the spare characters buy lower thresholds.
+- A section's `max_threshold` also holds for all the more urgent sections.
+- A report is over budget if it doesn't fit with each threshold as high as it's allowed to be.
+- A section is released at its threshold and no sooner, even if its bytes could be worked out from
+  fewer messages.
+- The same report sent with another budget may be another edition, whose messages don't add to the
+  first one's. To replace a lost message, encode again with the same arguments.
+- A newer revision doesn't displace an older one. Both are kept until the receiver forgets one.
+- Whitespace around a text is ignored.
+- When two copies of a message disagree, the first is kept. If that makes the edition corrupt, the
+  receiver has to forget it and receive its messages again.

@@ -1,3 +1,105 @@
 # triage
-Spreads a report across text messages, so that any few of them yield the urgent totals and more
-reveal the detail.
+A Stet package that spreads a report across text messages, so that any few of them yield the urgent
+totals and more reveal the detail.
+
+You give it the report's sections, most urgent first, and a budget. It gives each section a
+*threshold*, and puts a slice of every section in every message. Any messages will do to reach a
+threshold, in any order. The receiver gets the sections that it has enough messages for, and a list
+of those still pending.
+
+## Using it
+In your project, run `stet add DIR health/triage`, where DIR is this folder. Then:
+
+```stet
+import health/triage { Budget, Inbox, Label, Section }
+
+fn main() {
+  sections = [
+    Section { content: "cholera 3" },
+    Section { content: "ORS 1200, zinc 340, amoxicillin 75" },
+  ]
+
+  label = Label { report: 41, revision: 2 }
+  sent = triage.encode(label, sections, Budget { messages: 4, characters: 32 })
+  Console.print("thresholds: {sent.edition.thresholds}")
+
+  // Only two of the four messages get through.
+  var inbox = Inbox()
+  _ = inbox.receive(sent.messages[3])
+  arrival = inbox.receive(sent.messages[1])
+
+  reading = inbox.read(arrival.edition)
+  for section in reading.sections { Console.print(section.utf8_lossy()) }
+  for pending in reading.pending {
+    Console.print("section {pending.rank} needs {pending.more_needed} more")
+  }
+}
+```
+
+```
+thresholds: [2, 3]
+cholera 3
+section 1 needs 1 more
+```
+
+[demo/main.stet](demo/main.stet) follows a longer report through losses, a duplicate and a stray
+text. To build it, run `stet build demo/main.stet -o out/demo`.
+
+| Call | What it does | How it can fail |
+|-|-|-|
+| `encode(label, sections, budget)` | Returns the messages, and their edition | `NoSections`, or `TooLarge`, which says how many characters would do |
+| `inbox.receive(text)` | Keeps a message, and gives its edition and whether it's a duplicate | `:unreadable` if it's damaged or unrelated, or `:conflict` if it contradicts an earlier copy |
+| `inbox.read(edition)` | Returns the recovered sections and the pending ones | `Corrupt` if the messages don't add up |
+| `inbox.editions()`, `inbox.count(edition)` | Say what has arrived | |
+| `inbox.forget(edition)` | Drops an edition's messages | |
+
+- A section is any bytes. To insist on a strength, give it a `max_threshold`.
+- A budget is 1 to 256 messages, of 160 characters unless you say otherwise.
+- An *edition* is one encoding of a report: its label, thresholds, sizes and a 24-bit fingerprint of
+  its content. Only messages of the same edition are combined. Give each correction a new revision
+  number, since the fingerprint alone misses one change in 16 million.
+- Keep an inbox for each sender. It lives in memory, so to survive a restart, save the texts and
+  receive them again.
+- Messages are neither secret nor signed.
+
+## What it costs
+The code is Reed-Solomon, and messages use 85 characters that each cost one in an SMS, so 160 of
+them hold 126 bytes. For four sections in twelve messages, the header and check digits take 14
+characters of each. Only the end of the whole report is padded, by less than a byte per message.
+The format is described at the top of [columns.stet](columns.stet), [message.stet](message.stet)
+and [armor.stet](armor.stet), and the choice of thresholds in [plan.stet](plan.stet).
+
+| Report, as timed by [test/largest.stet](test/largest.stet) | Encode | Decode |
+|-|-|-|
+| 4 sections in 12 messages | 0.03 ms | 0.02 ms |
+| 30 KB, which fills 256 messages | 0.5 ms | 0.4 ms |
+| 700 sections in 256 messages | 40 ms | 1 ms |
+| 5 MB in 256 messages of 39,015 characters | 95 ms | 80 ms |
+
+The time to choose thresholds grows with the square of the number of sections.
+
+## What's proved, and what's tested
+**Proved, for every input:**
+- A more urgent section never has a higher threshold than a less urgent one, and no threshold is
+  above its section's `max_threshold` or the number of messages.
+- A report is sent in just as many messages as its budget gives, and none is longer than it allows.
+  This relies on each header being the size that was planned, which is checked on every call.
+- A reading has just the sections whose thresholds have been reached, and lists each of the others
+  with the number of messages that it still needs.
+- A message counts once, however often it arrives, and a text that's refused changes nothing.
+- A message makes no difference to what's read of an edition with another label.
+- No text can make the receiver overflow, index out of range or loop forever.
+
+**Only tested:**
+- That the sections come back exactly, and that undamaged messages are never refused or called
+  corrupt. The tests try every set of a report's messages, for budgets of up to 10, and random
+  reports of up to 256 messages. They compare the arithmetic with a plain version, and a whole
+  report with messages that a separate program worked out.
+- That a message is parsed to the label and thresholds that it was sent with. So the rule that
+  revisions never mix is also tested end to end, with losses, repeats and damage.
+- That the spare room is shared out well, and that a report that only just fits isn't refused.
+- That the check digits catch any one wrong character, and any swap of two neighbors.
+
+**Checked at run time:** other damage gets past the check digits about once in 7,219 times. The
+fingerprint then makes `read` fail, but only once every section has been recovered, so until then
+an urgent section could be wrong.
