@@ -90,6 +90,40 @@ test "damage that gets past the check digits is caught once the report is comple
   expect inbox.read(sent.edition) fails Corrupt {}
 }
 
+test "that damage is caught though a message was lost" {
+  sent = sample()
+  var texts = copy sent.messages
+  texts.remove(each(0..4))
+  damaged = each(0..3)
+
+  // The last column ends in padding, which the next test covers.
+  column = each(0..sent.edition.slice_size - 1)
+  texts[damaged] = forged(texts[damaged], column)
+
+  // The totals take five columns, which are decoded from just the first two messages to arrive.
+  if column < 5 and damaged == 2 {
+    expect inbox_of(texts).texts(sent.edition) == [totals, stock]
+  } else {
+    expect inbox_of(texts).read(sent.edition) fails Corrupt {}
+  }
+}
+
+test "damage to the last column is caught, unless it only changes the padding" {
+  sent = sample()
+  lost = each(0..4)
+  damaged = (lost + each(1..4)) % 4
+  var texts = copy sent.messages
+  texts[damaged] = forged(texts[damaged], sent.edition.slice_size - 1)
+  texts.remove(lost)
+
+  // Messages 0 and 1 have the report's last two bytes as they are, and message 2 has the padding.
+  if lost >= 2 and damaged >= 2 {
+    expect inbox_of(texts).texts(sent.edition) == [totals, stock]
+  } else {
+    expect inbox_of(texts).read(sent.edition) fails Corrupt {}
+  }
+}
+
 test "an edition can be forgotten, and received again" {
   sent = sample()
   others =

@@ -23,6 +23,7 @@ fn encoded(revision: u32, contents: [List<u8>], messages: MessageCount, spare: S
 fn expect_reading(inbox: Inbox, sent: Encoded, contents: [List<u8>], arrived: Size) {
   reading = inbox.read(sent.edition)
   expect inbox.count(sent.edition) == arrived
+  expect inbox.editions().count(edition => edition == sent.edition) == min(arrived, 1)
   expect reading.sections.size + reading.pending.size == contents.size
   for rank, threshold in sent.edition.thresholds {
     if arrived >= threshold {
@@ -72,6 +73,17 @@ test "any report is recovered at each threshold, and not before" (
   }
 
   expect_reading(inbox, sent, contents, messages)
+}
+
+test "an edition of any size is listed from its first message, in order of arrival" {
+  var inbox = Inbox(), expected = List<triage.Edition>()
+  for messages in reverse 1..=256 {
+    sent = encoded(0, [[1, 2, 3]], messages, 0)
+    _ = inbox.receive(sent.messages[messages - 1])
+    expected.push(sent.edition)
+  }
+
+  expect inbox.editions() == expected
 }
 
 // The sender forgot to give the last one a new revision number.
