@@ -10,6 +10,8 @@ pub type Inbox { held: Map<Edition, List<Slice>> }
     every slice in slices { slice.bytes.size == edition.slice_size }
   }
 
+  claim every _, slices in @held { not slices.is_empty() }
+
   // No message is held twice.
   claim every _, slices in @held { have_distinct_indexes(slices) }
 
@@ -122,7 +124,12 @@ pub fn Inbox.read(self, edition: Edition) -> Reading fails Corrupt {
 pub fn Inbox.count(self, edition: Edition) -> Size { @slices(edition).size }
 
 // Returns the editions of which any message is held, in the order that they first arrived.
-pub fn Inbox.editions(self) -> List<Edition> { @held.keys() }
+pub fn Inbox.editions(self) -> List<Edition> {
+  claim every edition: Edition { result.has(edition) == (@count(edition) > 0) }
+  claim result.all_distinct(edition => edition)
+
+  @held.keys()
+}
 
 // Drops an edition's messages. Any that arrive later are counted afresh.
 pub fn Inbox.forget(edit self, edition: Edition) {

@@ -35,5 +35,13 @@ pub fn encode(label: Label, sections: [Section], budget: Budget) -> Encoded {
 
 // Tells apart two reports that were given the same label by mistake.
 pub fn fingerprint(stream: Stream) -> Fingerprint {
+  // It covers the whole stream.
+  claim result == fingerprint_of(stream.bytes)
+
   Int(sha256.sha256(stream.bytes).load_be32(0) >> (32 - fingerprint_bits))
+}
+
+pub spec fn fingerprint_of(bytes: [u8]) -> Int {
+  digest = sha256.sha256_of(bytes)
+  digest[0] * 65_536 + digest[1] * 256 + digest[2]
 }
