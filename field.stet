@@ -1,6 +1,8 @@
 // Arithmetic on bytes as the field GF(256), modulo x^8 + x^4 + x^3 + x^2 + 1. Adding and
 // subtracting are both `^`.
 
+part proofs/field
+
 // There are 255 bytes other than 0, and each is a power of 2, so exponents repeat with this period.
 pub const period = 255
 
@@ -17,18 +19,68 @@ const logs: [u8; 256] = log_table()
 const half_products: [HalfProducts; 256] = half_product_table()
 
 // Returns 2 to the given power.
-pub fn power(exponent: Size) -> u8 { powers[exponent % period] }
+pub fn power(exponent: Size) -> u8 {
+  claim result == two_to(exponent)
+
+  powers[exponent % period]
+}
 
 // Returns the power of 2 that gives this byte. No power gives 0, and for that it returns 0, so that
 // a sum of logarithms leaves out a factor of 0.
-pub fn log(byte: u8) -> u8 { logs[byte] }
+pub fn log(byte: u8) -> u8 {
+  claim result == log_of(byte)
+
+  logs[byte]
+}
+
+pub spec fn times(a: u8, b: u8) -> u8 {
+  opaque
+  if a == 0 or b == 0 { 0 } else { two_to(log_of(a) + log_of(b)) }
+}
+
+// The exponent may be negative.
+pub spec fn two_to(exponent: Int) -> u8 {
+  opaque
+  powers[exponent.floor_mod(period)]
+}
+
+pub spec fn log_of(byte: u8) -> Int {
+  opaque
+
+  claim 0 <= result <= period
+
+  logs[byte]
+}
+
+// Multiplies the first `count` items of one list by those of the other, and adds up the results.
+pub spec fn dot(a: [u8], b: [u8], count: Int) -> u8 {
+  require count <= a.size, count <= b.size
+
+  if count <= 0 { 0 } else { dot(a, b, count - 1) ^ times(a[count - 1], b[count - 1]) }
+}
+
+pub spec fn lane_of(rows: [Lanes], lane: Int) -> [u8] {
+  require 0 <= lane < lane_count
+
+  rows.map(row => row[lane])
+}
 
 // Multiplies each row by its weight, and adds up the results lane by lane.
 pub simd fn weighted_sum(rows: [Lanes], weights: [u8]) -> Lanes {
   require rows.size == weights.size
 
+  claim every lane in 0..lane_count {
+    result[lane] == dot(weights, lane_of(rows, lane), weights.size)
+  }
+
   var sum = [u8(0); lane_count]
   for at, weight in weights {
+    invariant every lane in 0..lane_count { sum[lane] == dot(weights, lane_of(rows, lane), at) }
+
+    prove every byte: u8 { by_halves(weight, byte) == times(weight, byte) } by {
+      halves_multiply(weight, byte)
+    }
+
     // Tables of 16 bytes are read by vector shuffles.
     HalfProducts { low, high } = half_products[weight]
     row = rows[at]
