@@ -4,12 +4,48 @@
 // i carries that polynomial's value at i, and its values at any k points determine all the others.
 // So encoding and decoding are the same job: from the values at some points, find those at others.
 
-import ./field { Lanes, lane_count, period }
+part proofs/erasure
+
+import ./field { Lanes, dot, inverse, lane_count, period, times }
 
 // The field has no more points than this, and each message needs its own.
 pub const max_points = 256
 
 pub type PointCount = Int where 1 <= it <= max_points
+
+// The byte that message `index` carries for some data.
+pub spec fn coded(data: [u8], index: u8) -> u8 {
+  opaque
+  lagrange(first_points(data.size), data, index)
+}
+
+pub spec fn first_points(count: Int) -> [u8] {
+  range_list(0, min(count, max_points)).map(point => u8(point))
+}
+
+pub spec fn are_distinct(points: [u8]) -> Bool { points.all_distinct(point => point) }
+
+// Lagrange's formula, for the value at x of the polynomial that has these values at these points.
+pub spec fn lagrange(known: [u8], values: [u8], x: u8) -> u8 {
+  opaque
+  dot(values, weights(known, x), min(known.size, values.size))
+}
+
+spec fn weights(known: [u8], x: u8) -> [u8] { known.map(point => weight(known, point, x)) }
+
+spec fn weight(known: [u8], point: u8, x: u8) -> u8 {
+  opaque
+  times(inverse(distances(known, point, point)), distances(known, point, x))
+}
+
+// The product of x's distances from all the known points but one.
+spec fn distances(known: [u8], skipped: u8, x: u8) -> u8 {
+  claim (result == 0) == (x != skipped and known.has(x))
+
+  last = known.last() else return 1
+  others = distances(known[..known.size - 1], skipped, x)
+  if last == skipped { others } else { times(x ^ last, others) }
+}
 
 // Finds a polynomial's values at 0, 1, 2… from its values at some known points.
 pub type Interpolator {

@@ -38,6 +38,8 @@ pub spec fn times(a: u8, b: u8) -> u8 {
   if a == 0 or b == 0 { 0 } else { two_to(log_of(a) + log_of(b)) }
 }
 
+pub spec fn inverse(byte: u8) -> u8 { two_to(-log_of(byte)) }
+
 // The exponent may be negative.
 pub spec fn two_to(exponent: Int) -> u8 {
   opaque

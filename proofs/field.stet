@@ -98,6 +98,16 @@ pub proof fn times_one(a: u8) {
   commutes(a, 1)
 }
 
+pub proof fn inverse_cancels(a: u8) {
+  require a != 0
+
+  claim times(inverse(a), a) == 1
+
+  power_of_log(a)
+  first_power()
+  exponents_add(-log_of(a), log_of(a))
+}
+
 pub proof fn associates(a: u8, b: u8, c: u8) {
   claim times(times(a, b), c) == times(a, times(b, c))
 
