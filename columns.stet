@@ -118,6 +118,7 @@ type Reader {
   offset: Size = 0,
 }
   claim every slice in @slices { slice.bytes.size == @slices[0].bytes.size }
+  claim have_distinct_indexes(@slices)
 
 fn Reader.section(edit self, height: Threshold) -> List<u8>? {
   require height <= @slices.size

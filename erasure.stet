@@ -6,7 +6,7 @@
 
 part proofs/erasure
 
-import ./field { Lanes, dot, inverse, lane_count, period, times }
+import ./field { Lanes, dot, inverse, lane_count, log_of, period, times, two_to }
 
 // The field has no more points than this, and each message needs its own.
 pub const max_points = 256
@@ -49,6 +49,7 @@ spec fn distances(known: [u8], skipped: u8, x: u8) -> u8 {
 
 // Finds a polynomial's values at 0, 1, 2… from its values at some known points.
 pub type Interpolator {
+  pub readonly known: ProofOnly<List<u8>>,
   pub readonly known_count: PointCount,
   pub readonly wanted_count: PointCount,
 
@@ -56,36 +57,69 @@ pub type Interpolator {
   // each known point.
   rows: List<Lanes>,
 } where rows.size == wanted_count.ceil_div(lane_count) * known_count
+  claim @known.size == @known_count and has_weights(@rows, @known, @wanted_count)
 
-// The known points all have to differ.
+// Whether the rows have been filled in for the first `count` wanted points.
+spec fn has_weights(rows: [Lanes], known: [u8], count: Int) -> Bool {
+  opaque
+  count <= max_points and every wanted in 0..count {
+    every at, point in known {
+      stored(rows, known.size, wanted, at) == weight(known, point, u8(wanted))
+    }
+  }
+}
+
+// What the rows have for one wanted point and one known point.
+spec fn stored(rows: [Lanes], known_count: Int, wanted: Int, at: Int) -> u8 {
+  row = rows.get(wanted / lane_count * known_count + at) else return 0
+  row[wanted.floor_mod(lane_count)]
+}
+
 pub fn Interpolator.new(known: [u8], wanted_count: PointCount) -> Interpolator {
   require 1 <= known.size <= max_points
+  proved require are_distinct(known)
 
   claim result.known_count == known.size and result.wanted_count == wanted_count
+  claim result.known == known
 
   // In Lagrange's formula, the weight of known point p at another point x is
   //   distances(x) / ((x - p) * distances(p))
   // which takes only sums and differences of logarithms.
   var divisors = [u8(0); max_points]
-  for at, point in known { divisors[at] = log_distances(known, point) }
+  for at, point in known {
+    invariant every i in 0..at { two_to(divisors[i]) == distances(known, known[i], known[i]) }
+
+    divisors[at] = log_distances(known, point)
+  }
 
   var rows = List.filled(wanted_count.ceil_div(lane_count) * known.size, [u8(0); lane_count])
   for wanted in 0..wanted_count {
+    invariant is_filled_to(rows, known, wanted, 0)
+
     first_row = wanted / lane_count * known.size
     lane = wanted % lane_count
     if known.find(u8(wanted)) is some(at) {
+      spec before = rows
       rows[first_row + at][lane] = 1
+      proof fills_known_point(before, rows, known, wanted, at)
       continue
     }
 
     dividend = Int(log_distances(known, u8(wanted))) + 2 * period
     for at, point in known {
+      invariant is_filled_to(rows, known, wanted, at)
+
+      spec before = rows
       rows[first_row + at][lane] =
         field.power(dividend - field.log(u8(wanted) ^ point) - divisors[at])
+      proof weight_by_logs(known, point, u8(wanted), dividend - 2 * period, divisors[at])
+      proof fills_one_weight(before, rows, known, wanted, at)
     }
+
+    proof finishes_point(rows, known, wanted)
   }
 
-  Interpolator { known_count: known.size, wanted_count, rows }
+  Interpolator { known: proof_only(known), known_count: known.size, wanted_count, rows }
 }
 
 // Appends the wanted values, given the value at each known point.
@@ -93,11 +127,26 @@ pub fn Interpolator.append(self, values: [u8], edit output: List<u8>) {
   require values.size == @known_count
 
   claim output.size == old output.size + @wanted_count
+  claim output[..old output.size] == old output
+  claim every wanted in 0..@wanted_count {
+    output[old output.size + wanted] == lagrange(@known, values, u8(wanted))
+  }
 
   for block in 0..@wanted_count.ceil_div(lane_count) {
     invariant output.size == old output.size + min(block * lane_count, @wanted_count)
+    invariant output[..old output.size] == old output
+    invariant every wanted in 0..min(block * lane_count, @wanted_count) {
+      output[old output.size + wanted] == lagrange(@known, values, u8(wanted))
+    }
 
     sum = field.weighted_sum(@rows[block * @known_count..(block + 1) * @known_count], values)
+    prove every wanted in block * lane_count..min((block + 1) * lane_count, @wanted_count) {
+      sum[wanted - block * lane_count] == lagrange(@known, values, u8(wanted))
+    } by {
+      lane_has_weights(@rows, @known, @wanted_count, block, wanted)
+      unfold lagrange(@known, values, u8(wanted))
+    }
+
     output.extend(sum.first_items(@wanted_count - block * lane_count))
   }
 }
@@ -105,6 +154,11 @@ pub fn Interpolator.append(self, values: [u8], edit output: List<u8>) {
 // The logarithm of the product of a point's distances from all the known points but itself.
 fn log_distances(known: [u8], point: u8) -> u8 {
   require known.size <= max_points
+
+  claim two_to(result) == distances(known, point, point) by {
+    distances_by_logs(known, point)
+    field.powers_repeat(result, known.sum(other => log_of(point ^ other)))
+  }
 
   u8(known.sum(other => Int(field.log(point ^ other))) % period)
 }

@@ -5,6 +5,8 @@ part of erasure
 
 import ./polynomial { plus_multiple, value_at }
 
+// ## The formula
+
 // The polynomial whose values are `distances`.
 spec fn with_roots(known: [u8], skipped: u8) -> [u8] {
   claim result.size <= known.size + if known.has(skipped) { 0 } else { 1 }
@@ -117,4 +119,141 @@ pub proof fn any_points_recover(data: [u8], known: [u8], values: [u8], at: Int) 
   passes_through(points, data, at)
   is_polynomial(points, data, u8(at))
   is_polynomial(known, values, u8(at))
+}
+
+// ## The logarithms
+
+proof fn distances_by_logs(known: [u8], x: u8) {
+  decreases known.size
+
+  claim distances(known, x, x) == two_to(known.sum(other => log_of(x ^ other)))
+
+  field.first_power()
+  if known.is_empty() { return }
+  last = known[known.size - 1]
+  others = known[..known.size - 1]
+  distances_by_logs(others, x)
+  field.power_of_log(x ^ last)
+  field.times_one(distances(others, x, x))
+  field.exponents_add(log_of(x ^ last), others.sum(other => log_of(x ^ other)))
+}
+
+proof fn one_distance_splits_off(known: [u8], point: u8, x: u8) {
+  require are_distinct(known), not known.has(x)
+  decreases known.size
+
+  spec rest = distances(known, point, x)
+  claim distances(known, x, x) == if known.has(point) { times(x ^ point, rest) } else { rest }
+
+  if known.is_empty() { return }
+  others = known[..known.size - 1]
+  one_distance_splits_off(others, point, x)
+  polynomial.factors_swap(x ^ point, x ^ known[known.size - 1], distances(others, point, x))
+}
+
+proof fn weight_by_logs(known: [u8], point: u8, x: u8, dividend: Int, divisor: Int) {
+  require are_distinct(known), known.has(point), not known.has(x)
+  require two_to(dividend) == distances(known, x, x)
+  require two_to(divisor) == distances(known, point, point)
+
+  claim weight(known, point, x) == two_to(dividend + 2 * period - log_of(x ^ point) - divisor)
+
+  one_distance_splits_off(known, point, x)
+  field.power_of_log(x ^ point)
+  field.exponents_subtract(dividend, log_of(x ^ point), distances(known, point, x))
+  field.inverse_of_power(divisor)
+  field.exponents_add(-divisor, dividend - log_of(x ^ point))
+  exponent = dividend - log_of(x ^ point) - divisor
+  field.powers_repeat(exponent, exponent + 2 * period)
+  unfold weight(known, point, x)
+}
+
+// ## The table of weights
+
+// Whether the rows have all the weights that come before this one, and zeros for the rest.
+spec fn is_filled_to(rows: [Lanes], known: [u8], wanted: Int, at: Int) -> Bool {
+  opaque
+  every x in 0..max_points {
+    every i, point in known {
+      stored(rows, known.size, x, i)
+        == if x < wanted or (x == wanted and i < at) { weight(known, point, u8(x)) } else { 0 }
+    }
+  }
+}
+
+// Whether `after` is `before` with one entry set to `value`.
+spec fn is_write(before: [Lanes], after: [Lanes], row: Int, lane: Int, value: u8) -> Bool {
+  0 <= row < before.size and after.size == before.size and every r in 0..before.size {
+    every l in 0..lane_count {
+      after[r][l] == if r == row and l == lane { value } else { before[r][l] }
+    }
+  }
+}
+
+// No two weights share a place.
+proof fn write_is_stored(
+  before: [Lanes],
+  after: [Lanes],
+  size: Int,
+  wanted: Int,
+  at: Int,
+  value: u8,
+) {
+  require 0 <= wanted, 0 <= at < size
+  require is_write(before, after, wanted / lane_count * size + at, wanted % lane_count, value)
+
+  claim every x in 0..max_points {
+    every i in 0..size {
+      stored(after, size, x, i)
+        == if x == wanted and i == at { value } else { stored(before, size, x, i) }
+    }
+  }
+}
+
+proof fn fills_one_weight(before: [Lanes], after: [Lanes], known: [u8], wanted: Int, at: Int) {
+  require 0 <= wanted < max_points, 0 <= at < known.size, is_filled_to(before, known, wanted, at)
+  require is_write(
+    before,
+    after,
+    wanted / lane_count * known.size + at,
+    wanted % lane_count,
+    weight(known, known[at], u8(wanted)),
+  )
+
+  claim is_filled_to(after, known, wanted, at + 1)
+
+  write_is_stored(before, after, known.size, wanted, at, weight(known, known[at], u8(wanted)))
+}
+
+proof fn finishes_point(rows: [Lanes], known: [u8], wanted: Int) {
+  require is_filled_to(rows, known, wanted, known.size)
+
+  claim is_filled_to(rows, known, wanted + 1, 0)
+}
+
+proof fn fills_known_point(before: [Lanes], after: [Lanes], known: [u8], wanted: Int, at: Int) {
+  require are_distinct(known), 0 <= at < known.size, known[at] == wanted
+  require is_filled_to(before, known, wanted, 0)
+  require is_write(before, after, wanted / lane_count * known.size + at, wanted % lane_count, 1)
+
+  claim is_filled_to(after, known, wanted + 1, 0)
+
+  write_is_stored(before, after, known.size, wanted, at, 1)
+  prove every i, point in known {
+    weight(known, point, u8(wanted)) == if i == at { 1 } else { 0 }
+  } by {
+    weight_at_known(known, point, u8(wanted))
+  }
+}
+
+proof fn lane_has_weights(rows: [Lanes], known: [u8], count: Int, block: Int, wanted: Int) {
+  require has_weights(rows, known, count), 0 <= wanted < count <= max_points
+  require block == wanted / lane_count, (block + 1) * known.size <= rows.size
+
+  claim field.lane_of(rows[block * known.size..(block + 1) * known.size], wanted % lane_count)
+    == weights(known, u8(wanted))
+
+  prove every at, point in known {
+    stored(rows, known.size, wanted, at) == weight(known, point, u8(wanted))
+  }
 }

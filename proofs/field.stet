@@ -119,6 +119,25 @@ pub proof fn associates(a: u8, b: u8, c: u8) {
   unfold times(b, c)
 }
 
+pub proof fn inverse_of_power(exponent: Int) {
+  claim inverse(two_to(exponent)) == two_to(-exponent)
+
+  log_of_power(exponent)
+  powers_repeat(-exponent.floor_mod(period), -exponent)
+}
+
+pub proof fn exponents_subtract(m: Int, n: Int, quotient: u8) {
+  require two_to(m) == times(two_to(n), quotient)
+
+  claim quotient == two_to(m - n)
+
+  associates(two_to(-n), two_to(n), quotient)
+  exponents_add(-n, n)
+  exponents_add(-n, m)
+  first_power()
+  times_one(quotient)
+}
+
 pub proof fn distributes(a: u8, b: u8, c: u8) {
   claim times(a, b ^ c) == times(a, b) ^ times(a, c)
   claim times(b ^ c, a) == times(b, a) ^ times(c, a)
