@@ -7,15 +7,23 @@
 // Where a section ends partway down a column, the next one fills the rest. That can't hold up
 // either of them, since thresholds never fall. So only the very last column is padded.
 
+part spec/columns, proofs/columns
+
 import leb128
-import ./erasure { Interpolator, PointCount, max_points }
+import ./erasure { Interpolator, PointCount, coded, first_points, max_points }
 
 // How many messages it takes to recover a section.
 pub type Threshold = PointCount
 
 // A report's sections, joined. `ends` has the offset at which each one ends.
-pub type Stream { pub readonly bytes: List<u8>, pub readonly ends: List<Size> }
+pub type Stream {
+  pub readonly bytes: List<u8>,
+  pub readonly ends: List<Size>,
+  pub readonly sections: ProofOnly<List<List<u8>>>,
+}
   claim every end in @ends { end <= @bytes.size }
+  claim @bytes == joined(@sections) and @ends.size == @sections.size
+  claim every rank, end in @ends { end == start_of(@sections, rank + 1) }
 
 // What one message carries: a byte of each column.
 pub data Slice { index: u8, bytes: List<u8> }
@@ -27,16 +35,20 @@ pub spec fn have_distinct_indexes(slices: [Slice]) -> Bool {
 }
 
 pub fn Stream.new(sections: [[u8]]) -> Stream {
-  claim result.ends.size == sections.size
+  claim result.ends.size == sections.size and result.sections == sections
 
   var bytes = List<u8>(), ends = List<Size>()
-  for section in sections {
+  for done, section in sections {
+    invariant bytes == joined(sections[..done]) and ends.size == done
+    invariant every rank, end in ends { end == start_of(sections, rank + 1) and end <= bytes.size }
+
     leb128.put(edit bytes, u64(section.size))
     bytes.extend(section)
     ends.push(bytes.size)
+    proof joins_next(sections, done)
   }
 
-  Stream { bytes, ends }
+  Stream { bytes, ends, sections: proof_only(sections) }
 }
 
 // Returns the number of columns, which is the size of each slice.
@@ -61,37 +73,67 @@ pub fn spread(stream: Stream, thresholds: [Threshold], message_count: PointCount
   claim result.size == message_count
   claim every slice in result { slice.bytes.size == count(stream.ends, thresholds) }
 
+  spec report = Report { sections: stream.sections, thresholds }
+  claim every index, slice in result { slice.index == index and report.has_slice(slice) }
+
   points = List.filled_by(max_points, point => u8(point))
   var padded = copy stream.bytes
   padded.grow_by(max_points, 0)
+  prove padded == report.padded(0, stream.bytes.size + max_points)
 
   // This gets the first column's byte for each message, then the second column's, and so on.
   var encoded = List<u8>(), covered = 0
   var encoder = Interpolator([0], message_count)
+  spec var columns = 0
   for rank, end in stream.ends {
     invariant covered == count.given(stream.ends, thresholds).after(rank).covered
-    invariant encoded.size
-      == count.given(stream.ends, thresholds).after(rank).columns * message_count
+    invariant columns == count.given(stream.ends, thresholds).after(rank).columns
+    invariant columns >= 0 and encoded.size == columns * message_count
     invariant encoder.wanted_count == message_count
+    invariant encoder.known == first_points(encoder.known_count)
+    invariant covered == report.column_start(columns) and covered >= start_of(stream.sections, rank)
+    invariant report.is_encoded(encoded, columns, message_count)
 
     height = thresholds[rank]
     spec covered_before = covered
-    spec size_before = encoded.size
+    spec columns_before = columns
     for done in 0..max(end - covered, 0).ceil_div(height) {
-      invariant covered == covered_before + done * height
-      invariant encoded.size == size_before + done * message_count
+      invariant covered == covered_before + done * height and columns == columns_before + done
+      invariant encoded.size == columns * message_count
       invariant encoder.wanted_count == message_count
+      invariant encoder.known == first_points(encoder.known_count)
+      invariant covered == report.column_start(columns)
+      invariant report.is_encoded(encoded, columns, message_count)
+
+      prove covered < end
+      proof height_in_section(report, rank, covered)
+      prove padded[covered..covered + height] == report.column(columns) by {
+        unfold report.column(columns)
+      }
+
+      spec before = encoded
 
       if encoder.known_count != height { encoder = Interpolator(points[..height], message_count) }
+      prove encoder.known == first_points(height)
       encoder.append(padded[covered..covered + height], edit encoded)
       covered += height
+      proof encodes_column(report, before, encoded, columns, message_count)
+      spec columns += 1
     }
   }
 
-  List.filled_by(message_count, index => Slice {
+  prove report.column_start(columns) >= stream.bytes.size
+  prove encoded.size / message_count == columns
+  slices = List.filled_by(message_count, index => Slice {
     index: u8(index),
     bytes: List.filled_by(encoded.size / message_count, at => encoded[at * message_count + index]),
   })
+
+  prove every slice in slices { report.has_slice(slice) } by {
+    is_dealt(report, encoded, message_count, slice)
+  }
+
+  slices
 }
 
 // Returns a section for each threshold, which may be just the first few of the report's. Returns

@@ -1,0 +1,54 @@
+// The layout of the stream and its columns, as the claims describe it.
+
+part of columns
+
+pub spec fn joined(sections: [[u8]]) -> [u8] {
+  opaque
+  sections.flat_map(section => leb128.encoding(section.size) + section)
+}
+
+// The offset in the stream at which a section's size is written.
+spec fn start_of(sections: [[u8]], rank: Int) -> Int {
+  opaque
+
+  claim result >= 0
+
+  joined(sections[..min(max(rank, 0), sections.size)]).size
+}
+
+// What the sender spread. The receiver's claims are about every one that its slices could be from.
+pub spec data Report { sections: List<List<u8>>, thresholds: List<Threshold> }
+
+// Whether this is the undamaged slice of one of the report's messages.
+pub spec fn Report.has_slice(self, slice: Slice) -> Bool {
+  opaque
+  @column_start(slice.bytes.size) >= joined(@sections).size
+    and every at, byte in slice.bytes { byte == coded(@column(at), slice.index) }
+}
+
+spec fn Report.column(self, at: Int) -> [u8] {
+  opaque
+  @padded(@column_start(at), @column_start(at + 1))
+}
+
+spec fn Report.column_start(self, at: Int) -> Int {
+  decreases at
+  claim result >= 0
+
+  if at <= 0 { return 0 }
+  previous = @column_start(at - 1)
+  previous + @height_at(previous)
+}
+
+// The threshold of the section that an offset is in.
+spec fn Report.height_at(self, offset: Int) -> Threshold {
+  opaque
+  rank = range_list(0, @sections.size).find_where(rank => offset < start_of(@sections, rank + 1))
+    else return 1
+  @thresholds.get(rank) else 1
+}
+
+// Part of the stream, with zeros past its end.
+spec fn Report.padded(self, from: Int, to: Int) -> [u8] {
+  range_list(from, to).map(offset => joined(@sections).get(offset) else 0)
+}
