@@ -145,8 +145,27 @@ pub fn gather(slices: [Slice], thresholds: [Threshold]) -> List<List<u8>>? {
 
   claim if result is some(sections) { sections.size == thresholds.size }
 
+  // Undamaged slices give back the report's sections exactly.
+  claim every report: Report {
+    if report.is_source(slices, thresholds) {
+      result is some(sections) and sections == report.sections[..thresholds.size]
+    }
+  }
+
   var reader = Reader { slices, decoder: Interpolator([0], 1) }, sections = List<List<u8>>()
-  for threshold in thresholds { sections.push(try reader.section(threshold)) }
+  for rank, threshold in thresholds {
+    invariant reader.slices == slices and sections.size == rank
+    invariant every report: Report {
+      if report.is_source(slices, thresholds) {
+        reader.follows(report)
+          and reader.offset == start_of(report.sections, rank)
+          and sections == report.sections[..rank]
+      }
+    }
+
+    sections.push(try reader.section(threshold, proof_only(rank)))
+  }
+
   sections
 }
 
@@ -160,27 +179,79 @@ type Reader {
   offset: Size = 0,
 }
   claim every slice in @slices { slice.bytes.size == @slices[0].bytes.size }
-  claim have_distinct_indexes(@slices)
+  claim have_distinct_indexes(@slices) and @offset <= @decoded.size
 
-fn Reader.section(edit self, height: Threshold) -> List<u8>? {
+  // The decoder is never stale. Every message has the same byte of a column of height 1, so any
+  // point will do for those.
+  claim @decoder.wanted_count == @decoder.known_count
+  claim @decoder.known_count == 1 or @decoder.known.is_prefix_of(@slices.map(slice => slice.index))
+
+fn Reader.section(edit self, height: Threshold, rank: ProofOnly<Size>) -> List<u8>? {
   require height <= @slices.size
 
-  size = try @section_size(height)
+  claim @slices == old @slices
+  claim every report: Report {
+    if (old self).is_at(report, rank, height) {
+      result is some(section)
+        and section == report.sections[rank]
+        and @follows(report)
+        and @offset == start_of(report.sections, rank + 1)
+    }
+  }
+
+  size = try @section_size(height, rank)
   while @decoded.size - @offset < size {
     decreases @slices[0].bytes.size - @columns_done
+    invariant @slices == old @slices
+    invariant every report: Report {
+      if (old self).is_at(report, rank, height) {
+        @follows(report)
+          and size == report.sections[rank].size
+          and @offset + size == start_of(report.sections, rank + 1)
+          and @offset >= start_of(report.sections, rank)
+      }
+    }
 
-    if not @decode_column(height) { return none }
+    if not @decode_column(height, rank) { return none }
+  }
+
+  prove every report: Report {
+    if (old self).is_at(report, rank, height) {
+      @decoded[@offset..@offset + size] == report.sections[rank]
+    }
+  } by {
+    has_content(self, report, rank)
   }
 
   @offset += size
   copy @decoded[@offset - size..@offset]
 }
 
-fn Reader.section_size(edit self, height: Threshold) -> Size? {
+fn Reader.section_size(edit self, height: Threshold, rank: ProofOnly<Size>) -> Size? {
   require height <= @slices.size
+
+  claim @slices == old @slices and @offset >= old @offset
+  claim every report: Report {
+    if (old self).is_at(report, rank, height) {
+      result is some(size)
+        and size == report.sections[rank].size
+        and @follows(report)
+        and @offset + size == start_of(report.sections, rank + 1)
+    }
+  }
 
   loop {
     decreases @slices[0].bytes.size - @columns_done
+    invariant @slices == old @slices and @offset == old @offset
+    invariant every report: Report {
+      if (old self).is_at(report, rank, height) { @follows(report) }
+    }
+
+    prove every report: Report {
+      if (old self).is_at(report, rank, height) { @reads_size(report, rank) }
+    } by {
+      has_size(self, report, rank)
+    }
 
     var end: Int = @offset
     if leb128.read(@decoded, edit end) is some(size) {
@@ -188,13 +259,35 @@ fn Reader.section_size(edit self, height: Threshold) -> Size? {
       return Size.of(size)
     }
 
-    if not @decode_column(height) { return none }
+    if not @decode_column(height, rank) { return none }
   }
 }
 
 // Returns false if there are no columns left.
-fn Reader.decode_column(edit self, height: Threshold) -> Bool {
+fn Reader.decode_column(edit self, height: Threshold, rank: ProofOnly<Size>) -> Bool {
   require height <= @slices.size
+
+  claim @slices == old @slices and @offset == old @offset
+  claim if result { old @columns_done < @columns_done <= @slices[0].bytes.size }
+  claim every report: Report {
+    if (old self).follows(report)
+        and report.has_section(rank, height)
+        and start_of(report.sections, rank)
+          <= old @decoded.size
+          < start_of(report.sections, rank + 1) {
+      result and @follows(report)
+    }
+  }
+
+  prove every report: Report {
+    if @follows(report)
+        and report.has_section(rank, height)
+        and start_of(report.sections, rank) <= @decoded.size < start_of(report.sections, rank + 1) {
+      @columns_done < @slices[0].bytes.size and report.height_at(@decoded.size) == height
+    }
+  } by {
+    has_column(self, report, rank)
+  }
 
   used = @slices[..height]
   if @columns_done >= used[0].bytes.size { return false }
@@ -206,5 +299,14 @@ fn Reader.decode_column(edit self, height: Threshold) -> Bool {
   for at, slice in used { values[at] = slice.bytes[@columns_done] }
   @decoder.append(values[..height], edit @decoded)
   @columns_done += 1
+
+  prove every report: Report {
+    if (old self).follows(report) and report.height_at(old @decoded.size) == height {
+      @follows(report)
+    }
+  } by {
+    decodes_column(old self, report, @decoder.known, values[..height], @decoded)
+  }
+
   true
 }

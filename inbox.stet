@@ -1,6 +1,6 @@
 // The receiver's side: texts go in as they arrive, and sections come out.
 
-import ./columns { Slice, Stream, Threshold, have_distinct_indexes }
+import ./columns { Report, Slice, Stream, Threshold, have_distinct_indexes }
 import ./message { Edition, Message }
 import ./sender
 
@@ -103,7 +103,29 @@ pub fn Inbox.read(self, edition: Edition) -> Reading fails Corrupt {
     }
   }
 
-  slices = @slices(edition)
+  // Undamaged messages are never called corrupt, and give back the sections exactly.
+  claim every report: Report {
+    if sender.is_edition_of(edition, report) and report.has_slices(@slices(edition)) {
+      succeeds and result.sections.is_prefix_of(report.sections)
+    }
+  }
+
+  // Whatever has arrived, a report is only returned as complete if it has the fingerprint.
+  claim if succeeds and result.pending.is_empty() {
+    sender.fingerprint_of(columns.joined(result.sections)) == edition.fingerprint
+  }
+
+  // Nothing that's held of another edition makes any difference.
+  claim succeeds == (decode(edition, @slices(edition)) succeeds)
+  claim if succeeds { result == decode(edition, @slices(edition)) }
+
+  decode(edition, @slices(edition))
+}
+
+fn decode(edition: Edition, slices: [Slice]) -> Reading {
+  proved require every slice in slices { slice.bytes.size == edition.slice_size }
+  proved require have_distinct_indexes(slices)
+
   thresholds = edition.thresholds
   ready = thresholds.find_where(threshold => threshold > slices.size) else thresholds.size
   sections = columns.gather(slices, thresholds[..ready]) else fail Corrupt {}
@@ -146,5 +168,7 @@ fn Inbox.slices(self, edition: Edition) -> [Slice] {
 }
 
 fn has_fingerprint(sections: [List<u8>], edition: Edition) -> Bool {
+  claim result == (sender.fingerprint_of(columns.joined(sections)) == edition.fingerprint)
+
   sender.fingerprint(Stream(sections.map(section => section[..]))) == edition.fingerprint
 }

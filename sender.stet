@@ -1,7 +1,7 @@
 // The sender's side: a report goes in, and its messages come out.
 
 import sha256
-import ./columns { Stream, Threshold }
+import ./columns { Report, Stream, Threshold }
 import ./erasure { max_points }
 import ./message { Edition, Fingerprint, Label, fingerprint_bits, max_sections }
 import ./plan { Budget, Job, TooLarge }
@@ -42,6 +42,14 @@ pub fn fingerprint(stream: Stream) -> Fingerprint {
 }
 
 pub spec fn fingerprint_of(bytes: [u8]) -> Int {
+  opaque
   digest = sha256.sha256_of(bytes)
   digest[0] * 65_536 + digest[1] * 256 + digest[2]
+}
+
+pub spec fn is_edition_of(edition: Edition, report: Report) -> Bool {
+  edition.thresholds == report.thresholds
+    and report.sections.size == report.thresholds.size
+    and (every section in report.sections { section.size <= 1 << 56 })
+    and edition.fingerprint == fingerprint_of(columns.joined(report.sections))
 }

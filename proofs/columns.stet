@@ -68,3 +68,161 @@ proof fn is_dealt(report: Report, encoded: [u8], messages: PointCount, slice: Sl
 
   claim report.has_slice(slice)
 }
+
+// ## Gathering
+
+// Whether the slices are the report's, and all that has been decoded so far is right.
+spec fn Reader.follows(self, report: Report) -> Bool {
+  report.has_slices(@slices) and report.begins_with(@decoded, @columns_done)
+}
+
+spec fn Report.begins_with(self, bytes: [u8], columns: Int) -> Bool {
+  opaque
+  bytes == @padded(0, @column_start(columns))
+}
+
+// Whether this section of the report is the next to be read.
+spec fn Reader.is_at(self, report: Report, rank: Int, height: Threshold) -> Bool {
+  @follows(report)
+    and report.has_section(rank, height)
+    and @offset == start_of(report.sections, rank)
+}
+
+// Whether the next varint is the section's size, or else more of the section is still to be
+// decoded.
+spec fn Reader.reads_size(self, report: Report, rank: Int) -> Bool {
+  require 0 <= rank < report.sections.size
+
+  rest = @decoded[@offset..]
+  size = report.sections[rank].size
+  end = start_of(report.sections, rank + 1)
+  if leb128.end(rest, 0) == 0 { return @decoded.size < end }
+  leb128.first(rest) == size and @offset + leb128.end(rest, 0) + size == end
+}
+
+proof fn section_lies(sections: [[u8]], rank: Int) {
+  require 0 <= rank < sections.size
+
+  claim start_of(sections, rank) <= start_of(sections, rank + 1) <= joined(sections).size
+  claim joined(sections)[start_of(sections, rank)..start_of(sections, rank + 1)]
+    == leb128.encoding(sections[rank].size) + sections[rank]
+
+  joins_next(sections, rank)
+  prove joined(sections) == joined(sections[..rank + 1]) + joined(sections[rank + 1..])
+}
+
+proof fn columns_rise(report: Report, earlier: Int, later: Int) {
+  require 0 <= earlier <= later
+  decreases later
+
+  claim report.column_start(earlier) <= report.column_start(later)
+
+  if earlier < later { columns_rise(report, earlier, later - 1) }
+}
+
+proof fn has_column(reader: Reader, report: Report, rank: Int) {
+  require reader.follows(report), not reader.slices.is_empty()
+  require 0 <= rank < report.sections.size, rank < report.thresholds.size
+  require start_of(report.sections, rank)
+    <= reader.decoded.size
+    < start_of(report.sections, rank + 1)
+
+  claim reader.columns_done < reader.slices[0].bytes.size
+  claim report.height_at(reader.decoded.size) == report.thresholds[rank]
+
+  section_lies(report.sections, rank)
+  height_in_section(report, rank, reader.decoded.size)
+  columns = reader.slices[0].bytes.size
+  prove report.column_start(columns) >= joined(report.sections).size by {
+    unfold report.has_slice(reader.slices[0])
+  }
+
+  prove reader.decoded.size == report.column_start(reader.columns_done)
+  if reader.columns_done >= columns { columns_rise(report, columns, reader.columns_done) }
+}
+
+proof fn decodes_column(reader: Reader, report: Report, known: [u8], values: [u8], decoded: [u8]) {
+  spec start = reader.decoded.size
+
+  require reader.follows(report), report.height_at(start) == known.size
+  require values.size == known.size, known.size <= reader.slices.size
+  require known.size == 1 or known.is_prefix_of(reader.slices.map(slice => slice.index))
+  require every at, value in values { reader.slices[at].bytes.get(reader.columns_done) == value }
+  require decoded.size == start + known.size, decoded[..start] == reader.decoded
+  require every row in 0..known.size {
+    decoded[start + row] == erasure.lagrange(known, values, u8(row))
+  }
+
+  claim report.begins_with(decoded, reader.columns_done + 1)
+
+  column = report.column(reader.columns_done)
+  indexes = reader.slices[..known.size].map(slice => slice.index)
+  prove reader.decoded == report.padded(0, start)
+    and start == report.column_start(reader.columns_done)
+  prove column == report.padded(start, start + known.size)
+  prove every at, index in indexes { values[at] == coded(column, index) } by {
+    unfold report.has_slice(reader.slices[at])
+  }
+
+  prove every row in 0..known.size { decoded[start + row] == column[row] } by {
+    erasure.any_points_recover(column, indexes, values, row)
+    if known.size == 1 {
+      erasure.one_point_is_any(known, indexes, values, u8(row))
+    } else {
+      prove known == indexes
+    }
+  }
+
+  prove decoded == reader.decoded + column
+}
+
+proof fn has_content(reader: Reader, report: Report, rank: Int) {
+  spec end = start_of(report.sections, rank + 1)
+
+  require reader.follows(report), 0 <= rank < report.sections.size
+  require reader.offset + report.sections[rank].size == end, end <= reader.decoded.size
+
+  claim reader.decoded[reader.offset..end] == report.sections[rank]
+
+  section_lies(report.sections, rank)
+  prove reader.decoded[reader.offset..end] == joined(report.sections)[reader.offset..end]
+}
+
+proof fn has_size(reader: Reader, report: Report, rank: Int) {
+  require reader.follows(report), 0 <= rank < report.sections.size
+  require reader.offset == start_of(report.sections, rank), report.sections[rank].size <= 1 << 56
+
+  claim reader.reads_size(report, rank)
+
+  size = report.sections[rank].size
+  varint = leb128.encoding(size)
+  rest = reader.decoded[reader.offset..]
+  common = min(rest.size, varint.size)
+  section_lies(report.sections, rank)
+  prove rest[..common] == joined(report.sections)[reader.offset..reader.offset + common]
+  prove rest[..common] == varint[..common]
+  if rest.size >= varint.size {
+    leb128.reads_back(rest, u64(size))
+  } else {
+    varint_goes_on(size)
+    has_no_end(rest, 0)
+  }
+}
+
+proof fn varint_goes_on(number: Int) {
+  require number >= 0
+  decreases number
+
+  claim every at in 0..leb128.encoding(number).size - 1 { leb128.encoding(number)[at] >= 128 }
+
+  if number >= 128 { varint_goes_on(number / 128) }
+}
+
+proof fn has_no_end(bytes: [u8], from: Int) {
+  require 0 <= from <= bytes.size, every byte in bytes { byte >= 128 }
+  decreases bytes.size - from
+
+  claim leb128.end(bytes, from) == 0
+
+  if from < bytes.size { has_no_end(bytes, from + 1) }
+}

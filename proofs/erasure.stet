@@ -121,6 +121,16 @@ pub proof fn any_points_recover(data: [u8], known: [u8], values: [u8], at: Int) 
   is_polynomial(known, values, u8(at))
 }
 
+// One value gives a constant, whichever point it's at.
+pub proof fn one_point_is_any(known: [u8], other: [u8], values: [u8], x: u8) {
+  require known.size == 1, other.size == 1
+
+  claim lagrange(known, values, x) == lagrange(other, values, x)
+
+  prove weight(known, known[0], x) == weight(other, other[0], x)
+  prove weights(known, x) == weights(other, x)
+}
+
 // ## The logarithms
 
 proof fn distances_by_logs(known: [u8], x: u8) {

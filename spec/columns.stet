@@ -52,3 +52,20 @@ spec fn Report.height_at(self, offset: Int) -> Threshold {
 spec fn Report.padded(self, from: Int, to: Int) -> [u8] {
   range_list(from, to).map(offset => joined(@sections).get(offset) else 0)
 }
+
+// Whether these slices are all the report's, and these thresholds are its first few.
+pub spec fn Report.is_source(self, slices: [Slice], thresholds: [Threshold]) -> Bool {
+  @has_slices(slices)
+    and thresholds.size <= @sections.size
+    and every rank, threshold in thresholds { @has_section(rank, threshold) }
+}
+
+pub spec fn Report.has_slices(self, slices: [Slice]) -> Bool {
+  every slice in slices { @has_slice(slice) }
+}
+
+spec fn Report.has_section(self, rank: Int, threshold: Threshold) -> Bool {
+  0 <= rank < @sections.size
+    and @sections[rank].size <= 1 << 56
+    and @thresholds.get(rank) == threshold
+}
