@@ -1,0 +1,113 @@
+// Lemmas for the proof that `read` undoes `write`.
+
+part of armor
+
+// The build works this out, so that the proofs can rely on what's in the tables.
+const alphabet_reads_back: Bool = every digit, character in alphabet {
+  '!' <= character <= '~' and digit_of[character] is some(found) and found == digit
+}
+
+proof fn character_reads_back(digit: Digit) {
+  claim '!' <= alphabet[digit] <= '~' and digit_of[alphabet[digit]] == digit
+
+  prove alphabet_reads_back
+}
+
+spec fn spells(text: [u8], digits: [Digit]) -> Bool {
+  text.size == digits.size and every at, character in text { digit_of[character] == digits[at] }
+}
+
+proof fn text_spells_digits(bytes: [u8]) {
+  claim spells(text_of(bytes), digits_of(bytes))
+
+  prove every digit in digits_of(bytes) { digit_of[alphabet[digit]] == digit } by {
+    character_reads_back(digit)
+  }
+}
+
+pub proof fn has_no_whitespace(bytes: [u8]) {
+  claim text_of(bytes).trim() == text_of(bytes)
+
+  prove every digit in digits_of(bytes) { '!' <= alphabet[digit] <= '~' } by {
+    character_reads_back(digit)
+  }
+
+  prove every character in text_of(bytes) { '!' <= character <= '~' }
+}
+
+spec fn is_checked(bytes: [u8]) -> Bool {
+  digits = digits_of(bytes)
+  digits.size >= check_size
+    and remainder_of(digits) == 1
+    and digits[..digits.size - check_size] == body_of(bytes)
+}
+
+proof fn check_digits_pass(bytes: [u8]) {
+  claim is_checked(bytes)
+
+  body = body_of(bytes)
+  check = (1 - remainder_of(body) * base * base).floor_mod(modulus)
+  high = Digit(check / base)
+  low = Digit(check % base)
+  prove numeral(check, check_size) == [high, low] by { unfold numeral(check, check_size) 3 }
+  prove digits_of(bytes) == body + [high] + [low]
+  prove remainder_of(body + [high]) == (remainder_of(body) * base + high) % modulus
+  prove remainder_of(body + [high] + [low]) == (remainder_of(body + [high]) * base + low) % modulus
+}
+
+spec fn value_of(digits: [Digit]) -> Int {
+  last = digits.last() else return 0
+  value_of(digits[..digits.size - 1]) * base + last
+}
+
+proof fn numeral_reads_back(number: Int, count: Int) {
+  require count >= 0, 0 <= number < base.power(count)
+  decreases count
+
+  claim value_of(numeral(number, count)) == number
+
+  if count > 0 { numeral_reads_back(number / base, count - 1) }
+}
+
+// Whether `read_groups` would turn this number into this group of bytes.
+spec fn is_number_of(number: Int, byte_count: Int, group: [u8]) -> Bool {
+  1 <= byte_count <= 4
+    and 0 <= number < 1 << (8 * byte_count)
+    and number < 1 << 32
+    and u32(number).be_bytes()[4 - byte_count..] == group
+}
+
+proof fn group_fits(group: [u8]) {
+  require 1 <= group.size <= 4
+
+  claim is_number_of(big_endian(group), group.size, group) by {
+    cases group.size
+    unfold big_endian(group) 5
+  }
+
+  claim big_endian(group) < base.power(group.size + 1) by { cases group.size }
+}
+
+proof fn group_lies(bytes: [u8], count: Int, at: Int) {
+  require 0 <= at < count, 4 * at < bytes.size
+  decreases count
+
+  spec group = group_at(bytes, at)
+  claim group_digits(bytes, count)[5 * at..5 * at + group.size + 1]
+    == numeral(big_endian(group), group.size + 1)
+
+  if at < count - 1 { group_lies(bytes, count - 1, at) }
+}
+
+proof fn group_reads_back(bytes: [u8], at: Int) {
+  require 0 <= 5 * at < body_of(bytes).size
+
+  spec digits = body_of(bytes)[5 * at..min(5 * at + 5, body_of(bytes).size)]
+  claim is_number_of(value_of(digits), digits.size - 1, group_at(bytes, at))
+
+  group = group_at(bytes, at)
+  group_lies(bytes, (bytes.size + 3) / 4, at)
+  group_fits(group)
+  numeral_reads_back(big_endian(group), group.size + 1)
+  prove digits == numeral(big_endian(group), group.size + 1) by { unfold body_of(bytes) }
+}

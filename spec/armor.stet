@@ -1,0 +1,55 @@
+// The text for some bytes, as the claims describe it.
+
+part of armor
+
+pub spec fn text_of(bytes: [u8]) -> [u8] {
+  opaque
+  digits_of(bytes).map(digit => alphabet[digit])
+}
+
+spec fn digits_of(bytes: [u8]) -> [Digit] {
+  opaque
+  body = body_of(bytes)
+  body + numeral((1 - remainder_of(body) * base * base).floor_mod(modulus), check_size)
+}
+
+// All the digits but the check digits.
+spec fn body_of(bytes: [u8]) -> [Digit] {
+  opaque
+
+  claim result.size == bytes.size + (bytes.size + 3) / 4
+
+  group_digits(bytes, (bytes.size + 3) / 4)
+}
+
+// The digits of the first `count` groups.
+spec fn group_digits(bytes: [u8], count: Int) -> [Digit] {
+  require count >= 0
+  claim result.size == min(4 * count, bytes.size) + count
+
+  if count == 0 { return [] }
+  group = group_at(bytes, count - 1)
+  group_digits(bytes, count - 1) + numeral(big_endian(group), group.size + 1)
+}
+
+spec fn group_at(bytes: [u8], at: Int) -> [u8] {
+  require at >= 0
+
+  bytes[min(4 * at, bytes.size)..min(4 * at + 4, bytes.size)]
+}
+
+// A number's lowest `count` digits.
+spec fn numeral(number: Int, count: Int) -> [Digit] {
+  require number >= 0, count >= 0
+  decreases count
+  claim result.size == count
+
+  if count == 0 { [] } else { numeral(number / base, count - 1) + [Digit(number % base)] }
+}
+
+spec fn remainder_of(digits: [Digit]) -> Int {
+  claim 0 <= result < modulus
+
+  last = digits.last() else return 1
+  (remainder_of(digits[..digits.size - 1]) * base + last) % modulus
+}
