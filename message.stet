@@ -15,10 +15,10 @@
 //
 // A number is an Exp-Golomb code, so 0 is `1`, 1 is `010`, 2 is `011`, 3 is `00100`, and so on.
 
-import cursor/bits
 import ./armor
 import ./columns { Slice, Threshold }
 import ./erasure { PointCount, max_points }
+import ./packing { Reader, Writer }
 
 pub const fingerprint_bits = 24
 
@@ -69,59 +69,60 @@ pub fn header_size(label: Label, message_count: PointCount, thresholds: [Thresho
   proved require are_ranked(thresholds, message_count)
 
   var size = index_bits(message_count) + fingerprint_bits
-  each_number(label, message_count, thresholds, number => { size += 2 * extra_bits(number) + 1 })
+  each_number(label, message_count, thresholds, number => { size += packing.code_size(number) })
   size.ceil_div(8)
 }
 
 fn Edition.header_size(self) -> Size { header_size(@label, @message_count, @thresholds) }
 
 pub fn write(edition: Edition, slice: Slice) -> Text {
+  proved require slice.index < edition.message_count
+
   claim result.size == armor.text_size(edition.header_size() + slice.bytes.size)
 
-  var writer = bits.Writer.new()
-  each_number(edition.label, edition.message_count, edition.thresholds, number => {
-    writer.unary(u32(extra_bits(number)))
-    writer.put(Int(number) + 1, extra_bits(number))
-  })
-
+  var writer = Writer()
+  each_number(
+    edition.label,
+    edition.message_count,
+    edition.thresholds,
+    number => writer.put_code(number),
+  )
   writer.put(slice.index, index_bits(edition.message_count))
-  writer.put(edition.fingerprint, fingerprint_bits)
+  writer.put(u64(edition.fingerprint), fingerprint_bits)
   header = writer.finish()
 
-  // The budget depends on this, and a Writer claims nothing about how much it writes.
+  // The budget depends on this.
   if header.size != edition.header_size() { panic("the header's size was miscounted") }
   armor.write(header + slice.bytes)
 }
 
 // Returns none if the text is damaged, or isn't one of these messages. Whitespace around it is
 // ignored, since gateways add line ends.
-pub fn parse(text: Str) -> Message? {
-  bytes = try armor.read(text.trim())
-  parse_bytes(bytes) catch _ { none }
-}
+pub fn parse(text: Str) -> Message? { parse_bytes(try armor.read(text.trim())) }
 
-// This fails if the bytes end inside the header, and returns none if a field is impossible.
+// Returns none if the bytes end inside the header, or a field is impossible.
 fn parse_bytes(bytes: [u8]) -> Message? {
-  var reader = bits.reader(bytes)
-  label = Label { report: try read_number(edit reader), revision: try read_number(edit reader) }
-  message_count = try PointCount.of(Int(try read_number(edit reader)) + 1)
+  var reader = Reader(bytes)
+  label = Label { report: try reader.read_code(), revision: try reader.read_code() }
+  message_count = try PointCount.of(Int(try reader.read_code()) + 1)
 
   var thresholds = List<Threshold>(), threshold: Threshold = message_count
-  section_count = Int(try read_number(edit reader)) + 1
+  section_count = Int(try reader.read_code()) + 1
   for done in 0..section_count {
     invariant thresholds.size == done and threshold <= message_count
     invariant every at, later in thresholds {
       threshold <= later <= message_count and every after in 0..at { later <= thresholds[after] }
     }
 
-    threshold = try Threshold.of(threshold - Int(try read_number(edit reader)))
+    threshold = try Threshold.of(threshold - Int(try reader.read_code()))
     thresholds.push(threshold)
   }
 
   thresholds.reverse()
-  index = reader.unsigned(index_bits(message_count))
-  fingerprint = reader.unsigned(fingerprint_bits)
-  if index >= message_count or reader.align() != 0 { return none }
+  index = Int(try reader.read(index_bits(message_count)))
+  fingerprint = Int(try reader.read(fingerprint_bits))
+  padding = try reader.read((-reader.position).floor_mod(8))
+  if index >= message_count or padding != 0 { return none }
 
   slice = Slice { index: u8(index), bytes: copy bytes[reader.position / 8..] }
   Message {
@@ -147,14 +148,5 @@ inline fn each_number(
     next = threshold
   }
 }
-
-fn read_number(edit reader: bits.Reader) -> u32? {
-  extra = reader.unary()
-  if extra > 32 { return none }
-  u32.of((1 << extra) + reader.unsigned(extra) - 1)
-}
-
-// A number's code is this many zeros, a 1, and this many more bits.
-fn extra_bits(number: u32) -> Int { (u64(number) + 1).bit_width() - 1 }
 
 fn index_bits(message_count: PointCount) -> Int { u64(message_count - 1).bit_width() }
