@@ -15,15 +15,20 @@
 //
 // A number is an Exp-Golomb code, so 0 is `1`, 1 is `010`, 2 is `011`, 3 is `00100`, and so on.
 
+part spec/message, proofs/message
+
 import ./armor
 import ./columns { Slice, Threshold }
 import ./erasure { PointCount, max_points }
-import ./packing { Reader, Writer }
+import ./packing { Reader, Writer, bits_of, code_of, unpacked }
 
 pub const fingerprint_bits = 24
 
 // The header counts them in a u32, from 1.
 pub const max_sections = 1 << 32
+
+// How many of the header's numbers come before the thresholds.
+const leading_count = 4
 
 pub type Fingerprint = Int where 0 <= it < 1 << fingerprint_bits
 
@@ -68,31 +73,42 @@ pub fn Edition.new(
 pub fn header_size(label: Label, message_count: PointCount, thresholds: [Threshold]) -> Size {
   proved require are_ranked(thresholds, message_count)
 
+  spec numbers = numbers_of(label, message_count, thresholds)
+  claim result == bit_count(numbers, message_count).ceil_div(8)
+
   var size = index_bits(message_count) + fingerprint_bits
-  each_number(label, message_count, thresholds, number => { size += packing.code_size(number) })
+  for done in 0..leading_count + thresholds.size {
+    invariant size + codes_from(numbers, done).size == bit_count(numbers, message_count)
+
+    size += packing.code_size(number_at(label, message_count, thresholds, done))
+  }
+
   size.ceil_div(8)
 }
 
 fn Edition.header_size(self) -> Size { header_size(@label, @message_count, @thresholds) }
 
 pub fn write(edition: Edition, slice: Slice) -> Text {
-  proved require slice.index < edition.message_count
+  proved require slice.index < edition.message_count and slice.bytes.size == edition.slice_size
 
   claim result.size == armor.text_size(edition.header_size() + slice.bytes.size)
 
+  // The text parses to just what was written.
+  claim parse(result) == Message { edition, slice }
+
   var writer = Writer()
-  each_number(
-    edition.label,
-    edition.message_count,
-    edition.thresholds,
-    number => writer.put_code(number),
-  )
+  for done in 0..leading_count + edition.thresholds.size {
+    invariant writer.written() + codes_from(edition.numbers(), done)
+      == codes_from(edition.numbers(), 0)
+
+    writer.put_code(number_at(edition.label, edition.message_count, edition.thresholds, done))
+  }
+
   writer.put(slice.index, index_bits(edition.message_count))
   writer.put(u64(edition.fingerprint), fingerprint_bits)
   header = writer.finish()
-
-  // The budget depends on this.
-  if header.size != edition.header_size() { panic("the header's size was miscounted") }
+  proof header_and_slice(Message { edition, slice }, header)
+  proof armor.has_no_whitespace(header + slice.bytes)
   armor.write(header + slice.bytes)
 }
 
@@ -102,51 +118,137 @@ pub fn parse(text: Str) -> Message? { parse_bytes(try armor.read(text.trim())) }
 
 // Returns none if the bytes end inside the header, or a field is impossible.
 fn parse_bytes(bytes: [u8]) -> Message? {
-  var reader = Reader(bytes)
-  label = Label { report: try reader.read_code(), revision: try reader.read_code() }
-  message_count = try PointCount.of(Int(try reader.read_code()) + 1)
-
-  var thresholds = List<Threshold>(), threshold: Threshold = message_count
-  section_count = Int(try reader.read_code()) + 1
-  for done in 0..section_count {
-    invariant thresholds.size == done and threshold <= message_count
-    invariant every at, later in thresholds {
-      threshold <= later <= message_count and every after in 0..at { later <= thresholds[after] }
-    }
-
-    threshold = try Threshold.of(threshold - Int(try reader.read_code()))
-    thresholds.push(threshold)
+  claim every sent: Message {
+    if sent.is_written_as(bytes) { result == sent }
   }
 
-  thresholds.reverse()
-  index = Int(try reader.read(index_bits(message_count)))
-  fingerprint = Int(try reader.read(fingerprint_bits))
-  padding = try reader.read((-reader.position).floor_mod(8))
-  if index >= message_count or padding != 0 { return none }
+  var reader = Reader(bytes)
+  prove every sent: Message {
+    if sent.is_written_as(bytes) { reader.rest() == sent.bits_from(0) }
+  }
 
-  slice = Slice { index: u8(index), bytes: copy bytes[reader.position / 8..] }
+  (label, message_count) = try read_label_and_count(edit reader)
+  thresholds = try read_thresholds(edit reader, message_count)
+  (index, fingerprint) = try read_index_and_fingerprint(edit reader, message_count)
+  slice = Slice { index, bytes: copy bytes[reader.position / 8..] }
   Message {
     edition: Edition(label, message_count, thresholds, fingerprint, slice.bytes.size),
     slice,
   }
 }
 
-// Visits the header's Exp-Golomb numbers in order.
-inline fn each_number(
+fn read_label_and_count(edit reader: Reader) -> (Label, PointCount)? {
+  claim reader.bytes == old reader.bytes
+  claim every sent: Message {
+    if (old reader).rest() == sent.bits_from(0) {
+      result == (sent.edition.label, sent.edition.message_count)
+        and reader.rest() == sent.bits_from(3)
+    }
+  }
+
+  report = try read_number(edit reader, proof_only(0))
+  revision = try read_number(edit reader, proof_only(1))
+  message_count = try PointCount.of(Int(try read_number(edit reader, proof_only(2))) + 1)
+  (Label { report, revision }, message_count)
+}
+
+fn read_thresholds(edit reader: Reader, message_count: PointCount) -> List<Threshold>? {
+  claim reader.bytes == old reader.bytes
+  claim if result is some(thresholds) { are_ranked(thresholds, message_count) }
+  claim every sent: Message {
+    if (old reader).rest() == sent.bits_from(3) and message_count == sent.edition.message_count {
+      result == some(sent.edition.thresholds) and reader.rest() == sent.bits_after_numbers()
+    }
+  }
+
+  var thresholds = List<Threshold>(), threshold: Threshold = message_count
+  section_count = Int(try read_number(edit reader, proof_only(3))) + 1
+  for done in 0..section_count {
+    invariant thresholds.size == done and threshold <= message_count
+    invariant every at, later in thresholds {
+      threshold <= later <= message_count and every after in 0..at { later <= thresholds[after] }
+    }
+
+    invariant reader.bytes == old reader.bytes
+    invariant every sent: Message {
+      if (old reader).rest() == sent.bits_from(3) and message_count == sent.edition.message_count {
+        section_count == sent.edition.thresholds.size
+          and reader.rest() == sent.bits_from(leading_count + done)
+          and threshold == (sent.edition.thresholds.get(section_count - done) else message_count)
+          and every at, later in thresholds {
+            later == sent.edition.thresholds[section_count - 1 - at]
+          }
+      }
+    }
+
+    threshold = try Threshold.of(
+      threshold - Int(try read_number(edit reader, proof_only(leading_count + done)))
+    )
+    thresholds.push(threshold)
+  }
+
+  thresholds.reverse()
+  thresholds
+}
+
+// This also reads the padding that ends the header.
+fn read_index_and_fingerprint(
+  edit reader: Reader,
+  message_count: PointCount,
+) -> (u8, Fingerprint)? {
+  claim reader.bytes == old reader.bytes
+  claim if result is some((index, _)) { index < message_count }
+  claim every sent: Message {
+    if (old reader).rest() == sent.bits_after_numbers()
+        and message_count == sent.edition.message_count {
+      result is some((index, fingerprint))
+        and sent.ends_header_with(index, fingerprint, reader.rest().size)
+    }
+  }
+
+  index = Int(try reader.read(index_bits(message_count)))
+  fingerprint = Int(try reader.read(fingerprint_bits))
+  padding = try reader.read((-reader.position).floor_mod(8))
+  if index >= message_count or padding != 0 { return none }
+  (u8(index), Fingerprint(fingerprint))
+}
+
+// `at` is how many of the header's numbers have been read.
+fn read_number(edit reader: Reader, at: ProofOnly<Int>) -> u32? {
+  claim reader.bytes == old reader.bytes
+  claim every sent: Message {
+    if (old reader).rest() == sent.bits_from(at) and 0 <= at < sent.edition.numbers().size {
+      result == sent.edition.numbers()[at] and reader.rest() == sent.bits_from(at + 1)
+    }
+  }
+
+  prove every sent: Message {
+    if reader.rest() == sent.bits_from(at) and 0 <= at < sent.edition.numbers().size {
+      reader.rest() == code_of(sent.edition.numbers()[at]) + sent.bits_from(at + 1)
+    }
+  }
+
+  reader.read_code()
+}
+
+// Returns one of the header's Exp-Golomb numbers.
+inline fn number_at(
   label: Label,
   message_count: PointCount,
   thresholds: [Threshold],
-  visit: fn(u32),
-) {
-  visit(label.report)
-  visit(label.revision)
-  visit(u32(message_count - 1))
-  visit(u32(thresholds.size - 1))
-  var next = message_count
-  for threshold in reverse thresholds {
-    visit(u32(next - threshold))
-    next = threshold
+  at: Size,
+) -> u32 {
+  require at < leading_count + thresholds.size
+  proved require are_ranked(thresholds, message_count)
+
+  claim result == numbers_of(label, message_count, thresholds)[at]
+
+  if at < leading_count {
+    return [label.report, label.revision, u32(message_count - 1), u32(thresholds.size - 1)][at]
   }
+
+  rank = thresholds.size - 1 - (at - leading_count)
+  u32((thresholds.get(rank + 1) else message_count) - thresholds[rank])
 }
 
 fn index_bits(message_count: PointCount) -> Int { u64(message_count - 1).bit_width() }
