@@ -163,7 +163,7 @@ pub fn Inbox.forget(edit self, edition: Edition) {
   @held.retain((other, _) => other != edition)
 }
 
-fn Inbox.slices(self, edition: Edition) -> [Slice] {
+internal fn Inbox.slices(self, edition: Edition) -> [Slice] {
   if @held.get(edition) is some(slices) { slices } else { [] }
 }
 

@@ -1,7 +1,74 @@
 // Laws about several calls. This file is only here for its proofs, and users can't import it.
 
-import ./inbox { Inbox }
-import ./message { Edition }
+import ./columns { Threshold }
+import ./inbox { Inbox, Pending, Reading }
+import ./message { Edition, Label, max_sections }
+import ./plan { Budget }
+import ./sender { Section }
+import ./triage
+
+// `impostor` means that a text which wasn't sent passed for a message of the report. To do that, it
+// needs the edition's whole header and size, and the right check digits.
+pub type Delivery = exact | wrong | not_sent | impostor
+
+// The spec's main rule, from end to end. `texts` is whatever arrives: any of the report's messages,
+// in any order and any number of times, among any other texts.
+pub fn deliver(
+  edit inbox: Inbox,
+  label: Label,
+  sections: [Section],
+  budget: Budget,
+  texts: [Text],
+) -> Delivery {
+  require sections.size <= max_sections
+
+  claim result != :wrong
+
+  sent = triage.encode(label, sections, budget) catch _ { return :not_sent }
+  inbox.forget(sent.edition)
+
+  // The positions in `sent.messages` of the different messages that have arrived.
+  var arrived = List<Size>()
+  for text in texts {
+    invariant sender.report_of(sections, sent.edition).has_slices(inbox.slices(sent.edition))
+    invariant arrived.size == inbox.count(sent.edition)
+    invariant every at, slice in inbox.slices(sent.edition) { arrived[at] == slice.index }
+
+    if sent.messages.find_where(original => original == text.trim()) is some(index) {
+      prove message.parse(text) == message.parse(sent.messages[index])
+
+      // It's accepted, and is a duplicate just if it has arrived before.
+      arrival = inbox.receive(text) catch _ { return :wrong }
+      if arrival.edition != sent.edition or arrival.is_duplicate != arrived.has(index) {
+        return :wrong
+      }
+
+      if not arrived.has(index) { arrived.push(index) }
+    } else {
+      arrival = inbox.receive(text) catch _ { continue }
+      if arrival.edition == sent.edition { return :impostor }
+    }
+  }
+
+  reading = inbox.read(sent.edition) catch _ { return :wrong }
+  if inbox.count(sent.edition) != arrived.size { return :wrong }
+  if is_exact(reading, sections, sent.edition.thresholds, arrived.size) { :exact } else { :wrong }
+}
+
+// Whether a reading has the bytes of each section whose threshold has been reached, lists each of
+// the others, and has nothing else.
+fn is_exact(reading: Reading, sections: [Section], thresholds: [Threshold], arrived: Size) -> Bool {
+  thresholds.size == sections.size
+    and reading.sections.size + reading.pending.size == sections.size
+    and every rank, threshold in thresholds {
+      if arrived >= threshold {
+        reading.sections.get(rank) is some(bytes) and bytes == sections[rank].content
+      } else {
+        reading.pending.get(rank - reading.sections.size)
+          == Pending { rank, threshold, more_needed: threshold - arrived }
+      }
+    }
+}
 
 // A text that arrives a second time changes nothing.
 pub fn receive_twice(edit inbox: Inbox, text: Str) -> Bool {

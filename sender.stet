@@ -22,6 +22,20 @@ NoSections is Shown {
 pub fn encode(label: Label, sections: [Section], budget: Budget) -> Encoded {
   require sections.size <= max_sections
 
+  // Each message has the edition, its own index, and that index's slice of these very sections.
+  claim if succeeds {
+    is_edition_of(result.edition, report_of(sections, result.edition))
+  }
+
+  claim if succeeds {
+    every index, text in result.messages {
+      message.parse(text) is some(parsed)
+        and parsed.edition == result.edition
+        and parsed.slice.index == index
+        and report_of(sections, result.edition).has_slice(parsed.slice)
+    }
+  }
+
   if sections.is_empty() { fail NoSections {} }
 
   stream = Stream(sections.map(section => section.content))
@@ -52,4 +66,8 @@ pub spec fn is_edition_of(edition: Edition, report: Report) -> Bool {
     and report.sections.size == report.thresholds.size
     and (every section in report.sections { section.size <= 1 << 56 })
     and edition.fingerprint == fingerprint_of(columns.joined(report.sections))
+}
+
+pub spec fn report_of(sections: [Section], edition: Edition) -> Report {
+  Report { sections: sections.map(section => section.content), thresholds: edition.thresholds }
 }

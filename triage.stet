@@ -63,5 +63,8 @@ pub fn encode(label: Label, sections: [Section], budget: Budget) -> Encoded
       and every text in result.messages { text.size <= budget.characters }
   }
 
+  // No two messages are the same.
+  claim if succeeds { result.messages.all_distinct(text => text) }
+
   sender.encode(label, sections, budget)
 }

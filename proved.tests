@@ -1,0 +1,35 @@
+// The laws leave some cases out. These show that an ordinary delivery isn't one of them.
+
+const label = Label { report: 41, revision: 2 }
+const budget = Budget { messages: 4, characters: 32 }
+
+fn sample() -> List<Section> {
+  [Section { content: "cholera 3" }, Section { content: "ORS 1200, zinc 340, amoxicillin 75" }]
+}
+
+test "a delivery with losses, repeats, stray texts and another revision is exact" {
+  sent = triage.encode(label, sample(), budget).messages
+  other = triage.encode(Label { report: 41, revision: 3 }, sample(), budget).messages
+  texts: List<Text> = [
+    sent[3],
+    other[0],
+    "Call me",
+    " {sent[3]}\n",
+    sent[1],
+    sent[2][..20],
+    sent[0],
+  ]
+
+  var inbox = Inbox()
+  expect deliver(edit inbox, label, sample(), budget, texts[..each(0..=texts.size)]) == :exact
+}
+
+test "a forgery with the edition's own header is outside the law" {
+  sent = triage.encode(label, sample(), budget).messages
+  var forged = message.parse(sent[0]) else panic("not a message")
+  forged.slice.bytes[1] ^= 1
+
+  var inbox = Inbox()
+  texts = [message.write(forged.edition, forged.slice)]
+  expect deliver(edit inbox, label, sample(), budget, texts) == :impostor
+}
