@@ -50,6 +50,8 @@ pub fn Inbox.new() -> Inbox {
 
 // Keeps a message, and says which edition it belongs to.
 pub fn Inbox.receive(edit self, text: Str) -> Arrival fails Refusal {
+  claim never panics
+  claim terminates
   claim if fails { identical(self, old self) }
   claim if message.parse(text) is some(arrived) {
     if (old self).slices(arrived.edition).any(held => held.index == arrived.slice.index) {
@@ -85,6 +87,8 @@ pub fn Inbox.receive(edit self, text: Str) -> Arrival fails Refusal {
 
 // Decodes each section whose threshold has been reached, and lists the others.
 pub fn Inbox.read(self, edition: Edition) -> Reading fails Corrupt {
+  claim never panics
+  claim terminates
   claim if succeeds {
     result.sections.size + result.pending.size == edition.thresholds.size
   }

@@ -3,7 +3,7 @@
 import ./columns { Threshold }
 import ./inbox { Inbox, Pending, Reading }
 import ./message { Edition, Label, max_sections }
-import ./plan { Budget }
+import ./plan { Budget, TooLarge }
 import ./sender { Section }
 import ./triage
 
@@ -89,4 +89,51 @@ pub fn read_around_other_revision(edit inbox: Inbox, edition: Edition, text: Str
   if arrival.edition.label == edition.label { return true }
   after = inbox.read(edition) catch _ { return false }
   after == before
+}
+
+// The same from the sender's end: a message of another report, revision or fingerprint is never
+// filed under this edition.
+pub fn send_other_revision(
+  edit inbox: Inbox,
+  edition: Edition,
+  label: Label,
+  sections: [Section],
+  budget: Budget,
+  index: Size,
+) -> Bool {
+  require sections.size <= max_sections, index < budget.messages
+
+  spec contents = sections.map(section => section.content)
+  claim if label != edition.label { result }
+  claim if sender.fingerprint_of(columns.joined(contents)) != edition.fingerprint { result }
+
+  sent = triage.encode(label, sections, budget) catch _ { return true }
+  before = copy inbox.slices(edition)
+  _ = inbox.receive(sent.messages[index]) catch _ {}
+  inbox.slices(edition) == before
+}
+
+// A report is only refused if it's empty or over budget, and the size that the refusal names is the
+// least that would do.
+pub fn encode_after_refusal(
+  label: Label,
+  sections: [Section],
+  budget: Budget,
+  characters: Size,
+) -> Bool {
+  require sections.size <= max_sections
+
+  claim result
+
+  _ = triage.encode(label, sections, budget) catch refusal {
+    TooLarge(too_large) = refusal else return sections.is_empty()
+    needed = too_large.characters_needed
+    _ = triage.encode(label, sections, Budget { ..budget, characters }) catch _ {
+      return characters < needed
+    }
+
+    return characters >= needed
+  }
+
+  true
 }

@@ -45,6 +45,8 @@ pub fn encode(label: Label, sections: [Section], budget: Budget) -> Encoded
     fails NoSections | TooLarge {
   require sections.size <= message.max_sections
 
+  claim never panics
+  claim terminates
   claim if succeeds {
     result.edition.label == label and result.edition.thresholds.size == sections.size
   }
