@@ -74,8 +74,18 @@ fn highest_allowed(limits: [Threshold], message_count: PointCount) -> List<Thres
 
   claim are_ranked(result, message_count) and none_above(result, limits)
 
+  // None of them could be higher.
+  claim every rank, threshold in result {
+    threshold == min(limits[rank], result.get(rank + 1) else message_count)
+  }
+
   var thresholds = copy limits, lowest = message_count
   for rank in reverse 0..limits.size {
+    invariant lowest == (thresholds.get(rank) else message_count)
+    invariant every at in rank..limits.size {
+      thresholds[at] == min(limits[at], thresholds.get(at + 1) else message_count)
+    }
+
     invariant every at in rank..limits.size {
       lowest <= thresholds[at] <= min(message_count, limits[at])
         and every earlier in rank..at { thresholds[earlier] <= thresholds[at] }
