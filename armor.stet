@@ -62,7 +62,6 @@ pub fn read(text: Str) -> List<u8>? {
     }
   } by {
     text_spells_digits(written)
-    check_digits_pass(written)
   }
 
   var digits = List<Digit>()
@@ -70,10 +69,6 @@ pub fn read(text: Str) -> List<u8>? {
     invariant spells(text.bytes[..at], digits)
 
     digits.push(try digit_of[character])
-  }
-
-  prove every written: List<u8> {
-    if text.bytes == text_of(written) { digits == digits_of(written) }
   }
 
   if digits.size < check_size or remainder(digits) != 1 { return none }

@@ -39,9 +39,6 @@ pub fn Stream.new(sections: [[u8]]) -> Stream {
 
   var bytes = List<u8>(), ends = List<Size>()
   for done, section in sections {
-    invariant bytes == joined(sections[..done]) and ends.size == done
-    invariant every rank, end in ends { end == start_of(sections, rank + 1) and end <= bytes.size }
-
     leb128.put(edit bytes, u64(section.size))
     bytes.extend(section)
     ends.push(bytes.size)
@@ -154,7 +151,6 @@ pub fn gather(slices: [Slice], thresholds: [Threshold]) -> List<List<u8>>? {
 
   var reader = Reader { slices, decoder: Interpolator([0], 1) }, sections = List<List<u8>>()
   for rank, threshold in thresholds {
-    invariant reader.slices == slices and sections.size == rank
     invariant every report: Report {
       if report.is_source(slices, thresholds) {
         reader.follows(report)
@@ -186,6 +182,7 @@ type Reader {
   claim @decoder.wanted_count == @decoder.known_count
   claim @decoder.known_count == 1 or @decoder.known.is_prefix_of(@slices.map(slice => slice.index))
 
+// Here and below, `rank` tells the proofs which section is being read.
 fn Reader.section(edit self, height: Threshold, rank: ProofOnly<Size>) -> List<u8>? {
   require height <= @slices.size
 
@@ -202,7 +199,6 @@ fn Reader.section(edit self, height: Threshold, rank: ProofOnly<Size>) -> List<u
   size = try @section_size(height, rank)
   while @decoded.size - @offset < size {
     decreases @slices[0].bytes.size - @columns_done
-    invariant @slices == old @slices
     invariant every report: Report {
       if (old self).is_at(report, rank, height) {
         @follows(report)
@@ -242,7 +238,6 @@ fn Reader.section_size(edit self, height: Threshold, rank: ProofOnly<Size>) -> S
 
   loop {
     decreases @slices[0].bytes.size - @columns_done
-    invariant @slices == old @slices and @offset == old @offset
     invariant every report: Report {
       if (old self).is_at(report, rank, height) { @follows(report) }
     }

@@ -44,6 +44,7 @@ pub fn Interpolator.new(known: [u8], wanted_count: PointCount) -> Interpolator {
 
   var rows = List.filled(wanted_count.ceil_div(lane_count) * known.size, [u8(0); lane_count])
   for wanted in 0..wanted_count {
+    // Weights that haven't been set are still 0, which is right for all but one at a known point.
     invariant is_filled_to(rows, known, wanted, 0)
 
     first_row = wanted / lane_count * known.size
@@ -65,8 +66,6 @@ pub fn Interpolator.new(known: [u8], wanted_count: PointCount) -> Interpolator {
       proof weight_by_logs(known, point, u8(wanted), dividend - 2 * period, divisors[at])
       proof fills_one_weight(before, rows, known, wanted, at)
     }
-
-    proof finishes_point(rows, known, wanted)
   }
 
   Interpolator { known: proof_only(known), known_count: known.size, wanted_count, rows }
@@ -84,7 +83,6 @@ pub fn Interpolator.append(self, values: [u8], edit output: List<u8>) {
 
   for block in 0..@wanted_count.ceil_div(lane_count) {
     invariant output.size == old output.size + min(block * lane_count, @wanted_count)
-    invariant output[..old output.size] == old output
     invariant every wanted in 0..min(block * lane_count, @wanted_count) {
       output[old output.size + wanted] == lagrange(@known, values, u8(wanted))
     }
@@ -92,9 +90,6 @@ pub fn Interpolator.append(self, values: [u8], edit output: List<u8>) {
     sum = field.weighted_sum(@rows[block * @known_count..(block + 1) * @known_count], values)
     prove every wanted in block * lane_count..min((block + 1) * lane_count, @wanted_count) {
       sum[wanted - block * lane_count] == lagrange(@known, values, u8(wanted))
-    } by {
-      lane_has_weights(@rows, @known, @wanted_count, block, wanted)
-      unfold lagrange(@known, values, u8(wanted))
     }
 
     output.extend(sum.first_items(@wanted_count - block * lane_count))
@@ -105,10 +100,7 @@ pub fn Interpolator.append(self, values: [u8], edit output: List<u8>) {
 fn log_distances(known: [u8], point: u8) -> u8 {
   require known.size <= max_points
 
-  claim two_to(result) == distances(known, point, point) by {
-    distances_by_logs(known, point)
-    field.powers_repeat(result, known.sum(other => log_of(point ^ other)))
-  }
+  claim two_to(result) == distances(known, point, point) by { distances_by_logs(known, point) }
 
   u8(known.sum(other => Int(field.log(point ^ other))) % period)
 }

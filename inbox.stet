@@ -10,6 +10,7 @@ pub type Inbox { held: Map<Edition, List<Slice>> }
     every slice in slices { slice.bytes.size == edition.slice_size }
   }
 
+  // An edition is only listed while it has a message.
   claim every _, slices in @held { not slices.is_empty() }
 
   // No message is held twice.

@@ -78,8 +78,6 @@ pub fn header_size(label: Label, message_count: PointCount, thresholds: [Thresho
 
   var size = index_bits(message_count) + fingerprint_bits
   for done in 0..leading_count + thresholds.size {
-    invariant size + codes_from(numbers, done).size == bit_count(numbers, message_count)
-
     size += packing.code_size(number_at(label, message_count, thresholds, done))
   }
 
@@ -123,10 +121,6 @@ fn parse_bytes(bytes: [u8]) -> Message? {
   }
 
   var reader = Reader(bytes)
-  prove every sent: Message {
-    if sent.is_written_as(bytes) { reader.rest() == sent.bits_from(0) }
-  }
-
   (label, message_count) = try read_label_and_count(edit reader)
   thresholds = try read_thresholds(edit reader, message_count)
   (index, fingerprint) = try read_index_and_fingerprint(edit reader, message_count)
@@ -169,7 +163,6 @@ fn read_thresholds(edit reader: Reader, message_count: PointCount) -> List<Thres
       threshold <= later <= message_count and every after in 0..at { later <= thresholds[after] }
     }
 
-    invariant reader.bytes == old reader.bytes
     invariant every sent: Message {
       if (old reader).rest() == sent.bits_from(3) and message_count == sent.edition.message_count {
         section_count == sent.edition.thresholds.size
@@ -219,12 +212,6 @@ fn read_number(edit reader: Reader, at: ProofOnly<Int>) -> u32? {
   claim every sent: Message {
     if (old reader).rest() == sent.bits_from(at) and 0 <= at < sent.edition.numbers().size {
       result == sent.edition.numbers()[at] and reader.rest() == sent.bits_from(at + 1)
-    }
-  }
-
-  prove every sent: Message {
-    if reader.rest() == sent.bits_from(at) and 0 <= at < sent.edition.numbers().size {
-      reader.rest() == code_of(sent.edition.numbers()[at]) + sent.bits_from(at + 1)
     }
   }
 

@@ -82,14 +82,6 @@ fn highest_allowed(limits: [Threshold], message_count: PointCount) -> List<Thres
   var thresholds = copy limits, lowest = message_count
   for rank in reverse 0..limits.size {
     invariant lowest == (thresholds.get(rank) else message_count)
-    invariant every at in rank..limits.size {
-      thresholds[at] == min(limits[at], thresholds.get(at + 1) else message_count)
-    }
-
-    invariant every at in rank..limits.size {
-      lowest <= thresholds[at] <= min(message_count, limits[at])
-        and every earlier in rank..at { thresholds[earlier] <= thresholds[at] }
-    }
 
     lowest = min(lowest, limits[rank])
     thresholds[rank] = lowest

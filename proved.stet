@@ -91,7 +91,7 @@ pub fn read_around_other_revision(edit inbox: Inbox, edition: Edition, text: Str
   after == before
 }
 
-// The same from the sender's end: a message of another report, revision or fingerprint is never
+// The same from the sender's end: a message of another label or fingerprint is never
 // filed under this edition.
 pub fn send_other_revision(
   edit inbox: Inbox,

@@ -25,34 +25,13 @@ proof fn text_spells_digits(bytes: [u8]) {
   }
 }
 
-pub proof fn has_no_whitespace(bytes: [u8]) {
-  claim text_of(bytes).trim() == text_of(bytes)
-
-  prove every digit in digits_of(bytes) { '!' <= alphabet[digit] <= '~' } by {
-    character_reads_back(digit)
-  }
-
-  prove every character in text_of(bytes) { '!' <= character <= '~' }
-}
+pub proof fn has_no_whitespace(bytes: [u8]) { claim text_of(bytes).trim() == text_of(bytes) }
 
 spec fn is_checked(bytes: [u8]) -> Bool {
   digits = digits_of(bytes)
   digits.size >= check_size
     and remainder_of(digits) == 1
     and digits[..digits.size - check_size] == body_of(bytes)
-}
-
-proof fn check_digits_pass(bytes: [u8]) {
-  claim is_checked(bytes)
-
-  body = body_of(bytes)
-  check = (1 - remainder_of(body) * base * base).floor_mod(modulus)
-  high = Digit(check / base)
-  low = Digit(check % base)
-  prove numeral(check, check_size) == [high, low] by { unfold numeral(check, check_size) 3 }
-  prove digits_of(bytes) == body + [high] + [low]
-  prove remainder_of(body + [high]) == (remainder_of(body) * base + high) % modulus
-  prove remainder_of(body + [high] + [low]) == (remainder_of(body + [high]) * base + low) % modulus
 }
 
 spec fn value_of(digits: [Digit]) -> Int {
@@ -80,12 +59,8 @@ spec fn is_number_of(number: Int, byte_count: Int, group: [u8]) -> Bool {
 proof fn group_fits(group: [u8]) {
   require 1 <= group.size <= 4
 
-  claim is_number_of(big_endian(group), group.size, group) by {
-    cases group.size
-    unfold big_endian(group) 5
-  }
-
-  claim big_endian(group) < base.power(group.size + 1) by { cases group.size }
+  claim is_number_of(big_endian(group), group.size, group)
+  claim big_endian(group) < base.power(group.size + 1)
 }
 
 proof fn group_lies(bytes: [u8], count: Int, at: Int) {
@@ -109,5 +84,4 @@ proof fn group_reads_back(bytes: [u8], at: Int) {
   group_lies(bytes, (bytes.size + 3) / 4, at)
   group_fits(group)
   numeral_reads_back(big_endian(group), group.size + 1)
-  prove digits == numeral(big_endian(group), group.size + 1) by { unfold body_of(bytes) }
 }

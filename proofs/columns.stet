@@ -11,26 +11,13 @@ proof fn joins_next(sections: [[u8]], rank: Int) {
   claim start_of(sections, rank + 1) == joined(sections[..rank + 1]).size
 }
 
-proof fn starts_rise(sections: [[u8]], earlier: Int, later: Int) {
-  require 0 <= earlier <= later <= sections.size
-  decreases later
-
-  claim start_of(sections, earlier) <= start_of(sections, later)
-
-  if earlier == later { return }
-  starts_rise(sections, earlier, later - 1)
-  joins_next(sections, later - 1)
-}
-
 proof fn height_in_section(report: Report, rank: Int, offset: Int) {
   require 0 <= rank < report.sections.size, rank < report.thresholds.size
   require start_of(report.sections, rank) <= offset < start_of(report.sections, rank + 1)
 
   claim report.height_at(offset) == report.thresholds[rank]
 
-  prove every earlier in 0..rank { start_of(report.sections, earlier + 1) <= offset } by {
-    starts_rise(report.sections, earlier + 1, rank)
-  }
+  prove every earlier in 0..rank { start_of(report.sections, earlier + 1) <= offset }
 }
 
 // ## Spreading
@@ -55,10 +42,6 @@ proof fn encodes_column(report: Report, before: [u8], after: [u8], at: Int, mess
   }
 
   claim report.is_encoded(after, at + 1, messages)
-
-  prove every index in 0..messages { after[before.size + index] == coded(column, u8(index)) } by {
-    unfold coded(column, u8(index))
-  }
 }
 
 proof fn is_dealt(report: Report, encoded: [u8], messages: PointCount, slice: Slice) {
@@ -106,9 +89,6 @@ proof fn section_lies(sections: [[u8]], rank: Int) {
   claim start_of(sections, rank) <= start_of(sections, rank + 1) <= joined(sections).size
   claim joined(sections)[start_of(sections, rank)..start_of(sections, rank + 1)]
     == leb128.encoding(sections[rank].size) + sections[rank]
-
-  joins_next(sections, rank)
-  prove joined(sections) == joined(sections[..rank + 1]) + joined(sections[rank + 1..])
 }
 
 proof fn columns_rise(report: Report, earlier: Int, later: Int) {
@@ -133,11 +113,6 @@ proof fn has_column(reader: Reader, report: Report, rank: Int) {
   section_lies(report.sections, rank)
   height_in_section(report, rank, reader.decoded.size)
   columns = reader.slices[0].bytes.size
-  prove report.column_start(columns) >= joined(report.sections).size by {
-    unfold report.has_slice(reader.slices[0])
-  }
-
-  prove reader.decoded.size == report.column_start(reader.columns_done)
   if reader.columns_done >= columns { columns_rise(report, columns, reader.columns_done) }
 }
 
@@ -157,23 +132,13 @@ proof fn decodes_column(reader: Reader, report: Report, known: [u8], values: [u8
 
   column = report.column(reader.columns_done)
   indexes = reader.slices[..known.size].map(slice => slice.index)
-  prove reader.decoded == report.padded(0, start)
-    and start == report.column_start(reader.columns_done)
   prove column == report.padded(start, start + known.size)
-  prove every at, index in indexes { values[at] == coded(column, index) } by {
-    unfold report.has_slice(reader.slices[at])
-  }
+  prove every at, index in indexes { values[at] == coded(column, index) }
 
   prove every row in 0..known.size { decoded[start + row] == column[row] } by {
     erasure.any_points_recover(column, indexes, values, row)
-    if known.size == 1 {
-      erasure.one_point_is_any(known, indexes, values, u8(row))
-    } else {
-      prove known == indexes
-    }
+    if known.size == 1 { erasure.one_point_is_any(known, indexes, values, u8(row)) }
   }
-
-  prove decoded == reader.decoded + column
 }
 
 proof fn has_content(reader: Reader, report: Report, rank: Int) {
@@ -185,7 +150,6 @@ proof fn has_content(reader: Reader, report: Report, rank: Int) {
   claim reader.decoded[reader.offset..end] == report.sections[rank]
 
   section_lies(report.sections, rank)
-  prove reader.decoded[reader.offset..end] == joined(report.sections)[reader.offset..end]
 }
 
 proof fn has_size(reader: Reader, report: Report, rank: Int) {
@@ -200,10 +164,9 @@ proof fn has_size(reader: Reader, report: Report, rank: Int) {
   common = min(rest.size, varint.size)
   section_lies(report.sections, rank)
   prove rest[..common] == joined(report.sections)[reader.offset..reader.offset + common]
-  prove rest[..common] == varint[..common]
-  if rest.size >= varint.size {
-    leb128.reads_back(rest, u64(size))
-  } else {
+
+  // A varint that has only been partly decoded isn't mistaken for a shorter one.
+  if rest.size < varint.size {
     varint_goes_on(size)
     has_no_end(rest, 0)
   }

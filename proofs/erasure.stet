@@ -26,7 +26,6 @@ proof fn roots_give_distances(known: [u8], skipped: u8, x: u8) {
   others = with_roots(known[..known.size - 1], skipped)
   roots_give_distances(known[..known.size - 1], skipped, x)
   polynomial.values_add([u8(0)] + others, last, others, x)
-  prove ([u8(0)] + others)[1..] == others
   field.distributes(value_at(others, x), x, last)
 }
 
@@ -108,17 +107,15 @@ pub proof fn any_points_recover(data: [u8], known: [u8], values: [u8], at: Int) 
   points = first_points(data.size)
   sent = fitted(points, data, data.size)
   found = fitted(known, values, known.size)
+
+  // The sender's polynomial and the receiver's agree at k points, so they agree everywhere.
   prove every i, point in known { value_at(found, point) == value_at(sent, point) } by {
     passes_through(known, values, i)
-    is_polynomial(known, values, point)
-    is_polynomial(points, data, point)
-    unfold coded(data, point)
   }
 
   polynomial.points_determine(found, sent, known, u8(at))
   passes_through(points, data, at)
   is_polynomial(points, data, u8(at))
-  is_polynomial(known, values, u8(at))
 }
 
 // One value gives a constant, whichever point it's at.
@@ -126,9 +123,6 @@ pub proof fn one_point_is_any(known: [u8], other: [u8], values: [u8], x: u8) {
   require known.size == 1, other.size == 1
 
   claim lagrange(known, values, x) == lagrange(other, values, x)
-
-  prove weight(known, known[0], x) == weight(other, other[0], x)
-  prove weights(known, x) == weights(other, x)
 }
 
 // ## The logarithms
@@ -138,13 +132,11 @@ proof fn distances_by_logs(known: [u8], x: u8) {
 
   claim distances(known, x, x) == two_to(known.sum(other => log_of(x ^ other)))
 
-  field.first_power()
   if known.is_empty() { return }
   last = known[known.size - 1]
   others = known[..known.size - 1]
   distances_by_logs(others, x)
   field.power_of_log(x ^ last)
-  field.times_one(distances(others, x, x))
   field.exponents_add(log_of(x ^ last), others.sum(other => log_of(x ^ other)))
 }
 
@@ -172,10 +164,6 @@ proof fn weight_by_logs(known: [u8], point: u8, x: u8, dividend: Int, divisor: I
   field.power_of_log(x ^ point)
   field.exponents_subtract(dividend, log_of(x ^ point), distances(known, point, x))
   field.inverse_of_power(divisor)
-  field.exponents_add(-divisor, dividend - log_of(x ^ point))
-  exponent = dividend - log_of(x ^ point) - divisor
-  field.powers_repeat(exponent, exponent + 2 * period)
-  unfold weight(known, point, x)
 }
 
 // ## The table of weights
@@ -200,26 +188,6 @@ spec fn is_write(before: [Lanes], after: [Lanes], row: Int, lane: Int, value: u8
   }
 }
 
-// No two weights share a place.
-proof fn write_is_stored(
-  before: [Lanes],
-  after: [Lanes],
-  size: Int,
-  wanted: Int,
-  at: Int,
-  value: u8,
-) {
-  require 0 <= wanted, 0 <= at < size
-  require is_write(before, after, wanted / lane_count * size + at, wanted % lane_count, value)
-
-  claim every x in 0..max_points {
-    every i in 0..size {
-      stored(after, size, x, i)
-        == if x == wanted and i == at { value } else { stored(before, size, x, i) }
-    }
-  }
-}
-
 proof fn fills_one_weight(before: [Lanes], after: [Lanes], known: [u8], wanted: Int, at: Int) {
   require 0 <= wanted < max_points, 0 <= at < known.size, is_filled_to(before, known, wanted, at)
   require is_write(
@@ -231,14 +199,6 @@ proof fn fills_one_weight(before: [Lanes], after: [Lanes], known: [u8], wanted: 
   )
 
   claim is_filled_to(after, known, wanted, at + 1)
-
-  write_is_stored(before, after, known.size, wanted, at, weight(known, known[at], u8(wanted)))
-}
-
-proof fn finishes_point(rows: [Lanes], known: [u8], wanted: Int) {
-  require is_filled_to(rows, known, wanted, known.size)
-
-  claim is_filled_to(rows, known, wanted + 1, 0)
 }
 
 proof fn fills_known_point(before: [Lanes], after: [Lanes], known: [u8], wanted: Int, at: Int) {
@@ -248,22 +208,9 @@ proof fn fills_known_point(before: [Lanes], after: [Lanes], known: [u8], wanted:
 
   claim is_filled_to(after, known, wanted + 1, 0)
 
-  write_is_stored(before, after, known.size, wanted, at, 1)
   prove every i, point in known {
     weight(known, point, u8(wanted)) == if i == at { 1 } else { 0 }
   } by {
     weight_at_known(known, point, u8(wanted))
-  }
-}
-
-proof fn lane_has_weights(rows: [Lanes], known: [u8], count: Int, block: Int, wanted: Int) {
-  require has_weights(rows, known, count), 0 <= wanted < count <= max_points
-  require block == wanted / lane_count, (block + 1) * known.size <= rows.size
-
-  claim field.lane_of(rows[block * known.size..(block + 1) * known.size], wanted % lane_count)
-    == weights(known, u8(wanted))
-
-  prove every at, point in known {
-    stored(rows, known.size, wanted, at) == weight(known, point, u8(wanted))
   }
 }

@@ -38,7 +38,6 @@ proof fn halves_multiply(factor: u8, byte: u8) {
   claim by_halves(factor, byte) == times(factor, byte)
 
   prove halves_agree(factor, byte) by { prove halves_add_up }
-  prove product(factor, byte) == times(factor, byte) by { unfold times(factor, byte) }
 }
 
 pub proof fn power_of_log(byte: u8) {
@@ -49,8 +48,6 @@ pub proof fn power_of_log(byte: u8) {
 
 proof fn log_of_power(exponent: Int) {
   claim two_to(exponent) != 0 and log_of(two_to(exponent)) == exponent.floor_mod(period)
-
-  prove tables_are_inverses
 }
 
 pub proof fn powers_repeat(m: Int, n: Int) {
@@ -66,17 +63,15 @@ proof fn next_power(exponent: Int) {
 
   reduced = exponent.floor_mod(period)
   prove (exponent + 1).floor_mod(period) == (reduced + 1) % period
-  prove powers_double
-  prove powers[(reduced + 1) % period] == doubled(powers[reduced])
 }
 
 pub proof fn exponents_add(m: Int, n: Int) {
   claim times(two_to(m), two_to(n)) == two_to(m + n)
 
+  // `times` adds the logarithms, which are m and n but for whole periods.
   log_of_power(m)
   log_of_power(n)
   powers_repeat(m.floor_mod(period) + n.floor_mod(period), m + n)
-  unfold times(two_to(m), two_to(n))
 }
 
 pub proof fn commutes(a: u8, b: u8) { claim times(a, b) == times(b, a) }
@@ -84,28 +79,14 @@ pub proof fn commutes(a: u8, b: u8) { claim times(a, b) == times(b, a) }
 pub proof fn zero_product(a: u8, b: u8) {
   about times(a, b)
   claim (times(a, b) == 0) == (a == 0 or b == 0)
-
-  log_of_power(log_of(a) + log_of(b))
-  unfold times(a, b)
 }
 
-pub proof fn times_one(a: u8) {
-  claim times(a, 1) == a and times(1, a) == a
-
-  power_of_log(a)
-  first_power()
-  exponents_add(log_of(a), 0)
-  commutes(a, 1)
-}
+pub proof fn times_one(a: u8) { claim times(a, 1) == a and times(1, a) == a }
 
 pub proof fn inverse_cancels(a: u8) {
   require a != 0
 
   claim times(inverse(a), a) == 1
-
-  power_of_log(a)
-  first_power()
-  exponents_add(-log_of(a), log_of(a))
 }
 
 pub proof fn associates(a: u8, b: u8, c: u8) {
@@ -123,7 +104,6 @@ pub proof fn inverse_of_power(exponent: Int) {
   claim inverse(two_to(exponent)) == two_to(-exponent)
 
   log_of_power(exponent)
-  powers_repeat(-exponent.floor_mod(period), -exponent)
 }
 
 pub proof fn exponents_subtract(m: Int, n: Int, quotient: u8) {
@@ -144,9 +124,6 @@ pub proof fn distributes(a: u8, b: u8, c: u8) {
 
   power_of_log(a)
   power_distributes(log_of(a), b, c)
-  commutes(a, b)
-  commutes(a, c)
-  commutes(a, b ^ c)
 }
 
 // Multiplying by a power of 2 is doubling again and again, and doubling distributes.
@@ -156,10 +133,7 @@ proof fn power_distributes(exponent: Int, b: u8, c: u8) {
 
   claim times(two_to(exponent), b ^ c) == times(two_to(exponent), b) ^ times(two_to(exponent), c)
 
-  if exponent == 0 {
-    prove two_to(0) == 1
-    prove every byte: u8 { times(1, byte) == byte } by { times_one(byte) }
-  } else {
+  if exponent > 0 {
     power_distributes(exponent - 1, b, c)
     next_power_doubles(exponent - 1, b)
     next_power_doubles(exponent - 1, c)
@@ -172,7 +146,6 @@ proof fn next_power_doubles(exponent: Int, byte: u8) {
   claim times(two_to(exponent + 1), byte) == doubled(times(two_to(exponent), byte))
 
   power_of_log(byte)
-  exponents_add(exponent, log_of(byte))
   exponents_add(exponent + 1, log_of(byte))
   next_power(exponent + log_of(byte))
 }

@@ -21,5 +21,4 @@ proof fn header_and_slice(message: Message, header: [u8]) {
   claim message.is_written_as(header + message.slice.bytes)
 
   packing.unpacks_in_parts(header, message.slice.bytes)
-  unfold message.bits_after_numbers()
 }

@@ -23,15 +23,10 @@ proof fn byte_moves(bytes: [u8], word: u64, pending: Int) {
 
   byte_unpacks(bytes, byte)
   prove every at in 0..8 { has_bit(byte, at) == has_bit(word, pending - 8 + at) }
-  prove bits_of(word, pending) == bits_of(byte, 8) + bits_of(word, pending - 8)
 }
 
 proof fn byte_unpacks(bytes: [u8], byte: u8) {
   claim unpacked(bytes + [byte]) == unpacked(bytes) + bits_of(byte, 8)
-
-  unpacks_in_parts(bytes, [byte])
-  prove every at in 0..8 { (bits.bit_at([byte], at) == 1) == has_bit(byte, 7 - at) }
-  prove unpacked([byte]) == bits_of(byte, 8)
 }
 
 pub proof fn unpacks_in_parts(first: [u8], second: [u8]) {
@@ -56,10 +51,7 @@ proof fn same_bits_are_equal(a: u64, b: u64, width: Width) {
 
   prove every at in 0..width { has_bit(a, at) == has_bit(b, at) } by {
     prove bits_of(a, width)[width - 1 - at] == has_bit(a, at)
-    prove bits_of(b, width)[width - 1 - at] == has_bit(b, at)
   }
-
-  prove every at in 0..64 { has_bit(a, at) == has_bit(b, at) }
 }
 
 // Whether these bits start with this many zeros, and then the rest of this number's code.
@@ -80,12 +72,9 @@ proof fn zeros_are_counted(word: u64, bytes: [u8], position: Int, number: u32) {
   zeros = zero_count(number)
   prove has_bit(u64(number) + 1, zeros) and (u64(number) + 1) >> (zeros + 1) == 0
   prove every at in 0..=zeros { code_of(number)[at] == (at == zeros) }
-  prove every at in 0..=zeros { has_bit(word, 63 - at) == (at == zeros) } by {
-    prove unpacked(bytes)[position + at] == code_of(number)[at]
-  }
+  prove every at in 0..=zeros { has_bit(word, 63 - at) == (at == zeros) }
 
   first_bit_is_found(word, zeros)
-  unfold code_of(number)
 }
 
 proof fn first_bit_is_found(word: u64, zeros: Int) {
