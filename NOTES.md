@@ -32,5 +32,7 @@
   first one's. To replace a lost message, encode again with the same arguments.
 - A newer revision doesn't displace an older one. Both are kept until the receiver forgets one.
 - Whitespace around a text is ignored.
+- A section is decoded from the first messages to arrive, as many as its threshold. Later ones
+  neither check it nor repair it.
 - When two copies of a message disagree, the first is kept. If that makes the edition corrupt, the
   receiver has to forget it and receive its messages again.

@@ -80,26 +80,46 @@ The time to choose thresholds grows with the square of the number of sections.
 
 ## What's proved, and what's tested
 **Proved, for every input:**
+- **Each section comes back exactly, from any messages that reach its threshold.** The proof runs
+  from `encode`, through the texts, to `read`. The messages may arrive in any order, any number of
+  times, with whitespace around them, and among any other texts. They are all different, each is
+  accepted and counts once, and the report is never called corrupt. This is `deliver` in
+  [proved.stet](proved.stet), and it has one exception, which is described below.
 - A more urgent section never has a higher threshold than a less urgent one, and no threshold is
   above its section's `max_threshold` or the number of messages.
+- A message that was sent with another report number, revision or fingerprint makes no difference to
+  what's read of an edition. The fingerprint is the first 24 bits of the SHA-256 of all the sections
+  and their sizes.
 - A report is sent in just as many messages as its budget gives, and none is longer than it allows.
-  This relies on each header being the size that was planned, which is checked on every call.
+  It's only refused if it has no sections, or doesn't fit at the highest thresholds allowed.
+  `TooLarge` gives the fewest characters that `encode` would accept.
 - A reading has just the sections whose thresholds have been reached, and lists each of the others
-  with the number of messages that it still needs.
-- A message counts once, however often it arrives, and a text that's refused changes nothing.
-- A message makes no difference to what's read of an edition with another label.
-- No text can make the receiver overflow, index out of range or loop forever.
+  with the number of messages that it still needs. One with none pending matches its fingerprint,
+  whatever was lost or damaged.
+- `editions()` lists each edition of which a message is held, once, and no others.
+- A text that arrives again, or is refused, changes nothing.
+- `encode`, `receive` and `read` never panic or loop forever.
+
+**Where the proofs stop:**
+- Exact recovery isn't promised once an *impostor* has arrived: a text that wasn't sent, but has the
+  edition's whole header and size, and valid check digits. It could be a forgery, damage that the
+  check digits missed, or part of another report with the same label and, by chance, the same
+  fingerprint.
+- They set no limit on time or memory. An inbox grows until its editions are forgotten.
+- They rely on the claims of Stet's own libraries, such as those for SHA-256 and varints.
 
 **Only tested:**
-- That the sections come back exactly, and that undamaged messages are never refused or called
-  corrupt. The tests try every set of a report's messages, for budgets of up to 10, and random
-  reports of up to 256 messages. They compare the arithmetic with a plain version, and a whole
-  report with messages that a separate program worked out.
-- That a message is parsed to the label and thresholds that it was sent with. So the rule that
-  revisions never mix is also tested end to end, with losses, repeats and damage.
-- That the spare room is shared out well, and that a report that only just fits isn't refused.
+- That the format is the one that's described, and so can be read by other versions. The proofs show
+  that this sender and this receiver agree. The tests compare the arithmetic with a plain version,
+  and a whole report with messages that a separate program worked out.
+- That each character of the alphabet costs one in an SMS.
 - That the check digits catch any one wrong character, and any swap of two neighbors.
+- That the spare room is shared out well, and that the header and the padding are small.
+- That editions are listed in the order of their arrival.
 
-**Checked at run time:** other damage gets past the check digits about once in 7,219 times. The
-fingerprint then makes `read` fail, but only once every section has been recovered, so until then
-an urgent section could be wrong.
+**Checked at run time:** other damage gets past the check digits about once in 7,219 times. If it
+changes a section, the fingerprint makes `read` fail, but only once every section has been
+recovered, so until then an urgent section could be wrong.
+
+The terms that the claims use are mostly defined in [spec/](spec), and the lemmas are in
+[proofs/](proofs).
