@@ -33,3 +33,14 @@ test "a forgery with the edition's own header is outside the law" {
   texts = [message.write(forged.edition, forged.slice)]
   expect deliver(edit inbox, label, sample(), budget, texts) == :impostor
 }
+
+test "a message is filed under its own edition, and not under another revision or content" {
+  edition = triage.encode(label, sample(), budget).edition
+  var changed = sample(), inbox = Inbox()
+  changed[0] = Section { content: "cholera 8" }
+
+  revised = Label { report: 41, revision: 3 }
+  expect send_other_revision(edit inbox, edition, revised, sample(), budget, 0)
+  expect send_other_revision(edit inbox, edition, label, changed, budget, 0)
+  expect not send_other_revision(edit inbox, edition, label, sample(), budget, 0)
+}
