@@ -124,6 +124,20 @@ test "damage to the last column is caught, unless it only changes the padding" {
   }
 }
 
+// Its thresholds are 3 and 7, so the totals can have spare messages while the stock is pending.
+fn long_sample() -> Encoded {
+  encoded(label, [totals, "ORS 1200, ".repeat(10)], Budget { messages: 8, characters: 36 })
+}
+
+// The first message, with `UQY` damaged to `RQq`. Its check digits hold, and it says "cholera 0".
+const misleading: Text = `1yKnU9k#8,32#+RQq,o4ATS<LFfmdr5Ve=r<`
+
+test "totals that the spare messages contradict aren't returned" {
+  sent = long_sample()
+  inbox = inbox_of([misleading] + sent.messages[1..each(4..=6)])
+  expect inbox.texts(sent.edition) fails Corrupt {}
+}
+
 test "an edition can be forgotten, and received again" {
   sent = sample()
   others =
