@@ -120,6 +120,17 @@ pub fn Inbox.read(self, edition: Edition) -> Reading fails Corrupt {
     sender.fingerprint_of(columns.joined(result.sections)) == edition.fingerprint
   }
 
+  // Until then, a few bad messages can't pass off a wrong section that has messages to spare.
+  claim every report: Report {
+    if sender.is_edition_of(edition, report) and succeeds and not result.pending.is_empty() {
+      every rank, section in result.sections {
+        if report.has_few_impostors(@slices(edition), edition.thresholds[rank]) {
+          section == report.sections[rank]
+        }
+      }
+    }
+  }
+
   // Nothing that's held of another edition makes any difference.
   claim succeeds == (decode(edition, @slices(edition)) succeeds)
   claim if succeeds { result == decode(edition, @slices(edition)) }

@@ -138,6 +138,32 @@ test "totals that the spare messages contradict aren't returned" {
   expect inbox.texts(sent.edition) fails Corrupt {}
 }
 
+type Few = Int where 1 <= it <= 6
+
+// Spreads four sections at random thresholds, except that the last needs every message.
+fn shuffled_report(contents: [List<u8>], edit rng: random.Rng) -> (Edition, List<Slice>) {
+  thresholds = List.filled_by(3, _ => Threshold(rng.between(1, 40))).sorted() + [256]
+  stream = Stream(contents.map(content => content[..]))
+  var slices = columns.spread(stream, thresholds, 256)
+  rng.shuffle(edit slices)
+  (Edition(label, 256, thresholds, sender.fingerprint(stream), slices[0].bytes.size), slices)
+}
+
+test "no few bad messages pass off a wrong section that has spares" (bad_count: Few, seed: Int) {
+  var rng = random.new(seed)
+  contents = List.filled_by(4, _ => rng.bytes(rng.below(150)))
+  (edition, slices) = shuffled_report(contents, edit rng)
+
+  var held = copy slices[..edition.thresholds[2] + 2 * bad_count - 1]
+  for _ in 0..bad_count {
+    held[rng.below(held.size)].bytes[rng.below(edition.slice_size)] ^= u8(rng.between(1, 255))
+  }
+
+  inbox = inbox_of(held.map(slice => message.write(edition, slice)))
+  reading = inbox.read(edition) catch _ { return }
+  expect reading.sections == contents[..3]
+}
+
 test "an edition can be forgotten, and received again" {
   sent = sample()
   others =

@@ -64,6 +64,12 @@ pub spec fn Report.has_slices(self, slices: [Slice]) -> Bool {
   every slice in slices { @has_slice(slice) }
 }
 
+// Whether the slices that aren't the report's are at most half as many, rounded up, as those that
+// this threshold has to spare. So one spare slice allows for one bad one, wherever it is.
+pub spec fn Report.has_few_impostors(self, slices: [Slice], threshold: Int) -> Bool {
+  2 * slices.count(slice => not @has_slice(slice)) <= slices.size - threshold + 1
+}
+
 spec fn Report.has_section(self, rank: Int, threshold: Threshold) -> Bool {
   0 <= rank < @sections.size
     and @sections[rank].size <= 1 << 56
