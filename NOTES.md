@@ -32,7 +32,8 @@
   first one's. To replace a lost message, encode again with the same arguments.
 - A newer revision doesn't displace an older one. Both are kept until the receiver forgets one.
 - Whitespace around a text is ignored.
-- A section is decoded from the first messages to arrive, as many as its threshold. Later ones
-  neither check it nor repair it.
+- A section is decoded from the first messages to arrive, as many as its threshold. Later ones are
+  spares. While the report is incomplete, it's corrupt if more than half of a section's spares
+  contradict any part of it. Once it's complete, the fingerprint alone decides.
 - When two copies of a message disagree, the first is kept. If that makes the edition corrupt, the
   receiver has to forget it and receive its messages again.

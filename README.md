@@ -96,6 +96,9 @@ The time to choose thresholds grows with the square of the number of sections.
 - A reading has just the sections whose thresholds have been reached, and lists each of the others
   with the number of messages that it still needs. One with none pending matches its fingerprint,
   whatever was lost or damaged.
+- While sections are pending, one bad message can't make `read` return a wrong section that has a
+  message to spare beyond its threshold. Nor can two if it has three to spare, and so on. `read`
+  gives the right section or fails.
 - `editions()` lists each edition of which a message is held, once, and no others.
 - A text that arrives again, or is refused, changes nothing.
 - `encode`, `receive` and `read` never panic or loop forever.
@@ -117,9 +120,9 @@ The time to choose thresholds grows with the square of the number of sections.
 - That the spare room is shared out well, and that the header and the padding are small.
 - That editions are listed in the order of their arrival.
 
-**Checked at run time:** other damage gets past the check digits about once in 7,219 times. If it
-changes a section, the fingerprint makes `read` fail, but only once every section has been
-recovered, so until then an urgent section could be wrong.
+**Checked at run time:** other damage gets past the check digits about once in 7,219 times. Spare
+messages catch it, and so does the fingerprint once the report is complete. Until then, a section
+that has only just reached its threshold has neither check, and could be wrong.
 
 The terms that the claims use are mostly defined in [spec/](spec), and the lemmas are in
 [proofs/](proofs).

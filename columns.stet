@@ -10,7 +10,7 @@
 part spec/columns, proofs/columns
 
 import leb128
-import ./erasure { Interpolator, PointCount, coded, first_points, max_points }
+import ./erasure { Encoder, Interpolator, PointCount, coded, first_points, max_points }
 
 // How many messages it takes to recover a section.
 pub type Threshold = PointCount
@@ -134,8 +134,13 @@ pub fn spread(stream: Stream, thresholds: [Threshold], message_count: PointCount
 }
 
 // Returns a section for each threshold, which may be just the first few of the report's. Returns
-// none if a section claims to be longer than the slices have room for.
-pub fn gather(slices: [Slice], thresholds: [Threshold]) -> List<List<u8>>? {
+// none if a section claims to be longer than the slices have room for, or if `checks_spares` and
+// most of a column's spare slices contradict it.
+pub fn gather(
+  slices: [Slice],
+  thresholds: [Threshold],
+  checks_spares: Bool = true,
+) -> List<List<u8>>? {
   proved require thresholds.all(threshold => threshold <= slices.size)
   proved require slices.all(slice => slice.bytes.size == slices[0].bytes.size)
   proved require have_distinct_indexes(slices)
@@ -144,18 +149,34 @@ pub fn gather(slices: [Slice], thresholds: [Threshold]) -> List<List<u8>>? {
 
   // Undamaged slices give back the report's sections exactly.
   claim every report: Report {
-    if report.is_source(slices, thresholds) {
+    if report.has_slices(slices) and report.has_thresholds(thresholds) {
       result is some(sections) and sections == report.sections[..thresholds.size]
     }
   }
 
-  var reader = Reader { slices, decoder: Interpolator([0], 1) }, sections = List<List<u8>>()
+  // A few bad ones may stop a section from being returned, but can't change it.
+  claim every report: Report {
+    if report.has_thresholds(thresholds) and result is some(sections) {
+      report.has_trusted(sections, slices, thresholds, checks_spares)
+    }
+  }
+
+  var reader = Reader { slices, checks_spares, decoder: Interpolator([0], 1), encoder: Encoder() }
+  var sections = List<List<u8>>()
   for rank, threshold in thresholds {
+    invariant reader.slices == slices and reader.checks_spares == checks_spares
+    invariant sections.size == rank
     invariant every report: Report {
-      if report.is_source(slices, thresholds) {
-        reader.follows(report)
+      if report.has_thresholds(thresholds) {
+        report.has_trusted(sections, slices, thresholds, checks_spares)
+      }
+    }
+
+    invariant every report: Report {
+      if report.has_thresholds(thresholds)
+          and every done in 0..rank { report.is_trusted(slices, thresholds[done], checks_spares) } {
+        report.begins_with(reader.decoded, reader.columns_done)
           and reader.offset == start_of(report.sections, rank)
-          and sections == report.sections[..rank]
       }
     }
 
@@ -169,7 +190,9 @@ pub fn gather(slices: [Slice], thresholds: [Threshold]) -> List<List<u8>>? {
 // known.
 type Reader {
   slices: [Slice],
+  checks_spares: Bool,
   decoder: Interpolator,
+  encoder: Encoder,
   columns_done: Size = 0,
   decoded: List<u8> = [],
   offset: Size = 0,
@@ -186,13 +209,16 @@ type Reader {
 fn Reader.section(edit self, height: Threshold, rank: ProofOnly<Size>) -> List<u8>? {
   require height <= @slices.size
 
-  claim @slices == old @slices
+  claim @slices == old @slices and @checks_spares == old @checks_spares
   claim every report: Report {
     if (old self).is_at(report, rank, height) {
-      result is some(section)
-        and section == report.sections[rank]
-        and @follows(report)
-        and @offset == start_of(report.sections, rank + 1)
+      if result is some(section) {
+        section == report.sections[rank]
+          and @follows(report, height)
+          and @offset == start_of(report.sections, rank + 1)
+      } else {
+        not report.has_slices(@slices)
+      }
     }
   }
 
@@ -201,7 +227,7 @@ fn Reader.section(edit self, height: Threshold, rank: ProofOnly<Size>) -> List<u
     decreases @slices[0].bytes.size - @columns_done
     invariant every report: Report {
       if (old self).is_at(report, rank, height) {
-        @follows(report)
+        @follows(report, height)
           and size == report.sections[rank].size
           and @offset + size == start_of(report.sections, rank + 1)
           and @offset >= start_of(report.sections, rank)
@@ -226,20 +252,23 @@ fn Reader.section(edit self, height: Threshold, rank: ProofOnly<Size>) -> List<u
 fn Reader.section_size(edit self, height: Threshold, rank: ProofOnly<Size>) -> Size? {
   require height <= @slices.size
 
-  claim @slices == old @slices and @offset >= old @offset
+  claim @slices == old @slices and @checks_spares == old @checks_spares and @offset >= old @offset
   claim every report: Report {
     if (old self).is_at(report, rank, height) {
-      result is some(size)
-        and size == report.sections[rank].size
-        and @follows(report)
-        and @offset + size == start_of(report.sections, rank + 1)
+      if result is some(size) {
+        size == report.sections[rank].size
+          and @follows(report, height)
+          and @offset + size == start_of(report.sections, rank + 1)
+      } else {
+        not report.has_slices(@slices)
+      }
     }
   }
 
   loop {
     decreases @slices[0].bytes.size - @columns_done
     invariant every report: Report {
-      if (old self).is_at(report, rank, height) { @follows(report) }
+      if (old self).is_at(report, rank, height) { @follows(report, height) }
     }
 
     prove every report: Report {
@@ -258,27 +287,22 @@ fn Reader.section_size(edit self, height: Threshold, rank: ProofOnly<Size>) -> S
   }
 }
 
-// Returns false if there are no columns left.
+// Returns false if there are no columns left, or the next is outvoted.
 fn Reader.decode_column(edit self, height: Threshold, rank: ProofOnly<Size>) -> Bool {
   require height <= @slices.size
 
-  claim @slices == old @slices and @offset == old @offset
+  claim @slices == old @slices and @checks_spares == old @checks_spares and @offset == old @offset
   claim if result { old @columns_done < @columns_done <= @slices[0].bytes.size }
   claim every report: Report {
-    if (old self).follows(report)
-        and report.has_section(rank, height)
-        and start_of(report.sections, rank)
-          <= old @decoded.size
-          < start_of(report.sections, rank + 1) {
-      result and @follows(report)
+    if (old self).is_inside(report, rank, height) {
+      if result { @follows(report, height) } else { not report.has_slices(@slices) }
     }
   }
 
   prove every report: Report {
-    if @follows(report)
-        and report.has_section(rank, height)
-        and start_of(report.sections, rank) <= @decoded.size < start_of(report.sections, rank + 1) {
-      @columns_done < @slices[0].bytes.size and report.height_at(@decoded.size) == height
+    if @is_inside(report, rank, height) {
+      report.height_at(@decoded.size) == height
+        and if report.has_slices(@slices) { @columns_done < @slices[0].bytes.size }
     }
   } by {
     has_column(self, report, rank)
@@ -290,18 +314,41 @@ fn Reader.decode_column(edit self, height: Threshold, rank: ProofOnly<Size>) -> 
     @decoder = Interpolator(used.map(slice => slice.index), height)
   }
 
-  var values = [u8(0); max_points]
+  var values = [u8(0); max_points], column = List<u8>()
   for at, slice in used { values[at] = slice.bytes[@columns_done] }
-  @decoder.append(values[..height], edit @decoded)
-  @columns_done += 1
-
+  @decoder.append(values[..height], edit column)
   prove every report: Report {
-    if (old self).follows(report) and report.height_at(old @decoded.size) == height {
-      @follows(report)
+    if (old self).is_inside(report, rank, height) and report.has_slices(@slices) {
+      column == report.column(@columns_done) and dissent(column, @columns_done, @slices) == 0
     }
   } by {
-    decodes_column(old self, report, @decoder.known, values[..height], @decoded)
+    decodes_column(old self, report, @decoder.known, values[..height], column)
   }
 
+  if @checks_spares and is_outvoted(column, @columns_done, @slices, edit @encoder) { return false }
+  prove every report: Report {
+    if (old self).is_inside(report, rank, height) and not report.has_slices(@slices) {
+      column == report.column(@columns_done)
+    }
+  } by {
+    winner_is_right(report, @columns_done, @slices, column)
+  }
+
+  @decoded.extend(column)
+  @columns_done += 1
   true
+}
+
+// Whether most of the spare slices contradict a column. The ones that it was decoded from can't.
+//
+// If one of those was bad, every good spare contradicts it. If just a spare is bad, the others
+// overrule it, so that it can't take away a section that was read correctly.
+fn is_outvoted(column: [u8], at: Size, slices: [Slice], edit encoder: Encoder) -> Bool {
+  require 1 <= column.size <= max_points
+  proved require every slice in slices { at < slice.bytes.size }
+
+  claim result == (2 * dissent(column, at, slices) > slices.size - column.size)
+
+  expected = encoder.encode(column)
+  2 * slices.count(slice => slice.bytes[at] != expected[slice.index]) > slices.size - column.size
 }

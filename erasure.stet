@@ -96,6 +96,29 @@ pub fn Interpolator.append(self, values: [u8], edit output: List<u8>) {
   }
 }
 
+// Encodes data of any size, and keeps its tables for as long as the size stays the same.
+pub type Encoder { interpolator: Interpolator }
+  claim @interpolator.known == first_points(@interpolator.known_count)
+  claim @interpolator.wanted_count == max_points
+
+pub fn Encoder.new() -> Encoder { Encoder { interpolator: Interpolator([0], max_points) } }
+
+// Returns the byte that each message would carry for this data.
+pub fn Encoder.encode(edit self, data: [u8]) -> List<u8> {
+  require 1 <= data.size <= max_points
+
+  claim result.size == max_points
+  claim every index, byte in result { byte == coded(data, u8(index)) }
+
+  if @interpolator.known_count != data.size {
+    @interpolator = Interpolator(List.filled_by(data.size, point => u8(point)), max_points)
+  }
+
+  var bytes = List<u8>()
+  @interpolator.append(data, edit bytes)
+  bytes
+}
+
 // The logarithm of the product of a point's distances from all the known points but itself.
 fn log_distances(known: [u8], point: u8) -> u8 {
   require known.size <= max_points

@@ -144,10 +144,12 @@ fn decode(edition: Edition, slices: [Slice]) -> Reading {
 
   thresholds = edition.thresholds
   ready = thresholds.find_where(threshold => threshold > slices.size) else thresholds.size
-  sections = columns.gather(slices, thresholds[..ready]) else fail Corrupt {}
 
-  // The fingerprint covers the whole report, so it can't be checked any sooner.
-  if ready == thresholds.size and not has_fingerprint(sections, edition) { fail Corrupt {} }
+  // The fingerprint covers the whole report. Until that's here, only spare messages can check it.
+  is_complete = ready == thresholds.size
+  sections = columns.gather(slices, thresholds[..ready], checks_spares: not is_complete)
+    else fail Corrupt {}
+  if is_complete and not has_fingerprint(sections, edition) { fail Corrupt {} }
 
   var pending = List<Pending>()
   for rank in ready..thresholds.size {

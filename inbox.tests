@@ -138,6 +138,26 @@ test "totals that the spare messages contradict aren't returned" {
   expect inbox.texts(sent.edition) fails Corrupt {}
 }
 
+test "a bad message that arrives late is overruled once there's another spare" {
+  sent = long_sample()
+  var inbox = inbox_of(sent.messages[1..4] + [misleading])
+  expect inbox.read(sent.edition) fails Corrupt {}
+  for text in sent.messages[4..6] {
+    _ = inbox.receive(text)
+    expect inbox.texts(sent.edition) == [totals]
+  }
+}
+
+test "a report that one bad message made corrupt can be read by receiving that one last" {
+  sent = long_sample()
+  var inbox = inbox_of([misleading] + sent.messages[1..])
+  expect inbox.read(sent.edition) fails Corrupt {}
+
+  inbox.forget(sent.edition)
+  for text in sent.messages[1..] + [misleading] { _ = inbox.receive(text) }
+  expect inbox.texts(sent.edition) == [totals, "ORS 1200, ".repeat(10)]
+}
+
 type Few = Int where 1 <= it <= 6
 
 // Spreads four sections at random thresholds, except that the last needs every message.
@@ -162,6 +182,20 @@ test "no few bad messages pass off a wrong section that has spares" (bad_count: 
   inbox = inbox_of(held.map(slice => message.write(edition, slice)))
   reading = inbox.read(edition) catch _ { return }
   expect reading.sections == contents[..3]
+}
+
+test "bad spares can't take a section away from as many good ones" (bad_count: Few, seed: Int) {
+  var rng = random.new(seed)
+  contents = List.filled_by(4, _ => rng.bytes(rng.below(150)))
+  (edition, slices) = shuffled_report(contents, edit rng)
+
+  needed = edition.thresholds[2]
+  var spares = copy slices[needed..needed + 2 * bad_count]
+  for at in 0..bad_count { spares[at].bytes = rng.bytes(edition.slice_size) }
+  rng.shuffle(edit spares)
+
+  inbox = inbox_of((slices[..needed] + spares).map(slice => message.write(edition, slice)))
+  expect inbox.read(edition).sections == contents[..3]
 }
 
 test "an edition can be forgotten, and received again" {

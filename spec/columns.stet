@@ -53,10 +53,9 @@ spec fn Report.padded(self, from: Int, to: Int) -> [u8] {
   range_list(from, to).map(offset => joined(@sections).get(offset) else 0)
 }
 
-// Whether these slices are all the report's, and these thresholds are its first few.
-pub spec fn Report.is_source(self, slices: [Slice], thresholds: [Threshold]) -> Bool {
-  @has_slices(slices)
-    and thresholds.size <= @sections.size
+// Whether these thresholds are the report's first few.
+pub spec fn Report.has_thresholds(self, thresholds: [Threshold]) -> Bool {
+  thresholds.size <= @sections.size
     and every rank, threshold in thresholds { @has_section(rank, threshold) }
 }
 
@@ -74,4 +73,29 @@ spec fn Report.has_section(self, rank: Int, threshold: Threshold) -> Bool {
   0 <= rank < @sections.size
     and @sections[rank].size <= 1 << 56
     and @thresholds.get(rank) == threshold
+}
+
+// Whether a section with this threshold can't be misread from these slices.
+spec fn Report.is_trusted(self, slices: [Slice], threshold: Int, checks_spares: Bool) -> Bool {
+  @has_slices(slices) or (checks_spares and @has_few_impostors(slices, threshold))
+}
+
+// Whether each of these sections is the report's, up to the first that can't be trusted.
+pub spec fn Report.has_trusted(
+  self,
+  sections: [List<u8>],
+  slices: [Slice],
+  thresholds: [Threshold],
+  checks_spares: Bool,
+) -> Bool {
+  sections.size <= min(thresholds.size, @sections.size) and every rank, section in sections {
+    if every done in 0..=rank { @is_trusted(slices, thresholds[done], checks_spares) } {
+      section == @sections[rank]
+    }
+  }
+}
+
+// How many slices don't have the byte that this column would give them.
+spec fn dissent(column: [u8], at: Int, slices: [Slice]) -> Int {
+  slices.count(slice => slice.bytes.get(at) != coded(column, slice.index))
 }
