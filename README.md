@@ -91,8 +91,8 @@ The time to choose thresholds grows with the square of the number of sections.
   what's read of an edition. The fingerprint is the first 24 bits of the SHA-256 of all the sections
   and their sizes.
 - A report is sent in just as many messages as its budget gives, and none is longer than it allows.
-  It's only refused if it has no sections, or doesn't fit at the highest thresholds allowed.
-  `TooLarge` gives the fewest characters that `encode` would accept.
+  It's refused just if it has no sections, or its texts would be too long at the highest thresholds
+  allowed. `TooLarge` gives the fewest characters that `encode` would accept.
 - A reading has just the sections whose thresholds have been reached, and lists each of the others
   with the number of messages that it still needs. One with none pending matches its fingerprint,
   whatever was lost or damaged.

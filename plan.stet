@@ -69,7 +69,7 @@ pub fn Job.choose(self, limits: [Threshold]) -> List<Threshold> fails TooLarge {
 }
 
 // A section's limit also holds for all the more urgent ones.
-fn highest_allowed(limits: [Threshold], message_count: PointCount) -> List<Threshold> {
+internal fn highest_allowed(limits: [Threshold], message_count: PointCount) -> List<Threshold> {
   require 1 <= limits.size <= max_sections
 
   claim are_ranked(result, message_count) and none_above(result, limits)

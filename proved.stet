@@ -1,6 +1,6 @@
 // Laws about several calls. This file is only here for its proofs, and users can't import it.
 
-import ./columns { Threshold }
+import ./columns { Stream, Threshold }
 import ./inbox { Inbox, Pending, Reading }
 import ./message { Edition, Label, max_sections }
 import ./plan { Budget, TooLarge }
@@ -111,6 +111,23 @@ pub fn send_other_revision(
   before = copy inbox.slices(edition)
   _ = inbox.receive(sent.messages[index]) catch _ {}
   inbox.slices(edition) == before
+}
+
+// A report is refused just if its texts would really be too long at the highest thresholds allowed.
+// This writes them out, and so doesn't take the planner's word for their size.
+pub fn encode_beside_weakest(label: Label, sections: [Section], budget: Budget) -> Bool {
+  require 1 <= sections.size <= max_sections
+
+  claim result
+
+  highest = plan.highest_allowed(sections.map(section => section.max_threshold), budget.messages)
+  stream = Stream(sections.map(section => section.content))
+  slice = columns.spread(stream, highest, budget.messages)[0]
+  edition = Edition(label, budget.messages, highest, sender.fingerprint(stream), slice.bytes.size)
+  fits = message.write(edition, slice).size <= budget.characters
+
+  _ = triage.encode(label, sections, budget) catch _ { return not fits }
+  fits
 }
 
 // A report is only refused if it's empty or over budget, and the size that the refusal names is the

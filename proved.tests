@@ -44,3 +44,23 @@ test "a message is filed under its own edition, and not under another revision o
   expect send_other_revision(edit inbox, edition, label, changed, budget, 0)
   expect not send_other_revision(edit inbox, edition, label, sample(), budget, 0)
 }
+
+test "a report is sent just if its weakest texts fit, whatever its limits" (
+  parts: List<(u8, Threshold)>,
+  messages: triage.MessageCount,
+) {
+  filler = List.filled(2000, u8(7))
+  sections = parts.map(((size, max_threshold)) => Section {
+    content: filler[..size],
+    max_threshold,
+  }) + [Section { content: filler }]
+
+  var needed: Size = 0
+  _ = triage.encode(label, sections, Budget { messages, characters: 0 }) catch TooLarge(too_large) {
+    needed = too_large.characters_needed
+  }
+
+  for characters in [needed - 1, needed] {
+    expect encode_beside_weakest(label, sections, Budget { messages, characters })
+  }
+}
