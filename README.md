@@ -100,14 +100,15 @@ The time to choose thresholds grows with the square of the number of sections.
   message to spare beyond its threshold. Nor can two if it has three to spare, and so on. `read`
   gives the right section or fails.
 - `editions()` lists each edition of which a message is held, once, and no others.
+- A text whose check digits are wrong is refused as unreadable, and a message that contradicts an
+  earlier copy as a conflict.
 - A text that arrives again, or is refused, changes nothing.
 - `encode`, `receive` and `read` never panic or loop forever.
 
 **Where the proofs stop:**
-- Exact recovery isn't promised once an *impostor* has arrived: a text that wasn't sent, but has the
-  edition's whole header and size, and valid check digits. It could be a forgery, damage that the
-  check digits missed, or part of another report with the same label and, by chance, the same
-  fingerprint.
+- Exact recovery isn't promised once an *impostor* has arrived: a text that wasn't sent, but that
+  `receive` files under the edition. It could be a forgery, damage that the check digits missed, or
+  part of another report with the same label and, by chance, the same fingerprint.
 - They set no limit on time or memory. An inbox grows until its editions are forgotten.
 - They rely on the claims of Stet's own libraries, such as those for SHA-256 and varints.
 
@@ -115,6 +116,7 @@ The time to choose thresholds grows with the square of the number of sections.
 - That the format is the one that's described, and so can be read by other versions. The proofs show
   that this sender and this receiver agree. The tests compare the arithmetic with a plain version,
   and a whole report with messages that a separate program worked out.
+- That a text with the right check digits is refused if its header or its digits are impossible.
 - That each character of the alphabet costs one in an SMS.
 - That the check digits catch any one wrong character, and any swap of two neighbors.
 - That the spare room is shared out well, and that the header and the padding are small.

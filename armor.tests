@@ -57,6 +57,17 @@ test "any swap of two neighbors is noticed" {
   }
 }
 
+test "a wrong character or a swap is noticed in a text of any length" (size: u16, seed: Int) {
+  var rng = random.new(seed)
+  text = write(rng.bytes(size)).into_bytes()
+
+  var replaced = copy text, swapped = copy text
+  replaced[rng.below(text.size)] = alphabet[rng.below(base)]
+  at = rng.below(text.size - 1)
+  swapped.swap(at, at + 1)
+  for damaged in [replaced, swapped] { expect is_refused(damaged) == (damaged != text) }
+}
+
 test "a sample that's cut short or loses a character is refused" {
   text = sample()
   for at in 0..text.size {

@@ -1,5 +1,6 @@
 // The receiver's side: texts go in as they arrive, and sections come out.
 
+import ./armor
 import ./columns { Report, Slice, Stream, Threshold, have_distinct_indexes }
 import ./message { Edition, Message }
 import ./sender
@@ -54,11 +55,16 @@ pub fn Inbox.receive(edit self, text: Str) -> Arrival fails Refusal {
   claim never panics
   claim terminates
   claim if fails { identical(self, old self) }
+  claim if not armor.passes_check(text.trim().bytes) { fails :unreadable }
   claim if message.parse(text) is some(arrived) {
     if (old self).slices(arrived.edition).any(held => held.index == arrived.slice.index) {
       identical(self, old self)
         and succeeds == (old self).slices(arrived.edition).has(arrived.slice)
-        and if succeeds { result.is_duplicate and result.edition == arrived.edition }
+        and if succeeds {
+          result.is_duplicate and result.edition == arrived.edition
+        } else {
+          fails :conflict
+        }
     } else {
       succeeds
         and not result.is_duplicate

@@ -7,8 +7,9 @@ import ./plan { Budget, TooLarge }
 import ./sender { Section }
 import ./triage
 
-// `impostor` means that a text which wasn't sent passed for a message of the report. To do that, it
-// needs the edition's whole header and size, and the right check digits.
+// `impostor` means that a text which wasn't sent passed for a message of the report. That takes the
+// right check digits. A well-formed message also needs the edition's whole header and size, but
+// it's only tested that a malformed one is refused.
 pub type Delivery = exact | wrong | not_sent | impostor
 
 // The spec's main rule, from end to end. `texts` is whatever arrives: any of the report's messages,

@@ -7,6 +7,12 @@ pub spec fn text_of(bytes: [u8]) -> [u8] {
   digits_of(bytes).map(digit => alphabet[digit])
 }
 
+// Whether each character is a digit, and together they leave the right remainder.
+pub spec fn passes_check(text: [u8]) -> Bool {
+  text.all(character => digit_of[character] is not none)
+    and remainder_of(text.map(character => digit_of[character] else 0)) == 1
+}
+
 spec fn digits_of(bytes: [u8]) -> [Digit] {
   opaque
   body = body_of(bytes)
