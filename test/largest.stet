@@ -24,6 +24,21 @@ fn round_trip(title: Str, sizes: [Size], budget: Budget) {
   }
 
   Console.print("{title}: encoded in {encoded_at - start}, decoded in {decoded_at - encoded_at}")
+  read_one_short(sent, contents)
+}
+
+// One message short of the whole report, there are the most spares to check.
+fn read_one_short(sent: triage.Encoded, contents: [List<u8>]) {
+  arrived = sent.edition.thresholds[contents.size - 1] - 1
+  start = Clock.monotonic()
+  var inbox = Inbox()
+  for text in sent.messages.last_items(arrived) { _ = inbox.receive(text) }
+  reading = inbox.read(sent.edition)
+  Console.print("  one short: {reading.sections.size} decoded in {Clock.monotonic() - start}")
+
+  for rank, threshold in sent.edition.thresholds {
+    if threshold <= arrived and reading.sections[rank] != contents[rank] { fail Mismatch { rank } }
+  }
 }
 
 fn main() {
