@@ -60,12 +60,15 @@ text. To build it, run `stet build demo/main.stet -o out/demo`.
   number, since the fingerprint alone misses one change in 16 million.
 - Keep an inbox for each sender. It lives in memory, so to survive a restart, save the texts and
   receive them again.
+- If `read` fails with `Corrupt`, doubt what it gave earlier for that edition too.
 - Messages are neither secret nor signed.
 
 ## What it costs
 The code is Reed-Solomon, and messages use 85 characters that each cost one in an SMS, so 160 of
 them hold 126 bytes. For four sections in twelve messages, the header and check digits take 14
-characters of each. Only the end of the whole report is padded, by less than a byte per message.
+characters of each. The header is rounded up to a whole byte. Nothing is wasted between sections,
+and the end of the report is padded by less than a byte per message.
+
 The format is described at the top of [columns.stet](columns.stet), [message.stet](message.stet)
 and [armor.stet](armor.stet), and the choice of thresholds in [plan.stet](plan.stet).
 
@@ -76,7 +79,8 @@ and [armor.stet](armor.stet), and the choice of thresholds in [plan.stet](plan.s
 | 700 sections in 256 messages | 40 ms | 1 ms |
 | 5 MB in 256 messages of 39,015 characters | 95 ms | 80 ms |
 
-The time to choose thresholds grows with the square of the number of sections.
+The time to choose thresholds grows with the square of the number of sections, so put items of equal
+urgency in one section. Each `forget` visits all the editions that are held.
 
 ## What's proved, and what's tested
 **Proved, for every input:**

@@ -97,7 +97,8 @@ fn Job.halfway_size(self, thresholds: [Threshold]) -> Int {
   (@message_size(thresholds) + @budget.characters) / 2
 }
 
-// Lowers one section's threshold as far as messages of `max_size` characters allow.
+// Lowers one section's threshold, within messages of `max_size` characters. The search may miss the
+// lowest that fits, since the header can shrink when a threshold comes down to meet another.
 fn Job.strengthen(self, edit thresholds: List<Threshold>, rank: Size, max_size: Int) {
   require rank < thresholds.size
   proved require @is_plan(thresholds)
