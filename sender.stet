@@ -22,6 +22,11 @@ NoSections is Shown {
 pub fn encode(label: Label, sections: [Section], budget: Budget) -> Encoded {
   require sections.size <= max_sections
 
+  claim if succeeds { result.messages.size == budget.messages }
+  claim if succeeds {
+    every text in result.messages { text.size <= budget.characters }
+  }
+
   // Each message has the edition, its own index, and that index's slice of these very sections.
   claim if succeeds {
     is_edition_of(result.edition, report_of(sections, result.edition))
