@@ -164,7 +164,6 @@ pub fn gather(
   var reader = Reader { slices, checks_spares, decoder: Interpolator([0], 1), encoder: Encoder() }
   var sections = List<List<u8>>()
   for rank, threshold in thresholds {
-    invariant reader.slices == slices and reader.checks_spares == checks_spares
     invariant sections.size == rank
     invariant every report: Report {
       if report.has_thresholds(thresholds) {

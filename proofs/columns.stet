@@ -117,7 +117,6 @@ proof fn has_column(reader: Reader, report: Report, rank: Int) {
   claim if report.has_slices(reader.slices) { reader.columns_done < reader.slices[0].bytes.size }
   claim report.height_at(reader.decoded.size) == report.thresholds[rank]
 
-  section_lies(report.sections, rank)
   height_in_section(report, rank, reader.decoded.size)
   columns = reader.slices[0].bytes.size
   if reader.columns_done >= columns { columns_rise(report, columns, reader.columns_done) }
@@ -138,15 +137,12 @@ proof fn decodes_column(reader: Reader, report: Report, known: [u8], values: [u8
 
   column = report.column(reader.columns_done)
   indexes = reader.slices[..known.size].map(slice => slice.index)
-  prove column == report.padded(start, start + known.size)
   prove every at, index in indexes { values[at] == coded(column, index) }
 
   prove every row in 0..known.size { decoded[row] == column[row] } by {
     erasure.any_points_recover(column, indexes, values, row)
     if known.size == 1 { erasure.one_point_is_any(known, indexes, values, u8(row)) }
   }
-
-  prove decoded == column
 }
 
 // A column that isn't outvoted agrees with as many good slices as it has bytes, and those determine
@@ -193,6 +189,7 @@ proof fn has_content(reader: Reader, report: Report, rank: Int) {
 
   claim reader.decoded[reader.offset..end] == report.sections[rank]
 
+  // The content is the end of the section's part of the stream, after its size.
   section_lies(report.sections, rank)
 }
 
@@ -205,9 +202,7 @@ proof fn has_size(reader: Reader, report: Report, rank: Int) {
   size = report.sections[rank].size
   varint = leb128.encoding(size)
   rest = reader.decoded[reader.offset..]
-  common = min(rest.size, varint.size)
   section_lies(report.sections, rank)
-  prove rest[..common] == joined(report.sections)[reader.offset..reader.offset + common]
 
   // A varint that has only been partly decoded isn't mistaken for a shorter one.
   if rest.size < varint.size {
