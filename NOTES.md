@@ -5,28 +5,12 @@
   One bad message that arrives early makes its edition corrupt, totals and all, however many good
   ones follow. Leaving out each message in turn would repair that, but could make such a read take
   256 times as long, and would give a wrong report as many chances to match the fingerprint.
-- **Is a stronger check worth more characters?** A section that has only just reached its threshold
-  rests on the check digits, and two wrong characters can turn "cholera 3" into "cholera 0". Each
-  extra check digit would make that 85 times rarer. Two drafts that were given the same revision
-  number can be mixed once in 16 million times, and each extra byte of fingerprint would make that
-  256 times rarer. Either would change the format.
-- **How much stronger should an urgent section be?** The spec gives a ranking and a budget, and no
-  formula. Favoring the totals at any price would leave the detail needing every message, so half
-  of the spare room protects the whole report, and the rest goes by rank. A caller who needs a
-  particular strength can ask for it.
 - **Which characters do the gateways carry?** We assume 7-bit SMS, and use only the 85 visible ASCII
   characters that cost one GSM 03.38 character each. They include `@`, `$` and `_`, which a gateway
   that mistakes ASCII for GSM would change. Such a message is refused as damaged, and over 99% of
   full messages have one of the three, so try each gateway first.
-- **Who sent a message?** We assume that the phone number says so. A message doesn't name its
-  district and isn't signed, so the receiver keeps an inbox for each sender.
-- **Does the choice of thresholds have to be the best possible?** Equal thresholds take less header,
-  and the quick search that we use can miss that. So where sections have different `max_threshold`s,
-  a report is very rarely called over budget though lower ones would fit. A threshold can also be
-  left higher than it need be. A full search would be slower, and would change some reports'
-  messages.
-- **Will a report have thousands of sections?** We assume not, since a text of 160 characters has
-  room for under 1,000. With longer texts, encoding 8,000 takes 5 s, and 32,000 take 80 s.
+
+The questions that the owner has settled are in README.md, under "Settled choices".
 
 ## Rules that must always hold
 1. Once as many different messages have arrived as a section's threshold, whichever they are and in

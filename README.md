@@ -79,8 +79,21 @@ and [armor.stet](armor.stet), and the choice of thresholds in [plan.stet](plan.s
 | 700 sections in 256 messages | 40 ms | 1 ms |
 | 5 MB in 256 messages of 39,015 characters | 95 ms | 80 ms |
 
-The time to choose thresholds grows with the square of the number of sections, so put items of equal
-urgency in one section. Each `forget` visits all the editions that are held.
+Each `forget` visits all the editions that are held.
+
+## Settled choices
+- **Two check digits and a 24-bit fingerprint are enough.** Two wrong characters can get past the
+  check digits, and two drafts with the same revision number are mixed once in 16 million times.
+- **Half of the spare room protects the whole report, and the rest goes by rank.** A section that
+  needs a particular strength has to ask for it.
+- **The phone number says who sent a message.** A message doesn't name its district, so the receiver
+  keeps an inbox for each sender.
+- **Thresholds needn't be the best possible.** One can be left higher than it need be. Where
+  sections have different `max_threshold`s, a report is very rarely refused though lower thresholds
+  would fit, since equal ones take less header.
+- **Reports won't have thousands of sections.** A text of 160 characters has room for under 1,000.
+  The time to choose thresholds grows with the square of their number, and is 5 s for 8,000, so put
+  items of equal urgency in one section.
 
 ## What's proved, and what's tested
 **Proved, for every input:**
