@@ -134,3 +134,15 @@ test "a typical report's header and check digits take 14 characters" {
   slice_characters = (sent.edition.slice_size * 5).ceil_div(4)
   expect sent.messages.all(text => text.size - slice_characters <= 14)
 }
+
+// What arrives if a gateway takes each ASCII code for a GSM 03.38 one.
+fn through_gateway(text: Str) -> Text { text.replace("@", "¡").replace("$", "¤").replace("_", "§") }
+
+test "a report gets through a gateway that mistakes ASCII for GSM" {
+  var rng = random.new(4), inbox = Inbox()
+  contents = [39, 73, 1065].map(size => rng.bytes(size))
+  sections = contents.map(content => Section { content })
+  sent = triage.encode(Label { report: 41, revision: 0 }, sections, Budget { messages: 14 })
+  for text in sent.messages { expect inbox.receive(through_gateway(text)) succeeds }
+  expect_reading(inbox, sent, contents, 14)
+}
