@@ -6,6 +6,7 @@ pub module
 // Anyone can text the receiver, so every index and sum in the package has to be proved safe.
 must only panic explicitly
 
+import ./armor
 import ./columns
 import ./erasure
 import ./inbox
@@ -63,6 +64,11 @@ pub fn encode(label: Label, sections: [Section], budget: Budget) -> Encoded
   claim if succeeds {
     result.messages.size == budget.messages
       and every text in result.messages { text.size <= budget.characters }
+  }
+
+  // A gateway that mistakes ASCII for GSM changes nothing.
+  claim if succeeds {
+    every text in result.messages { armor.is_same_in_gsm(text.bytes) }
   }
 
   // No two messages are the same.

@@ -7,6 +7,13 @@ pub spec fn text_of(bytes: [u8]) -> [u8] {
   digits_of(bytes).map(digit => alphabet[digit])
 }
 
+// Whether each character has the same code in ASCII and in GSM 03.38. This is from that standard's
+// table, and not from the alphabet.
+pub spec fn is_same_in_gsm(text: [u8]) -> Bool {
+  opaque
+  text.all(code => code is '\n' | '\r' | ' '..='#' | '%'..='?' | 'A'..='Z' | 'a'..='z')
+}
+
 // Whether each character is a digit, and together they leave the right remainder.
 pub spec fn passes_check(text: [u8]) -> Bool {
   text.all(character => digit_of[character] is not none)

@@ -135,8 +135,23 @@ test "a typical report's header and check digits take 14 characters" {
   expect sent.messages.all(text => text.size - slice_characters <= 14)
 }
 
-// What arrives if a gateway takes each ASCII code for a GSM 03.38 one.
-fn through_gateway(text: Str) -> Text { text.replace("@", "¡").replace("$", "¤").replace("_", "§") }
+// GSM 03.38's basic set, in the order of its codes.
+const gsm = (
+  "@£$¥èéùìòÇ\nØø\rÅåΔ_ΦΓΛΩΠΨΣΘΞ\u{1b}ÆæßÉ"
+    + ` !"#¤%&'()*+,-./0123456789:;<=>?`
+    + "¡ABCDEFGHIJKLMNOPQRSTUVWXYZÄÖÑÜ§"
+    + "¿abcdefghijklmnopqrstuvwxyzäöñüà"
+).char_list()
+
+// What arrives if a gateway takes each ASCII code for a GSM one.
+fn through_gateway(text: Str) -> Text { text.bytes.map(code => "{gsm[code]}").join("") }
+
+test "that gateway changes no message" (revision: u32, content: List<u8>, messages: MessageCount) {
+  expect through_gateway("@$_z") == "¡¤§z"
+  for text in encoded(revision, [content], messages, 0).messages {
+    expect through_gateway(text) == text
+  }
+}
 
 test "a report gets through a gateway that mistakes ASCII for GSM" {
   var rng = random.new(4), inbox = Inbox()
