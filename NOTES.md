@@ -5,10 +5,6 @@
   One bad message that arrives early makes its edition corrupt, totals and all, however many good
   ones follow. Leaving out each message in turn would repair that, but could make such a read take
   256 times as long, and would give a wrong report as many chances to match the fingerprint.
-- **Which characters do the gateways carry?** We assume 7-bit SMS, and use only the 85 visible ASCII
-  characters that cost one GSM 03.38 character each. They include `@`, `$` and `_`, which a gateway
-  that mistakes ASCII for GSM would change. Such a message is refused as damaged, and over 99% of
-  full messages have one of the three, so try each gateway first.
 
 The questions that the owner has settled are in README.md, under "Settled choices".
 
@@ -23,6 +19,7 @@ The questions that the owner has settled are in README.md, under "Settled choice
 7. No text that arrives can crash the receiver, and one that's refused changes nothing.
 8. While I wait for the rest of a report, one bad message can't give me a wrong section for which I
    have a message to spare.
+9. Every character that's sent has the same code in ASCII and in GSM 03.38.
 
 ## Other rules
 - The whole budget is used. A short report is still sent in every message that the budget gives, and

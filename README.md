@@ -20,7 +20,7 @@ fn main() {
   ]
 
   label = Label { report: 41, revision: 2 }
-  sent = triage.encode(label, sections, Budget { messages: 4, characters: 32 })
+  sent = triage.encode(label, sections, Budget { messages: 4, characters: 33 })
   Console.print("thresholds: {sent.edition.thresholds}")
 
   // Only two of the four messages get through.
@@ -64,10 +64,12 @@ text. To build it, run `stet build demo/main.stet -o out/demo`.
 - Messages are neither secret nor signed.
 
 ## What it costs
-The code is Reed-Solomon, and messages use 85 characters that each cost one in an SMS, so 160 of
-them hold 126 bytes. For four sections in twelve messages, the header and check digits take 14
-characters of each. The header is rounded up to a whole byte. Nothing is wasted between sections,
-and the end of the report is padded by less than a byte per message.
+The code is Reed-Solomon. Messages use the 82 visible characters that have the same code in ASCII
+and in GSM 03.38, so each costs one in an SMS, and 160 of them hold 124 bytes. A text with `@`, `$`
+or `_` is unreadable, and the earlier format that used those isn't read. For four sections in twelve
+messages, the header and check digits take 14 characters of each. The header is rounded up to a
+whole byte. Nothing is wasted between sections, and the end of the report is padded by less than a
+byte per message.
 
 The format is described at the top of [columns.stet](columns.stet), [message.stet](message.stet)
 and [armor.stet](armor.stet), and the choice of thresholds in [plan.stet](plan.stet).
@@ -110,6 +112,7 @@ Each `forget` visits all the editions that are held.
 - A report is sent in just as many messages as its budget gives, and none is longer than it allows.
   It's refused just if it has no sections, or its texts would be too long at the highest thresholds
   allowed. `TooLarge` gives the fewest characters that `encode` would accept.
+- Every character that's sent has the same code in ASCII and in GSM 03.38.
 - A reading has just the sections whose thresholds have been reached, and lists each of the others
   with the number of messages that it still needs. One with none pending matches its fingerprint,
   whatever was lost or damaged.
@@ -134,12 +137,12 @@ Each `forget` visits all the editions that are held.
   that this sender and this receiver agree. The tests compare the arithmetic with a plain version,
   and a whole report with messages that a separate program worked out.
 - That a text with the right check digits is refused if its header or its digits are impossible.
-- That each character of the alphabet costs one in an SMS.
+- That a text with `@`, `$` or `_` is refused, and that 160 characters hold 124 bytes.
 - That the check digits catch any one wrong character, and any swap of two neighbors.
 - That the spare room is shared out well, and that the header and the padding are small.
 - That editions are listed in the order of their arrival.
 
-**Checked at run time:** other damage gets past the check digits about once in 7,219 times. Spare
+**Checked at run time:** other damage gets past the check digits about once in 6,719 times. Spare
 messages catch it, and so does the fingerprint once the report is complete. Until then, a section
 that has only just reached its threshold has neither check, and could be wrong.
 

@@ -1,21 +1,30 @@
 // Writes bytes as text that an SMS carries at one character each, and notices damage.
 //
-// The bytes are taken four at a time, and each group is written as a big-endian number in base 85,
-// with one more digit than it has bytes. Two check digits follow, as in an IBAN: with a 1 in front,
-// all the digits make a number that leaves 1 when it's divided by 7219.
+// The bytes are taken 11 at a time, and each group is written as a big-endian number in base 82,
+// with 14 digits. A shorter group at the end has as few digits as could hold any of its size. Two
+// check digits follow, as in an IBAN: with a 1 in front, all the digits make a number that leaves 1
+// when it's divided by 6719.
 
 part spec/armor, proofs/armor
 
-// These are all the visible ASCII characters in GSM 03.38's basic set. Any other would cost two
-// characters, or turn the message into UCS-2, which has room for only 70.
+// These are all the visible characters that have the same code in ASCII and in GSM 03.38. Each
+// costs one in an SMS. So do @, $ and _, but a gateway that mistakes ASCII for GSM changes those.
 const alphabet: [u8] =
-  `0123456789ABCDEFGHIJKLMNOPQRSTUVWXYZabcdefghijklmnopqrstuvwxyz!"#$%&'()*+,-./:;<=>?@_`.bytes
+  `0123456789ABCDEFGHIJKLMNOPQRSTUVWXYZabcdefghijklmnopqrstuvwxyz!"#%&'()*+,-./:;<=>?`.bytes
 
-const base = 85
+const base = 82
 const check_size = 2
 
+// No smaller group gets 124 bytes into 160 characters.
+const bytes_per_group = 11
+const digits_per_group = 14
+
+// Half of a group's digits, and the first number that's too large for them.
+const half_size = digits_per_group / 2
+const half_limit = base.pow(half_size)
+
 // The largest prime that has two digits.
-const modulus = 7219
+const modulus = 6719
 
 type Digit = u8 where it < base
 type Remainder = Int where 0 <= it < modulus
@@ -26,7 +35,15 @@ const digit_of: [Digit?; 256] = digit_table()
 pub fn text_size(byte_count: Int) -> Int {
   require 0 <= byte_count <= 1 << 60
 
-  byte_count + byte_count.ceil_div(4) + check_size
+  digit_count(byte_count) + check_size
+}
+
+fn digit_count(byte_count: Int) -> Int {
+  require 0 <= byte_count <= 1 << 60
+
+  claim result == digits_for(byte_count)
+
+  byte_count + (byte_count * (digits_per_group - bytes_per_group)).ceil_div(bytes_per_group)
 }
 
 pub fn write(bytes: [u8]) -> Text {
@@ -34,15 +51,14 @@ pub fn write(bytes: [u8]) -> Text {
   claim result.bytes == text_of(bytes)
 
   var digits = List<Digit>()
-  for done in 0..bytes.size.ceil_div(4) {
-    invariant digits.size == min(4 * done, bytes.size) + done
+  for done in 0..bytes.size.ceil_div(bytes_per_group) {
     invariant digits == group_digits(bytes, done)
 
-    group = bytes[4 * done..].first_items(4)
-    var number = 0
+    group = bytes[bytes_per_group * done..].first_items(bytes_per_group)
+    var number: i128 = 0
     for byte in group { number = number * 256 + byte }
     prove number == big_endian(group)
-    append_digits(edit digits, number, group.size + 1)
+    append_group(edit digits, number, digit_count(group.size))
   }
 
   append_digits(edit digits, (1 - remainder(digits) * base * base).floor_mod(modulus), check_size)
@@ -82,35 +98,75 @@ fn read_groups(digits: [Digit]) -> List<u8>? {
   }
 
   var bytes = List<u8>()
-  for done in 0..digits.size.ceil_div(5) {
+  for done in 0..digits.size.ceil_div(digits_per_group) {
     invariant every written: List<u8> {
-      if digits == body_of(written) { bytes == written[..min(4 * done, written.size)] }
+      if digits == body_of(written) {
+        bytes == written[..min(bytes_per_group * done, written.size)]
+      }
     }
 
-    group = digits[5 * done..].first_items(5)
-    byte_count = group.size - 1
-    var number = 0
+    group = digits[digits_per_group * done..].first_items(digits_per_group)
+    byte_count = group.size * bytes_per_group / digits_per_group
+    var number: i128 = 0
     for digit in group { number = number * base + digit }
     prove number == value_of(group)
     prove every written: List<u8> {
-      if digits == body_of(written) { is_number_of(number, byte_count, group_at(written, done)) }
+      if digits == body_of(written) { is_number_of(number, group.size, group_at(written, done)) }
     } by {
       group_reads_back(written, done)
     }
 
-    if byte_count == 0 or number >= 1 << (8 * byte_count) { return none }
-    bytes.extend(u32(number).be_bytes().last_items(byte_count))
+    if digit_count(byte_count) != group.size or number >= i128(1) << (8 * byte_count) {
+      return none
+    }
+
+    append_bytes(edit bytes, number, byte_count)
   }
 
   bytes
 }
 
-fn append_digits(edit digits: List<Digit>, number: Size, count: Size) {
-  require count <= 5
+fn append_bytes(edit bytes: List<u8>, number: i128, count: Size) {
+  require number >= 0, count <= bytes_per_group
+
+  claim every written: List<u8> {
+    if written.size == count and big_endian(written) == number { bytes == old bytes + written }
+  }
+
+  var group = [u8(0); bytes_per_group], rest = number
+  for at in reverse 0..count {
+    invariant rest >= 0
+    invariant every written: List<u8> {
+      if written.size == count and big_endian(written) == number {
+        rest == big_endian(written[..at]) and group[at..count] == written[at..]
+      }
+    }
+
+    group[at] = u8(rest % 256)
+    rest /= 256
+  }
+
+  bytes.extend(group[..count])
+}
+
+// Dividing an i128 is slow, so a long group is written in two halves that each fit in an Int.
+fn append_group(edit digits: List<Digit>, number: i128, count: Size) {
+  require 0 <= number < i128(1) << (8 * bytes_per_group), count <= digits_per_group
 
   claim digits == old digits + numeral(number, count)
 
-  var group = [Digit(0); 5], rest = number
+  proof numeral_splits(number, count)
+  high = number / half_limit
+  append_digits(edit digits, Size(high), max(count - half_size, 0))
+  append_digits(edit digits, Size(number - high * half_limit), min(count, half_size))
+}
+
+fn append_digits(edit digits: List<Digit>, number: Size, count: Size) {
+  require count <= half_size
+
+  claim digits == old digits + numeral(number, count)
+
+  var group = [Digit(0); half_size], rest = number
   for at in reverse 0..count {
     invariant rest >= 0 and numeral(rest, at) + group[at..count] == numeral(number, count)
 
@@ -125,9 +181,16 @@ fn append_digits(edit digits: List<Digit>, number: Size, count: Size) {
 fn remainder(digits: [Digit]) -> Remainder {
   claim result == remainder_of(digits)
 
-  var rest: Remainder = 1
-  for digit in digits { rest = (rest * base + digit) % modulus }
-  rest
+  // Dividing is slow, so it's put off until the number is about to overflow.
+  var rest = 1
+  for at, digit in digits {
+    invariant 0 <= rest < 1 << 56 and rest % modulus == remainder_of(digits[..at])
+
+    rest = rest * base + digit
+    if rest >= 1 << 56 { rest %= modulus }
+  }
+
+  rest % modulus
 }
 
 fn digit_table() -> [Digit?; 256] {

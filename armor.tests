@@ -1,10 +1,12 @@
 import random
 
 test "the format, worked out separately" {
-  expect write([]) == "_-"
-  expect write([86]) == "11;c"
-  expect write([0, 0, 1, 0, 7]) == "0003107c/"
-  expect write([255, 255, 255, 255]) == "?NsC0Bs"
+  expect write([]) == "?-"
+  expect write([86]) == "14:X"
+  expect write([0, 0, 1, 0, 7]) == "00009zPn1"
+  expect write([255, 255, 255, 255]) == "1C?r';8T"
+  expect write([255; 11]) == `e(tm/LqSBv8x)9V"`
+  expect write([1, 2, 3, 4, 5, 6, 7, 8, 9, 10, 11, 12]) == "0DF4Q2'U;L=cv90Cc*"
 }
 
 test "reading undoes writing" (bytes: List<u8>) {
@@ -13,26 +15,29 @@ test "reading undoes writing" (bytes: List<u8>) {
   expect text.size == text_size(bytes.size)
 }
 
-test "the alphabet is the visible ASCII that costs one character in an SMS" {
-  costly = "[\\]^`\{|}~"
+test "the alphabet is the visible ASCII that costs one character in an SMS, less @, $ and _" {
+  unsafe = "[\\]^`\{|}~@$_"
   for character in u8(0)..=255 {
-    expect alphabet.has(character) == ('!' <= character <= '~' and not costly.bytes.has(character))
+    expect alphabet.has(character) == ('!' <= character <= '~' and not unsafe.bytes.has(character))
   }
 
   expect alphabet.size == base
 }
 
 test "a group that stands for no bytes is refused, though its check digits are right" {
-  expect read(each("?NsC1Bm", "31%c", "0;=")) is none
+  too_large = ["e(tm/LqSBv8x)AVw", "1C?r'<8O", "3A&3"]
+  impossible_size = ["0:<", "00000c-", "0000000000tN"]
+  for text in too_large { expect read(text) is none }
+  for text in impossible_size { expect read(text) is none }
 }
 
 test "other text is refused" {
-  expect read(each("", "0", "Thanks", "Call me back", "11;c ", "1é;c")) is none
+  expect read(each("", "0", "Thanks", "Call me back", "14:X ", "1é:X")) is none
 }
 
 fn sample() -> List<u8> {
   var rng = random.new(1)
-  write(rng.bytes(126)).into_bytes()
+  write(rng.bytes(124)).into_bytes()
 }
 
 fn is_refused(characters: [u8]) -> Bool { read(characters.utf8_lossy()) is none }

@@ -4,7 +4,7 @@ import ./plan { Budget }
 import ./sender { Encoded, Section }
 
 const label = Label { report: 41, revision: 0 }
-const budget = Budget { messages: 4, characters: 32 }
+const budget = Budget { messages: 4, characters: 33 }
 const totals = "cholera 3"
 const stock = "ORS 1200, zinc 340, amoxicillin 75"
 
@@ -65,7 +65,7 @@ test "another revision, report, content or budget is kept apart" {
     encoded(Label { report: 41, revision: 1 }, [totals, stock], budget),
     encoded(Label { report: 42, revision: 0 }, [totals, stock], budget),
     encoded(label, ["cholera 8", stock], budget),
-    encoded(label, [totals, stock], Budget { messages: 5, characters: 32 }),
+    encoded(label, [totals, stock], Budget { messages: 5, characters: 33 }),
     encoded(label, [totals, stock], Budget { messages: 4, characters: 40 }),
   )
 
@@ -126,11 +126,11 @@ test "damage to the last column is caught, unless it only changes the padding" {
 
 // Its thresholds are 3 and 7, so the totals can have spare messages while the stock is pending.
 fn long_sample() -> Encoded {
-  encoded(label, [totals, "ORS 1200, ".repeat(10)], Budget { messages: 8, characters: 36 })
+  encoded(label, [totals, "ORS 1200, ".repeat(10)], Budget { messages: 8, characters: 37 })
 }
 
-// The first message, with `UQY` damaged to `RQq`. Its check digits hold, and it says "cholera 0".
-const misleading: Text = `1yKnU9k#8,32#+RQq,o4ATS<LFfmdr5Ve=r<`
+// The first message, with `8FQ` damaged to `9FL`. Its check digits hold, and it says "cholera 9".
+const misleading: Text = `0)irRx5yBBf1Kk9FL7nE(h2Vb0,-1DG4r/6&Q`
 
 test "totals that the spare messages contradict aren't returned" {
   sent = long_sample()

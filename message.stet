@@ -90,6 +90,7 @@ pub fn write(edition: Edition, slice: Slice) -> Text {
   proved require slice.index < edition.message_count and slice.bytes.size == edition.slice_size
 
   claim result.size == armor.text_size(edition.header_size() + slice.bytes.size)
+  claim armor.is_same_in_gsm(result.bytes)
 
   // The text parses to just what was written.
   claim parse(result) == Message { edition, slice }
@@ -107,6 +108,7 @@ pub fn write(edition: Edition, slice: Slice) -> Text {
   header = writer.finish()
   proof header_and_slice(Message { edition, slice }, header)
   proof armor.has_no_whitespace(header + slice.bytes)
+  proof armor.survives_gateways(header + slice.bytes)
   armor.write(header + slice.bytes)
 }
 

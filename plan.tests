@@ -14,7 +14,7 @@ test "short totals get through on a few messages, and the detail still survives 
 
 test "sections of equal size get weaker with rank, and all have messages to spare" {
   expect chosen([60, 60, 60, 60], Budget { messages: 6 }) == [2, 2, 2, 3]
-  expect chosen(List.filled(10, 60), Budget { messages: 12 }) == [3, 3, 4, 5, 6, 6, 8, 8, 8, 8]
+  expect chosen(List.filled(10, 60), Budget { messages: 12 }) == [3, 3, 5, 5, 6, 7, 7, 7, 8, 8]
 }
 
 test "a long urgent section isn't outranked by a short one" {
@@ -28,18 +28,18 @@ test "a report that fits in one message needs only one" {
 test "a section's limit is met, at the others' expense" {
   job = Job { label, ends: [20, 920], budget: Budget { messages: 10 } }
   expect job.choose([1, max_points]) == [1, 10]
-  expect job.choose([max_points, 7]) fails TooLarge { messages: 10, characters_needed: 175 }
+  expect job.choose([max_points, 7]) fails TooLarge { messages: 10, characters_needed: 178 }
 }
 
 test "the budget can be filled to its last byte" {
-  // 160 characters hold 126 bytes, and this header takes 5.
-  expect chosen([242], Budget { messages: 2 }) == [2]
-  expect chosen([243], Budget { messages: 2 }) fails TooLarge {
+  // 160 characters hold 124 bytes, and this header takes 5.
+  expect chosen([238], Budget { messages: 2 }) == [2]
+  expect chosen([239], Budget { messages: 2 }) fails TooLarge {
     messages: 2,
-    characters_needed: 161,
+    characters_needed: 162,
   }
 
-  expect chosen([243], Budget { messages: 2, characters: 161 }) == [2]
+  expect chosen([239], Budget { messages: 2, characters: 162 }) == [2]
 }
 
 test "a refusal says what would fit" {

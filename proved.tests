@@ -1,7 +1,7 @@
 // The laws leave some cases out. These show that an ordinary delivery isn't one of them.
 
 const label = Label { report: 41, revision: 2 }
-const budget = Budget { messages: 4, characters: 32 }
+const budget = Budget { messages: 4, characters: 33 }
 
 fn sample() -> List<Section> {
   [Section { content: "cholera 3" }, Section { content: "ORS 1200, zinc 340, amoxicillin 75" }]

@@ -27,6 +27,8 @@ proof fn text_spells_digits(bytes: [u8]) {
 
 pub proof fn has_no_whitespace(bytes: [u8]) { claim text_of(bytes).trim() == text_of(bytes) }
 
+pub proof fn survives_gateways(bytes: [u8]) { claim is_same_in_gsm(text_of(bytes)) }
+
 spec fn is_checked(bytes: [u8]) -> Bool {
   digits = digits_of(bytes)
   digits.size >= check_size
@@ -48,40 +50,63 @@ proof fn numeral_reads_back(number: Int, count: Int) {
   if count > 0 { numeral_reads_back(number / base, count - 1) }
 }
 
-// Whether `read_groups` would turn this number into this group of bytes.
-spec fn is_number_of(number: Int, byte_count: Int, group: [u8]) -> Bool {
-  1 <= byte_count <= 4
-    and 0 <= number < 1 << (8 * byte_count)
-    and number < 1 << 32
-    and u32(number).be_bytes()[4 - byte_count..] == group
+proof fn numeral_splits(number: Int, count: Int) {
+  require number >= 0, 0 <= count <= digits_per_group
+
+  claim numeral(number, count)
+    == numeral(number / half_limit, max(count - half_size, 0))
+      + numeral(number % half_limit, min(count, half_size))
+
+  numeral_joins(number / half_limit, number % half_limit, count, half_size)
+}
+
+proof fn numeral_joins(high: Int, low: Int, count: Int, low_count: Int) {
+  require high >= 0, count >= 0, low_count >= 0, 0 <= low < base.power(low_count)
+  decreases low_count
+
+  claim numeral(high * base.power(low_count) + low, count)
+    == numeral(high, max(count - low_count, 0)) + numeral(low, min(count, low_count))
+
+  if low_count == 0 or count == 0 { return }
+  numeral_joins(high, low / base, count - 1, low_count - 1)
+  prove (high * base.power(low_count) + low) / base == high * base.power(low_count - 1) + low / base
+  prove (high * base.power(low_count) + low) % base == low % base
+}
+
+// Whether `read_groups` would turn this number, of this many digits, into this group of bytes.
+spec fn is_number_of(number: Int, count: Int, group: [u8]) -> Bool {
+  1 <= group.size <= 11
+    and count == digits_for(group.size)
+    and number == big_endian(group)
+    and number < 1 << (8 * group.size)
 }
 
 proof fn group_fits(group: [u8]) {
-  require 1 <= group.size <= 4
+  require 1 <= group.size <= 11
 
-  claim is_number_of(big_endian(group), group.size, group)
-  claim big_endian(group) < base.power(group.size + 1)
+  claim big_endian(group) < 1 << (8 * group.size) by { cases group.size }
+  claim big_endian(group) < base.power(digits_for(group.size)) by { cases group.size }
 }
 
 proof fn group_lies(bytes: [u8], count: Int, at: Int) {
-  require 0 <= at < count, 4 * at < bytes.size
+  require 0 <= at < count, 11 * at < bytes.size
   decreases count
 
   spec group = group_at(bytes, at)
-  claim group_digits(bytes, count)[5 * at..5 * at + group.size + 1]
-    == numeral(big_endian(group), group.size + 1)
+  claim group_digits(bytes, count)[14 * at..14 * at + digits_for(group.size)]
+    == numeral(big_endian(group), digits_for(group.size))
 
   if at < count - 1 { group_lies(bytes, count - 1, at) }
 }
 
 proof fn group_reads_back(bytes: [u8], at: Int) {
-  require 0 <= 5 * at < body_of(bytes).size
+  require 0 <= 14 * at < body_of(bytes).size
 
-  spec digits = body_of(bytes)[5 * at..min(5 * at + 5, body_of(bytes).size)]
-  claim is_number_of(value_of(digits), digits.size - 1, group_at(bytes, at))
+  spec digits = body_of(bytes)[14 * at..min(14 * at + 14, body_of(bytes).size)]
+  claim is_number_of(value_of(digits), digits.size, group_at(bytes, at))
 
   group = group_at(bytes, at)
-  group_lies(bytes, (bytes.size + 3) / 4, at)
+  group_lies(bytes, (bytes.size + 10) / 11, at)
   group_fits(group)
-  numeral_reads_back(big_endian(group), group.size + 1)
+  numeral_reads_back(big_endian(group), digits_for(group.size))
 }

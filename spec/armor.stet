@@ -30,25 +30,27 @@ spec fn digits_of(bytes: [u8]) -> [Digit] {
 spec fn body_of(bytes: [u8]) -> [Digit] {
   opaque
 
-  claim result.size == bytes.size + (bytes.size + 3) / 4
+  claim result.size == digits_for(bytes.size)
 
-  group_digits(bytes, (bytes.size + 3) / 4)
+  group_digits(bytes, (bytes.size + 10) / 11)
 }
+
+spec fn digits_for(byte_count: Int) -> Int { (14 * byte_count + 10) / 11 }
 
 // The digits of the first `count` groups.
 spec fn group_digits(bytes: [u8], count: Int) -> [Digit] {
   require count >= 0
-  claim result.size == min(4 * count, bytes.size) + count
+  claim result.size == digits_for(min(11 * count, bytes.size))
 
   if count == 0 { return [] }
   group = group_at(bytes, count - 1)
-  group_digits(bytes, count - 1) + numeral(big_endian(group), group.size + 1)
+  group_digits(bytes, count - 1) + numeral(big_endian(group), digits_for(group.size))
 }
 
 spec fn group_at(bytes: [u8], at: Int) -> [u8] {
   require at >= 0
 
-  bytes[min(4 * at, bytes.size)..min(4 * at + 4, bytes.size)]
+  bytes[min(11 * at, bytes.size)..min(11 * at + 11, bytes.size)]
 }
 
 // A number's lowest `count` digits.

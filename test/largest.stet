@@ -43,7 +43,7 @@ fn read_one_short(sent: triage.Encoded, contents: [List<u8>]) {
 
 fn main() {
   round_trip("4 sections in 12 texts", [24, 110, 260, 420], Budget { messages: 12 })
-  round_trip("1 section that fills 256 texts", [256 * 118 - 3], Budget { messages: 256 })
+  round_trip("1 section that fills 256 texts", [256 * 116 - 3], Budget { messages: 256 })
   round_trip("60 sections in 256 texts", List.filled(60, 200), Budget { messages: 256 })
   round_trip("700 sections in 256 texts", List.filled(700, 1), Budget { messages: 256 })
 

@@ -131,7 +131,7 @@ test "a typical report's header and check digits take 14 characters" {
   contents = [24, 110, 260, 420].map(size => rng.bytes(size))
   sections = contents.map(content => Section { content })
   sent = triage.encode(Label { report: 41, revision: 0 }, sections, Budget { messages: 12 })
-  slice_characters = (sent.edition.slice_size * 5).ceil_div(4)
+  slice_characters = (sent.edition.slice_size * 14).ceil_div(11)
   expect sent.messages.all(text => text.size - slice_characters <= 14)
 }
 
@@ -160,4 +160,21 @@ test "a report gets through a gateway that mistakes ASCII for GSM" {
   sent = triage.encode(Label { report: 41, revision: 0 }, sections, Budget { messages: 14 })
   for text in sent.messages { expect inbox.receive(through_gateway(text)) succeeds }
   expect_reading(inbox, sent, contents, 14)
+
+  for text in sent.messages {
+    for at in 0..text.size {
+      for character in ["@", "$", "_"] {
+        expect inbox.receive("{text[..at]}{character}{text[at + 1..]}") fails :unreadable
+      }
+    }
+  }
+}
+
+test "160 characters hold 124 bytes: a header of 4, a size and a section of 119" {
+  var rng = random.new(5), inbox = Inbox()
+  content = each(rng.bytes(119), List.filled(119, u8(255)))
+  label = Label { report: 0, revision: 0 }
+  sent = triage.encode(label, [Section { content }], Budget { messages: 1, characters: 160 })
+  _ = inbox.receive(sent.messages[0])
+  expect_reading(inbox, sent, [content], 1)
 }
