@@ -1,8 +1,11 @@
 // Reads reports while a bad text is held. It has its message's header, a changed slice and the
 // right check digits, and arrives in place of that message.
 
-import ./triage { Budget, Corrupt, Encoded, Inbox, Label, Pending, Reading, Section }
-import ./message
+import random
+import ./columns { Stream, Threshold }
+import ./sender
+import ./triage { Budget, Encoded, Inbox, Label, Pending, Reading, Section }
+import ./message { Edition }
 
 const contents = [39, 73, 1065].map(size => List.filled_by(size, at => u8.wrap(at * at / 7 + size)))
 
@@ -38,6 +41,14 @@ fn inbox_of(texts: [Text]) -> Inbox {
 
 fn read(sent: Encoded, held: Size) -> Reading { inbox_of(sent.messages[..held]).read(sent.edition) }
 
+// Returns the sections that come with `Corrupt`, or none if the reading succeeds.
+fn salvaged(sent: Encoded, held: Size) -> List<List<u8>>? {
+  _ = read(sent, held) catch corrupt { return corrupt.sections }
+  none
+}
+
+fn first(count: Size) -> List<List<u8>>? { copy contents[..count] }
+
 fn two_sections(more_needed: Int) -> Reading {
   Reading { sections: contents[..2], pending: [Pending { rank: 2, threshold: 12, more_needed }] }
 }
@@ -53,11 +64,58 @@ test "a wrong byte in the first text's totals is repaired" {
 test "a wrong byte in the last section is repaired once there's a message to spare" {
   sent = damaged(sample(), 0, in_third)
   expect read(sent, 11) == two_sections(1)
+  expect salvaged(sent, 12) == first(2)
   expect read(sent, 13) == whole
 }
 
 test "a text that the totals show to be bad isn't used for the next section" {
   sent = damaged(damaged(sample(), 4, in_first), 4, in_second)
-  expect read(sent, 5) fails Corrupt {}
+  expect salvaged(sent, 5) == first(1)
   expect read(sent, 6) == two_sections(6)
+}
+
+type Few = Int where 1 <= it <= 6
+
+// Sends sections at any thresholds, in messages of any indexes and in any order.
+fn shuffled(sections: [List<u8>], thresholds: [Threshold], edit rng: random.Rng) -> Encoded {
+  stream = Stream(sections.map(section => section[..]))
+  slices = rng.sample(columns.spread(stream, thresholds, 256), thresholds[sections.size - 1] + 3)
+  label = Label { report: 41, revision: 0 }
+  edition = Edition(label, 256, thresholds, sender.fingerprint(stream), slices[0].bytes.size)
+  Encoded { edition, messages: slices.map(slice => message.write(edition, slice)) }
+}
+
+test "any one bad text is survived, at every arrival" (count: Few, faults: Few, seed: Int) {
+  var rng = random.new(seed)
+  sections = List.filled_by(count, _ => rng.bytes(rng.below(1 << rng.below(9))))
+  thresholds = List.filled_by(count, _ => Threshold(rng.between(1, 9))).sorted()
+  var sent = shuffled(sections, thresholds, edit rng)
+  bad = rng.below(sent.messages.size)
+  wrong = Set.of(List.filled_by(faults, _ => rng.below(sent.edition.slice_size))).keys().sorted()
+  for column in wrong { sent = damaged(sent, bad, column, [u8(rng.between(1, 255))]) }
+
+  // This many sections end before the first wrong column.
+  ends = Stream(sections.map(section => section[..])).ends
+  var intact = 0
+  while columns.count(ends[..=intact], thresholds[..=intact]) <= wrong[0] { intact += 1 }
+
+  for held in bad + 1..=sent.messages.size {
+    reached = thresholds.count(threshold => threshold <= held)
+    trusted = copy sections[..thresholds.count(threshold => threshold + 2 <= held)]
+    is_complete = reached == count
+    all_have_spares = not thresholds.has(held)
+    spares_at_damage = held - thresholds[intact]
+
+    if spares_at_damage < 0 or (all_have_spares and (is_complete or spares_at_damage >= 2)) {
+      expect read(sent, held).sections == sections[..reached]
+    } else if not is_complete and spares_at_damage >= 1 {
+      expect salvaged(sent, held) == some(trusted)
+    } else if salvaged(sent, held) is some(carried) {
+      expect carried == trusted
+    } else {
+      // With nothing to spare, only the fingerprint can vouch for a section.
+      vouched = if is_complete { count } else { intact }
+      expect read(sent, held).sections[..vouched] == sections[..vouched]
+    }
+  }
 }

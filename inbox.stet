@@ -37,8 +37,10 @@ pub data Reading { sections: List<List<u8>>, pending: List<Pending> }
 // `rank` is the section's position in the report, from 0.
 pub data Pending { rank: Size, threshold: Threshold, more_needed: Int }
 
-// A message was forged, or was damaged in a way that its check digits missed.
-pub data Corrupt {}
+// A message was forged, or was damaged in a way that its check digits missed. `sections` has the
+// leading ones that can still be trusted: they have two messages to spare, and all the held
+// messages but one at most agree on them.
+pub data Corrupt { sections: List<List<u8>> }
 
 Corrupt is Shown {
   fn text(self) -> Text { "the messages don't add up to the report that they describe" }
@@ -137,11 +139,26 @@ pub fn Inbox.read(self, edition: Edition) -> Reading fails Corrupt {
     }
   }
 
+  // One bad text never costs a section that has two messages to spare, or changes one that has any.
+  claim every report: Report {
+    if @has_one_bad_at_most(edition, report) {
+      if fails Corrupt { sections } {
+        report.has_exactly(sections, @count(edition) - 2) and sections.is_prefix_of(report.sections)
+      } else {
+        succeeds and report.has_exactly(result.sections, @count(edition) - 1)
+      }
+    }
+  }
+
   // Nothing that's held of another edition makes any difference.
   claim succeeds == (decode(edition, @slices(edition)) succeeds)
   claim if succeeds { result == decode(edition, @slices(edition)) }
 
   decode(edition, @slices(edition))
+}
+
+spec fn Inbox.has_one_bad_at_most(self, edition: Edition, report: Report) -> Bool {
+  sender.is_edition_of(edition, report) and report.impostors(@slices(edition)) <= 1
 }
 
 fn decode(edition: Edition, slices: [Slice]) -> Reading {
@@ -154,8 +171,8 @@ fn decode(edition: Edition, slices: [Slice]) -> Reading {
   // The fingerprint covers the whole report. Until that's here, only spare messages can check it.
   is_complete = ready == thresholds.size
   sections = columns.gather(slices, thresholds[..ready], checks_spares: not is_complete)
-    else fail Corrupt {}
-  if is_complete and not has_fingerprint(sections, edition) { fail Corrupt {} }
+    else fail Corrupt { sections: [] }
+  if is_complete and not has_fingerprint(sections, edition) { fail Corrupt { sections: [] } }
 
   var pending = List<Pending>()
   for rank in ready..thresholds.size {

@@ -87,7 +87,7 @@ test "damage that gets past the check digits is caught once the report is comple
   sent = sample()
   inbox =
     inbox_of([forged(sent.messages[0], each(0..sent.edition.slice_size))] + sent.messages[1..])
-  expect inbox.read(sent.edition) fails Corrupt {}
+  expect inbox.read(sent.edition) fails Corrupt { sections: [] }
 }
 
 test "that damage is caught though a message was lost" {
@@ -104,7 +104,7 @@ test "that damage is caught though a message was lost" {
   if column < 5 and damaged == 2 {
     expect inbox_of(texts).texts(sent.edition) == [totals, stock]
   } else {
-    expect inbox_of(texts).read(sent.edition) fails Corrupt {}
+    expect inbox_of(texts).read(sent.edition) fails Corrupt { sections: [] }
   }
 }
 
@@ -120,7 +120,7 @@ test "damage to the last column is caught, unless it only changes the padding" {
   if lost >= 2 and damaged >= 2 {
     expect inbox_of(texts).texts(sent.edition) == [totals, stock]
   } else {
-    expect inbox_of(texts).read(sent.edition) fails Corrupt {}
+    expect inbox_of(texts).read(sent.edition) fails Corrupt { sections: [] }
   }
 }
 
@@ -135,13 +135,13 @@ const misleading: Text = `0)irRx5yBBf1Kk9FL7nE(h2Vb0,-1DG4r/6&Q`
 test "totals that the spare messages contradict aren't returned" {
   sent = long_sample()
   inbox = inbox_of([misleading] + sent.messages[1..each(4..=6)])
-  expect inbox.texts(sent.edition) fails Corrupt {}
+  expect inbox.texts(sent.edition) fails Corrupt { sections: [] }
 }
 
 test "a bad message that arrives late is overruled once there's another spare" {
   sent = long_sample()
   var inbox = inbox_of(sent.messages[1..4] + [misleading])
-  expect inbox.read(sent.edition) fails Corrupt {}
+  expect inbox.read(sent.edition) fails Corrupt { sections: [] }
   for text in sent.messages[4..6] {
     _ = inbox.receive(text)
     expect inbox.texts(sent.edition) == [totals]
@@ -151,7 +151,7 @@ test "a bad message that arrives late is overruled once there's another spare" {
 test "a report that one bad message made corrupt can be read by receiving that one last" {
   sent = long_sample()
   var inbox = inbox_of([misleading] + sent.messages[1..])
-  expect inbox.read(sent.edition) fails Corrupt {}
+  expect inbox.read(sent.edition) fails Corrupt { sections: [] }
 
   inbox.forget(sent.edition)
   for text in sent.messages[1..] + [misleading] { _ = inbox.receive(text) }
@@ -223,5 +223,5 @@ test "well-formed messages with any slices can be read without a panic" (
     _ = inbox.receive(message.write(edition, slice))
   }
 
-  expect inbox.read(edition) fails Corrupt {}
+  expect inbox.read(edition) fails Corrupt { sections: [] }
 }

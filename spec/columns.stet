@@ -63,10 +63,24 @@ pub spec fn Report.has_slices(self, slices: [Slice]) -> Bool {
   every slice in slices { @has_slice(slice) }
 }
 
+// How many of these slices aren't the report's.
+pub spec fn Report.impostors(self, slices: [Slice]) -> Int {
+  slices.count(slice => not @has_slice(slice))
+}
+
+// Whether `sections` has each of the report's whose threshold is no higher than this.
+pub spec fn Report.has_exactly(self, sections: [List<u8>], highest: Int) -> Bool {
+  every rank, threshold in @thresholds {
+    if threshold <= highest {
+      rank < min(sections.size, @sections.size) and sections[rank] == @sections[rank]
+    }
+  }
+}
+
 // Whether the slices that aren't the report's are at most half as many, rounded up, as those that
 // this threshold has to spare. So one spare slice allows for one bad one, wherever it is.
 pub spec fn Report.has_few_impostors(self, slices: [Slice], threshold: Int) -> Bool {
-  2 * slices.count(slice => not @has_slice(slice)) <= slices.size - threshold + 1
+  2 * @impostors(slices) <= slices.size - threshold + 1
 }
 
 spec fn Report.has_section(self, rank: Int, threshold: Threshold) -> Bool {
