@@ -7,10 +7,10 @@
 // Where a section ends partway down a column, the next one fills the rest. That can't hold up
 // either of them, since thresholds never fall. So only the very last column is padded.
 
-part spec/columns, proofs/columns
+part decoder, spec/columns, proofs/columns, proofs/decoder
 
 import leb128
-import ./erasure { Encoder, Interpolator, PointCount, coded, first_points, max_points }
+import ./erasure { Interpolator, PointCount, coded, first_points, max_points }
 
 // How many messages it takes to recover a section.
 pub type Threshold = PointCount
@@ -80,13 +80,13 @@ pub fn spread(stream: Stream, thresholds: [Threshold], message_count: PointCount
 
   // This gets the first column's byte for each message, then the second column's, and so on.
   var encoded = List<u8>(), covered = 0
-  var encoder = Interpolator([0], message_count)
+  var encoder = Interpolator([0], points[..message_count])
   spec var columns = 0
   for rank, end in stream.ends {
     invariant covered == count.given(stream.ends, thresholds).after(rank).covered
     invariant columns == count.given(stream.ends, thresholds).after(rank).columns
     invariant columns >= 0 and encoded.size == columns * message_count
-    invariant encoder.wanted_count == message_count
+    invariant encoder.wanted == first_points(message_count)
     invariant encoder.known == first_points(encoder.known_count)
     invariant covered == report.column_start(columns) and covered >= start_of(stream.sections, rank)
     invariant report.is_encoded(encoded, columns, message_count)
@@ -97,7 +97,7 @@ pub fn spread(stream: Stream, thresholds: [Threshold], message_count: PointCount
     for done in 0..max(end - covered, 0).ceil_div(height) {
       invariant covered == covered_before + done * height and columns == columns_before + done
       invariant encoded.size == columns * message_count
-      invariant encoder.wanted_count == message_count
+      invariant encoder.wanted == first_points(message_count)
       invariant encoder.known == first_points(encoder.known_count)
       invariant covered == report.column_start(columns)
       invariant report.is_encoded(encoded, columns, message_count)
@@ -110,7 +110,10 @@ pub fn spread(stream: Stream, thresholds: [Threshold], message_count: PointCount
 
       spec before = encoded
 
-      if encoder.known_count != height { encoder = Interpolator(points[..height], message_count) }
+      if encoder.known_count != height {
+        encoder = Interpolator(points[..height], points[..message_count])
+      }
+
       prove encoder.known == first_points(height)
       encoder.append(padded[covered..covered + height], edit encoded)
       covered += height
@@ -133,221 +136,163 @@ pub fn spread(stream: Stream, thresholds: [Threshold], message_count: PointCount
   slices
 }
 
-// Returns a section for each threshold, which may be just the first few of the report's. Returns
-// none if a section claims to be longer than the slices have room for, or if `checks_spares` and
-// most of a column's spare slices contradict it.
-pub fn gather(
-  slices: [Slice],
-  thresholds: [Threshold],
-  checks_spares: Bool = true,
-) -> List<List<u8>>? {
-  proved require thresholds.all(threshold => threshold <= slices.size)
-  proved require slices.all(slice => slice.bytes.size == slices[0].bytes.size)
-  proved require have_distinct_indexes(slices)
-
-  claim if result is some(sections) { sections.size == thresholds.size }
-
-  // Undamaged slices give back the report's sections exactly.
-  claim every report: Report {
-    if report.has_slices(slices) and report.has_thresholds(thresholds) {
-      result is some(sections) and sections == report.sections[..thresholds.size]
-    }
-  }
-
-  // A few bad ones may stop a section from being returned, but can't change it.
-  claim every report: Report {
-    if report.has_thresholds(thresholds) and result is some(sections) {
-      report.has_trusted(sections, slices, thresholds, checks_spares)
-    }
-  }
-
-  var reader = Reader { slices, checks_spares, decoder: Interpolator([0], 1), encoder: Encoder() }
-  var sections = List<List<u8>>()
-  for rank, threshold in thresholds {
-    invariant sections.size == rank
-    invariant every report: Report {
-      if report.has_thresholds(thresholds) {
-        report.has_trusted(sections, slices, thresholds, checks_spares)
-      }
-    }
-
-    invariant every report: Report {
-      if report.has_thresholds(thresholds)
-          and every done in 0..rank { report.is_trusted(slices, thresholds[done], checks_spares) } {
-        report.begins_with(reader.decoded, reader.columns_done)
-          and reader.offset == start_of(report.sections, rank)
-      }
-    }
-
-    sections.push(try reader.section(threshold, proof_only(rank)))
-  }
-
-  sections
-}
-
-// Reads the stream, and decodes each column only when it's reached, since that's when its height is
-// known.
-type Reader {
-  slices: [Slice],
-  checks_spares: Bool,
-  decoder: Interpolator,
-  encoder: Encoder,
-  columns_done: Size = 0,
+// The leading sections of a report, and where in the stream the next one starts. Each column is
+// only decoded when it's reached, since that's when its height is known.
+pub type Gathered {
+  pub readonly sections: List<List<u8>> = [],
+  pub readonly columns_done: Size = 0,
   decoded: List<u8> = [],
   offset: Size = 0,
 }
-  claim every slice in @slices { slice.bytes.size == @slices[0].bytes.size }
-  claim have_distinct_indexes(@slices) and @offset <= @decoded.size
+  claim @offset <= @decoded.size
 
-  // The decoder is never stale. Every message has the same byte of a column of height 1, so any
-  // point will do for those.
-  claim @decoder.wanted_count == @decoder.known_count
-  claim @decoder.known_count == 1 or @decoder.known.is_prefix_of(@slices.map(slice => slice.index))
+// Reads a section for each threshold, which may be just the first few of the report's, carrying on
+// from `start`. It stops early at a column that fails the check, or a section that claims to be
+// longer than the slices have room for.
+pub fn gather(
+  slices: [Slice],
+  thresholds: [Threshold],
+  check: Check,
+  take start: Gathered = Gathered {},
+) -> Gathered {
+  proved require are_enough(slices, thresholds) and start.sections.size <= thresholds.size
 
-// Here and below, `rank` tells the proofs which section is being read.
-fn Reader.section(edit self, height: Threshold, rank: ProofOnly<Size>) -> List<u8>? {
-  require height <= @slices.size
+  claim result.sections.size <= thresholds.size
 
-  claim @slices == old @slices and @checks_spares == old @checks_spares
+  // Undamaged slices give back the report's sections exactly.
   claim every report: Report {
-    if (old self).is_at(report, rank, height) {
-      if result is some(section) {
-        section == report.sections[rank]
-          and @follows(report, height)
-          and @offset == start_of(report.sections, rank + 1)
-      } else {
-        not report.has_slices(@slices)
+    if report.has_thresholds(thresholds) and start.follows(report) and report.has_slices(slices) {
+      result.sections == report.sections[..thresholds.size]
+    }
+  }
+
+  // A few bad ones may stop a section at a column that they have wrong, but can't change it.
+  claim every report: Report {
+    every rank, threshold in thresholds {
+      if report.has_thresholds(thresholds)
+          and start.follows(report)
+          and report.is_trusted(slices, threshold, check) {
+        if rank < result.sections.size {
+          result.sections[rank] == report.sections[rank]
+        } else if rank == result.sections.size {
+          result.follows(report) and report.is_disputed(slices, result.columns_done, threshold)
+        }
       }
     }
   }
 
-  size = try @section_size(height, rank)
-  while @decoded.size - @offset < size {
-    decreases @slices[0].bytes.size - @columns_done
+  var gathered = start
+  var decoder = Decoder(slices, thresholds.get(gathered.sections.size) else return gathered, check)
+  for rank in gathered.sections.size..thresholds.size {
+    invariant gathered.sections.size == rank and decoder.slices == slices and decoder.check == check
     invariant every report: Report {
-      if (old self).is_at(report, rank, height) {
-        @follows(report, height)
-          and size == report.sections[rank].size
-          and @offset + size == start_of(report.sections, rank + 1)
-          and @offset >= start_of(report.sections, rank)
+      every other, threshold in thresholds {
+        if report.has_thresholds(thresholds)
+            and (old start).follows(report)
+            and report.is_trusted(slices, threshold, check) {
+          if other < rank {
+            gathered.sections[other] == report.sections[other]
+          } else {
+            gathered.follows(report)
+          }
+        }
       }
     }
 
-    if not @decode_column(height, rank) { return none }
+    if decoder.height != thresholds[rank] { decoder = Decoder(slices, thresholds[rank], check) }
+    if not gathered.add_section(decoder) { break }
+  }
+
+  gathered
+}
+
+// Returns false if it had to stop, and then keeps the columns that it did decode.
+fn Gathered.add_section(edit self, decoder: Decoder) -> Bool {
+  claim @sections.size == old @sections.size + Int(result)
+    and (old @sections).is_prefix_of(@sections)
+  claim every report: Report {
+    if (old self).is_at(report, decoder) { @has_advanced(report, decoder, result) }
+  }
+
+  (start, size) = @find_content(decoder) else return false
+  while @decoded.size - start < size {
+    decreases decoder.slices[0].bytes.size - @columns_done
+    invariant @sections == old @sections and start <= @decoded.size
+    invariant every report: Report {
+      if (old self).is_at(report, decoder) { @follows(report) }
+    }
+
+    if not @add_column(decoder) { return false }
   }
 
   prove every report: Report {
-    if (old self).is_at(report, rank, height) {
-      @decoded[@offset..@offset + size] == report.sections[rank]
+    if (old self).is_at(report, decoder) {
+      @decoded[start..start + size] == report.sections[@sections.size]
     }
   } by {
-    has_content(self, report, rank)
+    has_content(self, report, start)
   }
 
-  @offset += size
-  copy @decoded[@offset - size..@offset]
+  @sections.push(@decoded[start..start + size])
+  @offset = start + size
+  true
 }
 
-fn Reader.section_size(edit self, height: Threshold, rank: ProofOnly<Size>) -> Size? {
-  require height <= @slices.size
-
-  claim @slices == old @slices and @checks_spares == old @checks_spares and @offset >= old @offset
+// Reads the next section's size. Returns the offset of its content, and that size.
+fn Gathered.find_content(edit self, decoder: Decoder) -> (Size, Size)? {
+  claim @sections == old @sections
+  claim if result is some((start, _)) { @offset <= start <= @decoded.size }
   claim every report: Report {
-    if (old self).is_at(report, rank, height) {
-      if result is some(size) {
-        size == report.sections[rank].size
-          and @follows(report, height)
-          and @offset + size == start_of(report.sections, rank + 1)
-      } else {
-        not report.has_slices(@slices)
-      }
+    if (old self).is_at(report, decoder) {
+      @has_advanced(report, decoder, result is not none)
+        and if result is some((start, size)) {
+          size == report.sections[@sections.size].size
+            and start + size == start_of(report.sections, @sections.size + 1)
+        }
     }
   }
 
   loop {
-    decreases @slices[0].bytes.size - @columns_done
+    decreases decoder.slices[0].bytes.size - @columns_done
+    invariant @sections == old @sections
     invariant every report: Report {
-      if (old self).is_at(report, rank, height) { @follows(report, height) }
+      if (old self).is_at(report, decoder) { @follows(report) }
     }
 
     prove every report: Report {
-      if (old self).is_at(report, rank, height) { @reads_size(report, rank) }
+      if (old self).is_at(report, decoder) { @reads_size(report, @sections.size) }
     } by {
-      has_size(self, report, rank)
+      has_size(self, report, @sections.size)
     }
 
     var end: Int = @offset
-    if leb128.read(@decoded, edit end) is some(size) {
-      @offset = end
-      return Size.of(size)
-    }
-
-    if not @decode_column(height, rank) { return none }
+    if leb128.read(@decoded, edit end) is some(size) { return (end, try Size.of(size)) }
+    if not @add_column(decoder) { return none }
   }
 }
 
-// Returns false if there are no columns left, or the next is outvoted.
-fn Reader.decode_column(edit self, height: Threshold, rank: ProofOnly<Size>) -> Bool {
-  require height <= @slices.size
+// Returns false if there are no columns left, or the next fails the check.
+fn Gathered.add_column(edit self, decoder: Decoder) -> Bool {
+  claim @sections == old @sections and @offset == old @offset and @decoded.size >= old @decoded.size
+  claim if result {
+    old @columns_done < @columns_done <= decoder.slices[0].bytes.size
+  }
 
-  claim @slices == old @slices and @checks_spares == old @checks_spares and @offset == old @offset
-  claim if result { old @columns_done < @columns_done <= @slices[0].bytes.size }
   claim every report: Report {
-    if (old self).is_inside(report, rank, height) {
-      if result { @follows(report, height) } else { not report.has_slices(@slices) }
-    }
+    if (old self).is_inside(report, decoder) { @has_advanced(report, decoder, result) }
   }
 
   prove every report: Report {
-    if @is_inside(report, rank, height) {
-      report.height_at(@decoded.size) == height
-        and if report.has_slices(@slices) { @columns_done < @slices[0].bytes.size }
+    if @is_inside(report, decoder) {
+      report.column(@columns_done).size == decoder.height
+        and @columns_done < decoder.slices[0].bytes.size
     }
   } by {
-    has_column(self, report, rank)
+    has_column(self, report, decoder)
   }
 
-  used = @slices[..height]
-  if @columns_done >= used[0].bytes.size { return false }
-  if @decoder.known_count != height {
-    @decoder = Interpolator(used.map(slice => slice.index), height)
-  }
-
-  var values = [u8(0); max_points], column = List<u8>()
-  for at, slice in used { values[at] = slice.bytes[@columns_done] }
-  @decoder.append(values[..height], edit column)
-  prove every report: Report {
-    if (old self).is_inside(report, rank, height) and report.has_slices(@slices) {
-      column == report.column(@columns_done) and dissent(column, @columns_done, @slices) == 0
-    }
-  } by {
-    decodes_column(old self, report, @decoder.known, values[..height], column)
-  }
-
-  if @checks_spares and is_outvoted(column, @columns_done, @slices, edit @encoder) { return false }
-  prove every report: Report {
-    if (old self).is_inside(report, rank, height) and not report.has_slices(@slices) {
-      column == report.column(@columns_done)
-    }
-  } by {
-    winner_is_right(report, @columns_done, @slices, column)
-  }
-
-  @decoded.extend(column)
+  if @columns_done >= decoder.slices[0].bytes.size { return false }
+  @decoded.extend(decoder.column(@columns_done) else return false)
   @columns_done += 1
   true
-}
-
-// Whether most of the spare slices contradict a column. The ones that it was decoded from can't.
-//
-// If one of those was bad, every good spare contradicts it. If just a spare is bad, the others
-// overrule it, so that it can't take away a section that was read correctly.
-fn is_outvoted(column: [u8], at: Size, slices: [Slice], edit encoder: Encoder) -> Bool {
-  require 1 <= column.size <= max_points
-  proved require every slice in slices { at < slice.bytes.size }
-
-  claim result == (2 * dissent(column, at, slices) > slices.size - column.size)
-
-  expected = encoder.encode(column)
-  2 * slices.count(slice => slice.bytes[at] != expected[slice.index]) > slices.size - column.size
 }

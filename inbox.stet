@@ -170,8 +170,9 @@ fn decode(edition: Edition, slices: [Slice]) -> Reading {
 
   // The fingerprint covers the whole report. Until that's here, only spare messages can check it.
   is_complete = ready == thresholds.size
-  sections = columns.gather(slices, thresholds[..ready], checks_spares: not is_complete)
-    else fail Corrupt { sections: [] }
+  check: columns.Check = if is_complete { :no_spares } else { :most_spares }
+  sections = columns.gather(slices, thresholds[..ready], check).sections
+  if sections.size < ready { fail Corrupt { sections: [] } }
   if is_complete and not has_fingerprint(sections, edition) { fail Corrupt { sections: [] } }
 
   var pending = List<Pending>()

@@ -54,33 +54,27 @@ proof fn is_dealt(report: Report, encoded: [u8], messages: PointCount, slice: Sl
 
 // ## Gathering
 
-// Whether all that has been decoded so far is right, and columns of this height can be trusted.
-spec fn Reader.follows(self, report: Report, height: Threshold) -> Bool {
-  report.begins_with(@decoded, @columns_done) and report.is_trusted(@slices, height, @checks_spares)
+// Whether the report's next section has the decoder's height, and can't be misread by it.
+spec fn Gathered.is_at(self, report: Report, decoder: Decoder) -> Bool {
+  @follows(report)
+    and report.has_section(@sections.size, decoder.height)
+    and report.is_trusted(decoder.slices, decoder.height, decoder.check)
 }
 
-spec fn Report.begins_with(self, bytes: [u8], columns: Int) -> Bool {
-  opaque
-  bytes == @padded(0, @column_start(columns))
+// Whether the next column starts in that section too.
+spec fn Gathered.is_inside(self, report: Report, decoder: Decoder) -> Bool {
+  @is_at(report, decoder) and @decoded.size < start_of(report.sections, @sections.size + 1)
 }
 
-// Whether this section of the report is the next to be read.
-spec fn Reader.is_at(self, report: Report, rank: Int, height: Threshold) -> Bool {
-  @follows(report, height)
-    and report.has_section(rank, height)
-    and @offset == start_of(report.sections, rank)
-}
-
-// Whether the next column starts in this section of the report.
-spec fn Reader.is_inside(self, report: Report, rank: Int, height: Threshold) -> Bool {
-  @follows(report, height)
-    and report.has_section(rank, height)
-    and start_of(report.sections, rank) <= @decoded.size < start_of(report.sections, rank + 1)
+// Whether a step decoded nothing wrong, and only stopped short for a bad slice.
+spec fn Gathered.has_advanced(self, report: Report, decoder: Decoder, is_done: Bool) -> Bool {
+  @follows(report)
+    and (is_done or report.is_disputed(decoder.slices, @columns_done, decoder.height))
 }
 
 // Whether the next varint is the section's size, or else more of the section is still to be
 // decoded.
-spec fn Reader.reads_size(self, report: Report, rank: Int) -> Bool {
+spec fn Gathered.reads_size(self, report: Report, rank: Int) -> Bool {
   require 0 <= rank < report.sections.size
 
   rest = @decoded[@offset..]
@@ -107,101 +101,41 @@ proof fn columns_rise(report: Report, earlier: Int, later: Int) {
   if earlier < later { columns_rise(report, earlier, later - 1) }
 }
 
-proof fn has_column(reader: Reader, report: Report, rank: Int) {
-  require report.begins_with(reader.decoded, reader.columns_done), not reader.slices.is_empty()
-  require 0 <= rank < report.sections.size, rank < report.thresholds.size
-  require start_of(report.sections, rank)
-    <= reader.decoded.size
-    < start_of(report.sections, rank + 1)
+proof fn has_column(gathered: Gathered, report: Report, decoder: Decoder) {
+  require gathered.is_inside(report, decoder)
 
-  claim if report.has_slices(reader.slices) { reader.columns_done < reader.slices[0].bytes.size }
-  claim report.height_at(reader.decoded.size) == report.thresholds[rank]
+  claim gathered.columns_done < decoder.slices[0].bytes.size
+  claim report.column(gathered.columns_done).size == decoder.height
 
-  height_in_section(report, rank, reader.decoded.size)
-  columns = reader.slices[0].bytes.size
-  if reader.columns_done >= columns { columns_rise(report, columns, reader.columns_done) }
+  height_in_section(report, gathered.sections.size, gathered.decoded.size)
+  prove any slice in decoder.slices { report.has_slice(slice) }
+  columns = decoder.slices[0].bytes.size
+  if gathered.columns_done >= columns { columns_rise(report, columns, gathered.columns_done) }
 }
 
-proof fn decodes_column(reader: Reader, report: Report, known: [u8], values: [u8], decoded: [u8]) {
-  spec start = reader.decoded.size
-
-  require report.begins_with(reader.decoded, reader.columns_done), report.has_slices(reader.slices)
-  require report.height_at(start) == known.size, known.size <= reader.slices.size
-  require values.size == known.size, decoded.size == known.size
-  require known.size == 1 or known.is_prefix_of(reader.slices.map(slice => slice.index))
-  require every at, value in values { reader.slices[at].bytes.get(reader.columns_done) == value }
-  require every row, byte in decoded { byte == erasure.lagrange(known, values, u8(row)) }
-
-  claim decoded == report.column(reader.columns_done)
-  claim dissent(decoded, reader.columns_done, reader.slices) == 0
-
-  column = report.column(reader.columns_done)
-  indexes = reader.slices[..known.size].map(slice => slice.index)
-  prove every at, index in indexes { values[at] == coded(column, index) }
-
-  prove every row in 0..known.size { decoded[row] == column[row] } by {
-    erasure.any_points_recover(column, indexes, values, row)
-    if known.size == 1 { erasure.one_point_is_any(known, indexes, values, u8(row)) }
-  }
-}
-
-// A column that isn't outvoted agrees with as many good slices as it has bytes, and those determine
-// it.
-proof fn winner_is_right(report: Report, at: Int, slices: [Slice], column: [u8]) {
-  require 1 <= column.size <= min(max_points, slices.size), column.size == report.column(at).size
-  require have_distinct_indexes(slices), every slice in slices { 0 <= at < slice.bytes.size }
-  require report.has_few_impostors(slices, column.size)
-  require 2 * dissent(column, at, slices) <= slices.size - column.size
-
-  claim column == report.column(at)
-
-  indexes = witnesses(report, at, slices, column)[..column.size]
-  values = indexes.map(index => coded(column, index))
-  prove every row, byte in column { byte == report.column(at)[row] } by {
-    erasure.any_points_recover(column, indexes, values, row)
-    erasure.any_points_recover(report.column(at), indexes, values, row)
-  }
-}
-
-// The indexes of the good slices that agree with a column.
-spec fn witnesses(report: Report, at: Int, slices: [Slice], column: [u8]) -> [u8] {
-  require have_distinct_indexes(slices), every slice in slices { 0 <= at < slice.bytes.size }
-
-  claim result.size
-    >= slices.size
-      - slices.count(slice => not report.has_slice(slice))
-      - dissent(column, at, slices)
-  claim every index in result { slices.any(slice => slice.index == index) }
-  claim every index in result { coded(column, index) == coded(report.column(at), index) }
-  claim erasure.are_distinct(result)
-
-  last = slices.last() else return []
-  others = witnesses(report, at, slices[..slices.size - 1], column)
-  is_witness = report.has_slice(last) and last.bytes[at] == coded(column, last.index)
-  if is_witness { others + [last.index] } else { others }
-}
-
-proof fn has_content(reader: Reader, report: Report, rank: Int) {
+proof fn has_content(gathered: Gathered, report: Report, start: Int) {
+  spec rank = gathered.sections.size
   spec end = start_of(report.sections, rank + 1)
 
-  require report.begins_with(reader.decoded, reader.columns_done), 0 <= rank < report.sections.size
-  require reader.offset + report.sections[rank].size == end, end <= reader.decoded.size
+  require gathered.follows(report), rank < report.sections.size
+  require start + report.sections[rank].size == end, end <= gathered.decoded.size
 
-  claim reader.decoded[reader.offset..end] == report.sections[rank]
+  claim gathered.decoded[start..end] == report.sections[rank]
 
   // The content is the end of the section's part of the stream, after its size.
   section_lies(report.sections, rank)
 }
 
-proof fn has_size(reader: Reader, report: Report, rank: Int) {
-  require report.begins_with(reader.decoded, reader.columns_done), 0 <= rank < report.sections.size
-  require reader.offset == start_of(report.sections, rank), report.sections[rank].size <= 1 << 56
+proof fn has_size(gathered: Gathered, report: Report, rank: Int) {
+  require report.begins_with(gathered.decoded, gathered.columns_done),
+    0 <= rank < report.sections.size
+  require gathered.offset == start_of(report.sections, rank), report.sections[rank].size <= 1 << 56
 
-  claim reader.reads_size(report, rank)
+  claim gathered.reads_size(report, rank)
 
   size = report.sections[rank].size
   varint = leb128.encoding(size)
-  rest = reader.decoded[reader.offset..]
+  rest = gathered.decoded[gathered.offset..]
   section_lies(report.sections, rank)
 
   // A varint that has only been partly decoded isn't mistaken for a shorter one.

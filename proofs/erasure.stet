@@ -89,7 +89,7 @@ proof fn is_polynomial(known: [u8], values: [u8], x: u8) {
 }
 
 // It passes through each known point.
-proof fn passes_through(known: [u8], values: [u8], at: Int) {
+pub proof fn passes_through(known: [u8], values: [u8], at: Int) {
   require are_distinct(known), values.size == known.size, 0 <= at < known.size
 
   claim lagrange(known, values, known[at]) == values[at]
@@ -97,32 +97,36 @@ proof fn passes_through(known: [u8], values: [u8], at: Int) {
   terms_at_known(known, values, known.size, at)
 }
 
-// Any k different messages give back each of the k bytes that were encoded.
-pub proof fn any_points_recover(data: [u8], known: [u8], values: [u8], at: Int) {
-  require 0 <= at < data.size <= max_points, known.size == data.size, values.size == data.size
-  require are_distinct(known), every i, point in known { values[i] == coded(data, point) }
+// If the formula gives the right byte for any k different messages, it does for all of them.
+pub proof fn any_points_recover(data: [u8], known: [u8], values: [u8], right: [u8], x: u8) {
+  require data.size <= max_points, known.size == data.size, values.size == data.size
+  require right.size == data.size, are_distinct(right)
+  require every point in right { lagrange(known, values, point) == coded(data, point) }
 
-  claim lagrange(known, values, u8(at)) == data[at]
+  claim lagrange(known, values, x) == coded(data, x)
 
   points = first_points(data.size)
   sent = fitted(points, data, data.size)
   found = fitted(known, values, known.size)
 
   // The sender's polynomial and the receiver's agree at k points, so they agree everywhere.
-  prove every i, point in known { value_at(found, point) == value_at(sent, point) } by {
-    passes_through(known, values, i)
+  prove every point in right { value_at(found, point) == value_at(sent, point) } by {
+    is_polynomial(known, values, point)
+    is_polynomial(points, data, point)
   }
 
-  polynomial.points_determine(found, sent, known, u8(at))
-  passes_through(points, data, at)
-  is_polynomial(points, data, u8(at))
+  polynomial.points_determine(found, sent, right, x)
+  is_polynomial(known, values, x)
+  is_polynomial(points, data, x)
 }
 
-// One value gives a constant, whichever point it's at.
-pub proof fn one_point_is_any(known: [u8], other: [u8], values: [u8], x: u8) {
-  require known.size == 1, other.size == 1
+// The first k messages carry the k bytes as they are.
+pub proof fn first_points_carry(data: [u8]) {
+  require data.size <= max_points
 
-  claim lagrange(known, values, x) == lagrange(other, values, x)
+  claim every at, byte in data { coded(data, u8(at)) == byte } by {
+    passes_through(first_points(data.size), data, at)
+  }
 }
 
 // ## The logarithms
@@ -169,12 +173,12 @@ proof fn weight_by_logs(known: [u8], point: u8, x: u8, dividend: Int, divisor: I
 // ## The table of weights
 
 // Whether the rows have all the weights that come before this one, and zeros for the rest.
-spec fn is_filled_to(rows: [Lanes], known: [u8], wanted: Int, at: Int) -> Bool {
+spec fn is_filled_to(rows: [Lanes], known: [u8], wanted: [u8], place: Int, at: Int) -> Bool {
   opaque
-  every x in 0..max_points {
+  every p, x in wanted {
     every i, point in known {
-      stored(rows, known.size, x, i)
-        == if x < wanted or (x == wanted and i < at) { weight(known, point, u8(x)) } else { 0 }
+      stored(rows, known.size, p, i)
+        == if p < place or (p == place and i < at) { weight(known, point, x) } else { 0 }
     }
   }
 }
@@ -188,29 +192,44 @@ spec fn is_write(before: [Lanes], after: [Lanes], row: Int, lane: Int, value: u8
   }
 }
 
-proof fn fills_one_weight(before: [Lanes], after: [Lanes], known: [u8], wanted: Int, at: Int) {
-  require 0 <= wanted < max_points, 0 <= at < known.size, is_filled_to(before, known, wanted, at)
+proof fn fills_one_weight(
+  before: [Lanes],
+  after: [Lanes],
+  known: [u8],
+  wanted: [u8],
+  place: Int,
+  at: Int,
+) {
+  require 0 <= place < wanted.size, 0 <= at < known.size
+  require is_filled_to(before, known, wanted, place, at)
   require is_write(
     before,
     after,
-    wanted / lane_count * known.size + at,
-    wanted % lane_count,
-    weight(known, known[at], u8(wanted)),
+    place / lane_count * known.size + at,
+    place % lane_count,
+    weight(known, known[at], wanted[place]),
   )
 
-  claim is_filled_to(after, known, wanted, at + 1)
+  claim is_filled_to(after, known, wanted, place, at + 1)
 }
 
-proof fn fills_known_point(before: [Lanes], after: [Lanes], known: [u8], wanted: Int, at: Int) {
-  require are_distinct(known), 0 <= at < known.size, known[at] == wanted
-  require is_filled_to(before, known, wanted, 0)
-  require is_write(before, after, wanted / lane_count * known.size + at, wanted % lane_count, 1)
+proof fn fills_known_point(
+  before: [Lanes],
+  after: [Lanes],
+  known: [u8],
+  wanted: [u8],
+  place: Int,
+  at: Int,
+) {
+  require are_distinct(known), 0 <= at < known.size, 0 <= place < wanted.size
+  require known[at] == wanted[place], is_filled_to(before, known, wanted, place, 0)
+  require is_write(before, after, place / lane_count * known.size + at, place % lane_count, 1)
 
-  claim is_filled_to(after, known, wanted + 1, 0)
+  claim is_filled_to(after, known, wanted, place + 1, 0)
 
   prove every i, point in known {
-    weight(known, point, u8(wanted)) == if i == at { 1 } else { 0 }
+    weight(known, point, wanted[place]) == if i == at { 1 } else { 0 }
   } by {
-    weight_at_known(known, point, u8(wanted))
+    weight_at_known(known, point, wanted[place])
   }
 }

@@ -26,7 +26,7 @@ pub spec fn Report.has_slice(self, slice: Slice) -> Bool {
     and every at, byte in slice.bytes { byte == coded(@column(at), slice.index) }
 }
 
-spec fn Report.column(self, at: Int) -> [u8] {
+pub spec fn Report.column(self, at: Int) -> [u8] {
   opaque
   @padded(@column_start(at), @column_start(at + 1))
 }
@@ -90,26 +90,48 @@ spec fn Report.has_section(self, rank: Int, threshold: Threshold) -> Bool {
 }
 
 // Whether a section with this threshold can't be misread from these slices.
-spec fn Report.is_trusted(self, slices: [Slice], threshold: Int, checks_spares: Bool) -> Bool {
-  @has_slices(slices) or (checks_spares and @has_few_impostors(slices, threshold))
-}
-
-// Whether each of these sections is the report's, up to the first that can't be trusted.
-pub spec fn Report.has_trusted(
-  self,
-  sections: [List<u8>],
-  slices: [Slice],
-  thresholds: [Threshold],
-  checks_spares: Bool,
-) -> Bool {
-  sections.size <= min(thresholds.size, @sections.size) and every rank, section in sections {
-    if every done in 0..=rank { @is_trusted(slices, thresholds[done], checks_spares) } {
-      section == @sections[rank]
-    }
+pub spec fn Report.is_trusted(self, slices: [Slice], threshold: Int, check: Check) -> Bool {
+  match check {
+    :no_spares => @impostors(slices) == 0
+    :first_spare => @impostors(slices) <= min(slices.size - threshold, 1)
+    :most_spares => @has_few_impostors(slices, threshold)
+    :all_spares => @impostors(slices) <= slices.size - threshold
   }
 }
 
-// How many slices don't have the byte that this column would give them.
-spec fn dissent(column: [u8], at: Int, slices: [Slice]) -> Int {
-  slices.count(slice => slice.bytes.get(at) != coded(column, slice.index))
+// Whether each of these slices has the right byte of one column.
+pub spec fn Report.is_agreed(self, slices: [Slice], at: Int) -> Bool {
+  every slice in slices { slice.bytes.get(at) == coded(@column(at), slice.index) }
+}
+
+// Whether the slices have a column of this height here, and one of them has it wrong.
+pub spec fn Report.is_disputed(self, slices: [Slice], at: Int, height: Int) -> Bool {
+  @column(at).size == height
+    and (every slice in slices { 0 <= at < slice.bytes.size })
+    and not @is_agreed(slices, at)
+}
+
+// Whether these could be different messages' slices of one report.
+pub spec fn belong_together(slices: [Slice]) -> Bool {
+  have_distinct_indexes(slices)
+    and every slice in slices { slice.bytes.size == slices[0].bytes.size }
+}
+
+// Whether these thresholds are in order, and these slices could be read up to the last of them.
+pub spec fn are_enough(slices: [Slice], thresholds: [Threshold]) -> Bool {
+  belong_together(slices) and every rank, threshold in thresholds {
+    threshold <= slices.size and every earlier in 0..rank { thresholds[earlier] <= threshold }
+  }
+}
+
+// Whether all that has been decoded so far is right.
+pub spec fn Gathered.follows(self, report: Report) -> Bool {
+  @sections.is_prefix_of(report.sections)
+    and report.begins_with(@decoded, @columns_done)
+    and @offset == start_of(report.sections, @sections.size)
+}
+
+spec fn Report.begins_with(self, bytes: [u8], columns: Int) -> Bool {
+  opaque
+  bytes == @padded(0, @column_start(columns))
 }

@@ -36,18 +36,18 @@ spec fn distances(known: [u8], skipped: u8, x: u8) -> u8 {
   if last == skipped { others } else { times(x ^ last, others) }
 }
 
-// Whether the rows have been filled in for the first `count` wanted points.
-spec fn has_weights(rows: [Lanes], known: [u8], count: Int) -> Bool {
+// Whether the rows have been filled in for all the wanted points.
+spec fn has_weights(rows: [Lanes], known: [u8], wanted: [u8]) -> Bool {
   opaque
-  count <= max_points and every wanted in 0..count {
+  every place, x in wanted {
     every at, point in known {
-      stored(rows, known.size, wanted, at) == weight(known, point, u8(wanted))
+      stored(rows, known.size, place, at) == weight(known, point, x)
     }
   }
 }
 
-// What the rows have for one wanted point and one known point.
-spec fn stored(rows: [Lanes], known_count: Int, wanted: Int, at: Int) -> u8 {
-  row = rows.get(wanted / lane_count * known_count + at) else return 0
-  row[wanted.floor_mod(lane_count)]
+// What the rows have for the wanted point at `place` and the known point at `at`.
+spec fn stored(rows: [Lanes], known_count: Int, place: Int, at: Int) -> u8 {
+  row = rows.get(place / lane_count * known_count + at) else return 0
+  row[place.floor_mod(lane_count)]
 }
