@@ -74,6 +74,64 @@ test "a text that the totals show to be bad isn't used for the next section" {
   expect read(sent, 6) == two_sections(6)
 }
 
+test "a slice that's wrong in every byte is left out, wherever it comes" {
+  good = sample()
+  index = each(0..14)
+  var sent = damaged(good, index, 0, List.filled(good.edition.slice_size, u8(0xa5)))
+  sent.messages.swap(index, each(0..14))
+  expect read(sent, 14) == whole
+}
+
+test "one spare doesn't show which text is bad" {
+  expect salvaged(damaged(sample(), 0, in_first), 4) == first(0)
+}
+
+test "the good copy of a bad text is still a conflict" {
+  sent = sample()
+  var inbox = inbox_of(damaged(sent, 0, in_first).messages)
+  expect inbox.receive(sent.messages[0]) fails :conflict
+  expect inbox.count(sent.edition) == 14
+  expect inbox.read(sent.edition) == whole
+}
+
+test "totals that were forged to match the fingerprint are overruled" {
+  // A search found these changes.
+  sent = damaged(sample(), 0, 1, [1, 239, 68, 195])
+  var forged = copy contents
+  for at, bits in [1, 239, 68, 195] { forged[0][2 + 3 * at] ^= u8(bits) }
+  expect sender.fingerprint(Stream(forged.map(section => section[..]))) == sent.edition.fingerprint
+
+  expect salvaged(sent, 12) == first(2)
+  expect read(sent, each(13, 14)) == whole
+}
+
+test "Corrupt carries no section that two texts have wrong" {
+  (column, trusted) = each((in_first, 0), (in_second, 1), (in_third, 2))
+  sent = damaged(damaged(sample(), 0, column), 1, column + 1)
+  expect salvaged(sent, 14) == first(trusted)
+}
+
+test "the fingerprint overrules any number of bad spares" {
+  var sent = sample(), rng = random.new(each(0..20))
+  for index in 12..14 {
+    sent = damaged(sent, index, 0, rng.bytes(sent.edition.slice_size))
+  }
+
+  for index in 3..each(3, 12) { sent = damaged(sent, index, 0, rng.bytes(in_first)) }
+  expect read(sent, 14) == whole
+}
+
+test "two overruled texts aren't used for a section that has nothing to spare" {
+  var rng = random.new(1)
+  var sent = shuffled(contents, [3, 7, 12], edit rng)
+  for index in 5..7 {
+    sent = damaged(damaged(sent, index, in_first), index, in_second)
+  }
+
+  expect salvaged(sent, 7) == first(0)
+  expect read(sent, 6).sections == contents[..1]
+}
+
 type Few = Int where 1 <= it <= 6
 
 // Sends sections at any thresholds, in messages of any indexes and in any order.

@@ -57,7 +57,10 @@ pub fn Decoder.column(self, at: Size) -> List<u8>? {
   claim every report: Report {
     if report.column(at).size == @height {
       if result is some(column) {
-        column == report.column(at) or not report.is_trusted(@slices, @height, @check)
+        if report.is_trusted(@slices, @height, @check) {
+          column == report.column(at)
+            and (@check is not :all_spares or report.is_agreed(@slices, at))
+        }
       } else {
         not report.is_agreed(@slices, at)
       }

@@ -1,8 +1,9 @@
 // The receiver's side: texts go in as they arrive, and sections come out.
 
 import ./armor
-import ./columns { Report, Slice, Stream, Threshold, have_distinct_indexes }
+import ./columns { Report, Slice, Threshold, have_distinct_indexes }
 import ./message { Edition, Message }
+import ./repair { Corrupt }
 import ./sender
 
 // The messages that have arrived from one sender, for any number of reports and revisions.
@@ -36,15 +37,6 @@ pub data Reading { sections: List<List<u8>>, pending: List<Pending> }
 
 // `rank` is the section's position in the report, from 0.
 pub data Pending { rank: Size, threshold: Threshold, more_needed: Int }
-
-// A message was forged, or was damaged in a way that its check digits missed. `sections` has the
-// leading ones that can still be trusted: they have two messages to spare, and all the held
-// messages but one at most agree on them.
-pub data Corrupt { sections: List<List<u8>> }
-
-Corrupt is Shown {
-  fn text(self) -> Text { "the messages don't add up to the report that they describe" }
-}
 
 pub fn Inbox.new() -> Inbox {
   claim every edition: Edition { result.count(edition) == 0 }
@@ -131,12 +123,22 @@ pub fn Inbox.read(self, edition: Edition) -> Reading fails Corrupt {
   // Until then, a few bad messages can't pass off a wrong section that has messages to spare.
   claim every report: Report {
     if sender.is_edition_of(edition, report) and succeeds and not result.pending.is_empty() {
-      every rank, section in result.sections {
-        if report.has_few_impostors(@slices(edition), edition.thresholds[rank]) {
-          section == report.sections[rank]
-        }
-      }
+      report.is_unchanged_by_few(result.sections, @slices(edition))
     }
+  }
+
+  // Nor can they pass one off with `Corrupt`, which only carries sections that have two to spare.
+  claim every report: Report {
+    if sender.is_edition_of(edition, report) and fails Corrupt { sections } {
+      report.is_unchanged_by_few(sections, @slices(edition))
+    }
+  }
+
+  claim if fails Corrupt { sections } {
+    sections.size <= edition.thresholds.size
+      and every threshold in edition.thresholds[..sections.size] {
+        threshold + 2 <= @count(edition)
+      }
   }
 
   // One bad text never costs a section that has two messages to spare, or changes one that has any.
@@ -165,19 +167,10 @@ fn decode(edition: Edition, slices: [Slice]) -> Reading {
   proved require every slice in slices { slice.bytes.size == edition.slice_size }
   proved require have_distinct_indexes(slices)
 
-  thresholds = edition.thresholds
-  ready = thresholds.find_where(threshold => threshold > slices.size) else thresholds.size
-
-  // The fingerprint covers the whole report. Until that's here, only spare messages can check it.
-  is_complete = ready == thresholds.size
-  check: columns.Check = if is_complete { :no_spares } else { :most_spares }
-  sections = columns.gather(slices, thresholds[..ready], check).sections
-  if sections.size < ready { fail Corrupt { sections: [] } }
-  if is_complete and not has_fingerprint(sections, edition) { fail Corrupt { sections: [] } }
-
+  sections = repair.recover(edition, slices)
   var pending = List<Pending>()
-  for rank in ready..thresholds.size {
-    threshold = thresholds[rank]
+  for rank in sections.size..edition.thresholds.size {
+    threshold = edition.thresholds[rank]
     pending.push(Pending { rank, threshold, more_needed: threshold - slices.size })
   }
 
@@ -207,10 +200,4 @@ pub fn Inbox.forget(edit self, edition: Edition) {
 
 internal fn Inbox.slices(self, edition: Edition) -> [Slice] {
   if @held.get(edition) is some(slices) { slices } else { [] }
-}
-
-fn has_fingerprint(sections: [List<u8>], edition: Edition) -> Bool {
-  claim result == (sender.fingerprint_of(columns.joined(sections)) == edition.fingerprint)
-
-  sender.fingerprint(Stream(sections.map(section => section[..]))) == edition.fingerprint
 }

@@ -83,11 +83,11 @@ test "a refused text changes nothing" {
   expect inbox == inbox_of(sent.messages[..2])
 }
 
-test "damage that gets past the check digits is caught once the report is complete" {
+test "damage that gets past the check digits is repaired if the whole report has a spare" {
   sent = sample()
   inbox =
     inbox_of([forged(sent.messages[0], each(0..sent.edition.slice_size))] + sent.messages[1..])
-  expect inbox.read(sent.edition) fails Corrupt { sections: [] }
+  expect inbox.texts(sent.edition) == [totals, stock]
 }
 
 test "that damage is caught though a message was lost" {
@@ -134,8 +134,12 @@ const misleading: Text = `0)irRx5yBBf1Kk9FL7nE(h2Vb0,-1DG4r/6&Q`
 
 test "totals that the spare messages contradict aren't returned" {
   sent = long_sample()
-  inbox = inbox_of([misleading] + sent.messages[1..each(4..=6)])
+  var inbox = inbox_of([misleading] + sent.messages[1..4])
   expect inbox.texts(sent.edition) fails Corrupt { sections: [] }
+  for text in sent.messages[4..6] {
+    _ = inbox.receive(text)
+    expect inbox.texts(sent.edition) == [totals]
+  }
 }
 
 test "a bad message that arrives late is overruled once there's another spare" {
@@ -148,13 +152,9 @@ test "a bad message that arrives late is overruled once there's another spare" {
   }
 }
 
-test "a report that one bad message made corrupt can be read by receiving that one last" {
+test "a report is read whether its one bad message came first or last" {
   sent = long_sample()
-  var inbox = inbox_of([misleading] + sent.messages[1..])
-  expect inbox.read(sent.edition) fails Corrupt { sections: [] }
-
-  inbox.forget(sent.edition)
-  for text in sent.messages[1..] + [misleading] { _ = inbox.receive(text) }
+  inbox = inbox_of(each([misleading] + sent.messages[1..], sent.messages[1..] + [misleading]))
   expect inbox.texts(sent.edition) == [totals, "ORS 1200, ".repeat(10)]
 }
 
@@ -163,7 +163,7 @@ type Few = Int where 1 <= it <= 6
 // Spreads four sections at random thresholds, except that the last needs every message.
 fn shuffled_report(contents: [List<u8>], edit rng: random.Rng) -> (Edition, List<Slice>) {
   thresholds = List.filled_by(3, _ => Threshold(rng.between(1, 40))).sorted() + [256]
-  stream = Stream(contents.map(content => content[..]))
+  stream = columns.Stream(contents.map(content => content[..]))
   var slices = columns.spread(stream, thresholds, 256)
   rng.shuffle(edit slices)
   (Edition(label, 256, thresholds, sender.fingerprint(stream), slices[0].bytes.size), slices)
@@ -180,7 +180,11 @@ test "no few bad messages pass off a wrong section that has spares" (bad_count: 
   }
 
   inbox = inbox_of(held.map(slice => message.write(edition, slice)))
-  reading = inbox.read(edition) catch _ { return }
+  reading = inbox.read(edition) catch corrupt {
+    expect corrupt.sections == contents[..corrupt.sections.size]
+    return
+  }
+
   expect reading.sections == contents[..3]
 }
 

@@ -12,6 +12,7 @@ import ./erasure
 import ./inbox
 import ./message
 import ./plan
+import ./repair
 import ./sender
 
 // From 1 to 256. The erasure code works on bytes, and has no room for more.
@@ -38,7 +39,7 @@ pub type Arrival = inbox.Arrival
 pub type Reading = inbox.Reading
 pub type Pending = inbox.Pending
 pub type Refusal = inbox.Refusal
-pub type Corrupt = inbox.Corrupt
+pub type Corrupt = repair.Corrupt
 
 // Returns the messages to send for a report, whose sections are given most urgent first. The same
 // arguments always give the same messages, so a lost one can be made again.

@@ -28,6 +28,7 @@ spec fn Decoder.is_verdict(self, report: Report, at: Int, found: [u8], dissent: 
     and if report.is_trusted(@slices, @height, @check)
         and dissent <= @check.tolerated(@slices.size - @height) {
           report.column(at).is_prefix_of(found)
+            and (@check is not :all_spares or report.is_agreed(@slices, at))
         }
 }
 
@@ -58,6 +59,13 @@ proof fn verdict_is_right(decoder: Decoder, report: Report, at: Int, values: [u8
     points = witnesses(report, slices[..found.size], at, known, values)[..height]
     prove every row, point in wanted { found[row] == coded(column, point) } by {
       erasure.any_points_recover(column, known, values, points, point)
+    }
+
+    if decoder.check is :all_spares {
+      prove dissenters(slices, at, known, values) == 0
+      prove every slice in slices { slice.bytes.get(at) == coded(column, slice.index) } by {
+        erasure.any_points_recover(column, known, values, points, slice.index)
+      }
     }
   }
 }

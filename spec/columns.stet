@@ -83,6 +83,13 @@ pub spec fn Report.has_few_impostors(self, slices: [Slice], threshold: Int) -> B
   2 * @impostors(slices) <= slices.size - threshold + 1
 }
 
+// Whether each of these sections is the report's, unless it has more than a few bad slices.
+pub spec fn Report.is_unchanged_by_few(self, sections: [List<u8>], slices: [Slice]) -> Bool {
+  sections.size <= min(@sections.size, @thresholds.size) and every rank, section in sections {
+    if @has_few_impostors(slices, @thresholds[rank]) { section == @sections[rank] }
+  }
+}
+
 spec fn Report.has_section(self, rank: Int, threshold: Threshold) -> Bool {
   0 <= rank < @sections.size
     and @sections[rank].size <= 1 << 56

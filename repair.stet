@@ -1,0 +1,154 @@
+// Recovers an edition's sections from its slices, one of which may be bad.
+//
+// One spare shows that a column is wrong, and two show which slice made it so.
+
+part proofs/repair
+
+import ./columns {
+  Check, Decoder, Gathered, Report, Slice, Stream, Threshold, belong_together, gather,
+}
+import ./message { Edition }
+import ./sender { is_edition_of }
+
+// A message was forged, or was damaged in a way that its check digits missed. `sections` has the
+// leading ones that can still be trusted: they have two messages to spare, and all the held
+// messages but one at most agree on them.
+pub data Corrupt { sections: List<List<u8>> }
+
+Corrupt is Shown {
+  fn text(self) -> Text { "the messages don't add up to the report that they describe" }
+}
+
+// Returns each section whose threshold has been reached. `Inbox.read` has the claims about it.
+pub fn recover(edition: Edition, slices: [Slice]) -> List<List<u8>> fails Corrupt {
+  proved require belong_together(slices)
+
+  thresholds = reached(edition, slices.size)
+  is_complete = thresholds.size == edition.thresholds.size
+  if is_complete {
+    // A text can be forged to match the fingerprint, but not a good spare as well. Checking all the
+    // spares would slow down every undamaged report.
+    sections = gather(slices, thresholds, :first_spare).sections
+    if adds_up(sections, edition, thresholds) { return sections }
+  }
+
+  agreed = gather_agreed(edition, slices)
+  if adds_up(agreed.sections, edition, thresholds) { return agreed.sections }
+
+  // The damage may be only in spares, which the fingerprint or the good spares can overrule. But
+  // now that some slice is known to be bad, a section with neither check can't be given out.
+  trusted = agreed.sections.first_items(reached(edition, slices.size - 2).size)
+  if is_complete or not thresholds.has(slices.size) {
+    check: Check = if is_complete { :no_spares } else { :most_spares }
+    sections = gather(slices, thresholds, check).sections
+    if adds_up(sections, edition, thresholds) and sections[..trusted.size] == trusted {
+      return sections
+    }
+  }
+
+  fail Corrupt { sections: trusted }
+}
+
+// Gathers the leading sections on which all the slices agree. If a section with two to spare shows
+// one of them to be bad, it gathers those on which all the others do.
+fn gather_agreed(edition: Edition, slices: [Slice]) -> Gathered {
+  proved require belong_together(slices)
+
+  claim result.sections.size <= reached(edition, slices.size).size
+  claim every report: Report {
+    if is_edition_of(edition, report) { report.is_unchanged_by_few(result.sections, slices) }
+  }
+
+  claim every report: Report {
+    if is_edition_of(edition, report) and report.has_slices(slices) {
+      result.sections == report.sections[..reached(edition, slices.size).size]
+    }
+  }
+
+  claim every report: Report {
+    if is_edition_of(edition, report) and report.impostors(slices) <= 1 {
+      result.sections.size >= reached(edition, slices.size - 2).size
+    }
+  }
+
+  unanimous = gather(slices, reached(edition, slices.size), :all_spares)
+  height = reached(edition, slices.size - 2).get(unanimous.sections.size) else return unanimous
+  others = without_dissenter(slices, unanimous.columns_done, height) else return unanimous
+  gather(others, reached(edition, others.size), :all_spares)
+}
+
+// Returns all the slices but one, if that leaves them agreed on a column.
+fn without_dissenter(slices: [Slice], column: Size, height: Threshold) -> List<Slice>? {
+  require height + 2 <= slices.size
+  proved require belong_together(slices)
+
+  claim if result is some(others) { others.size == slices.size - 1 and belong_together(others) }
+  claim every report: Report {
+    if result is some(others) { report.impostors(others) <= report.impostors(slices) }
+  }
+
+  // If just one slice is bad, it's found, and no good one is blamed.
+  claim every report: Report {
+    if report.impostors(slices) <= 1 and report.is_disputed(slices, column, height) {
+      result is some(others) and report.has_slices(others)
+    }
+  }
+
+  if column >= slices[0].bytes.size { return none }
+  for suspect in 0..slices.size {
+    invariant every report: Report {
+      if report.impostors(slices) <= 1 and report.is_disputed(slices, column, height) {
+        report.has_slices(slices[..suspect])
+      }
+    }
+
+    others = without(slices, suspect)
+    prove every report: Report {
+      if report.is_disputed(slices, column, height) and report.is_agreed(others, column) {
+        not report.has_slice(slices[suspect])
+      }
+    } by {
+      dissenter_is_bad(report, slices, suspect, column)
+    }
+
+    if Decoder(others, height, :all_spares).column(column) is not none { return others }
+  }
+
+  none
+}
+
+fn without(slices: [Slice], at: Size) -> List<Slice> {
+  require at < slices.size
+  proved require belong_together(slices)
+
+  claim result == slices.without(at) and belong_together(result)
+  claim every report: Report {
+    report.impostors(result) == report.impostors(slices) - Int(not report.has_slice(slices[at]))
+  }
+
+  var others = copy slices
+  others.remove(at)
+  others
+}
+
+// Returns the thresholds that this many messages reach.
+fn reached(edition: Edition, count: Int) -> [Threshold] {
+  claim result.is_prefix_of(edition.thresholds)
+  claim every rank, threshold in edition.thresholds { (rank < result.size) == (threshold <= count) }
+
+  thresholds = edition.thresholds
+  thresholds[..thresholds.find_where(threshold => threshold > count) else thresholds.size]
+}
+
+// Whether there's a section for each of these thresholds. The fingerprint covers the whole report,
+// so it's only checked once they're all here.
+fn adds_up(sections: [List<u8>], edition: Edition, thresholds: [Threshold]) -> Bool {
+  sections.size == thresholds.size
+    and (sections.size < edition.thresholds.size or has_fingerprint(sections, edition))
+}
+
+fn has_fingerprint(sections: [List<u8>], edition: Edition) -> Bool {
+  claim result == (sender.fingerprint_of(columns.joined(sections)) == edition.fingerprint)
+
+  sender.fingerprint(Stream(sections.map(section => section[..]))) == edition.fingerprint
+}
