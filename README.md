@@ -74,7 +74,7 @@ byte per message.
 The format is described at the top of [columns.stet](columns.stet), [message.stet](message.stet)
 and [armor.stet](armor.stet), and the choice of thresholds in [plan.stet](plan.stet).
 
-| Report, as timed by [test/largest.stet](test/largest.stet) | Encode | Decode |
+| Report, as timed by [bench/largest.stet](bench/largest.stet) | Encode | Decode |
 |-|-|-|
 | 4 sections in 12 messages | 0.03 ms | 0.02 ms |
 | 30 KB, which fills 256 messages | 0.5 ms | 0.4 ms |

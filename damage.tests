@@ -105,6 +105,21 @@ test "totals that were forged to match the fingerprint are overruled" {
   expect read(sent, each(13, 14)) == whole
 }
 
+test "repair doesn't choose between two reports that match the fingerprint" {
+  // A search found these changes too.
+  var sent = damaged(sample(), 0, 60, [0, 204, 6, 48])
+  expect read(sent, 12) != whole
+
+  sent.messages.swap(0, each(0..13))
+  expect salvaged(sent, 13) == first(2)
+  expect read(sent, 14) == whole
+}
+
+test "repairs that differ only in their padding are the same report" {
+  sent = sample()
+  expect read(damaged(sent, each(0..13), sent.edition.slice_size - 1), 13) == whole
+}
+
 test "Corrupt carries no section that two texts have wrong" {
   (column, trusted) = each((in_first, 0), (in_second, 1), (in_third, 2))
   sent = damaged(damaged(sample(), 0, column), 1, column + 1)

@@ -141,13 +141,28 @@ pub fn Inbox.read(self, edition: Edition) -> Reading fails Corrupt {
       }
   }
 
-  // One bad text never costs a section that has two messages to spare, or changes one that has any.
+  // One bad text never costs a section that has two messages to spare.
   claim every report: Report {
     if @has_one_bad_at_most(edition, report) {
       if fails Corrupt { sections } {
         report.has_exactly(sections, @count(edition) - 2) and sections.is_prefix_of(report.sections)
       } else {
-        succeeds and report.has_exactly(result.sections, @count(edition) - 1)
+        succeeds and report.has_exactly(result.sections, @count(edition) - 2)
+      }
+    }
+  }
+
+  // Nor does it cost a complete report that has one to spare, unless repair finds two different
+  // reports with the fingerprint.
+  claim every report: Report {
+    if @has_one_bad_at_most(edition, report)
+        and edition.thresholds.all(threshold => threshold < @count(edition)) {
+      if succeeds {
+        result.sections == report.sections
+      } else {
+        any repair.matching_reports returned found {
+          found.size >= 2 and repair.are_rivals(found, edition)
+        }
       }
     }
   }

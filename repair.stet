@@ -1,6 +1,7 @@
 // Recovers an edition's sections from its slices, one of which may be bad.
 //
-// One spare shows that a column is wrong, and two show which slice made it so.
+// One spare shows that a column is wrong, and two show which slice made it so. With one, the
+// fingerprint can tell instead, once the report is complete.
 
 part proofs/repair
 
@@ -19,6 +20,14 @@ Corrupt is Shown {
   fn text(self) -> Text { "the messages don't add up to the report that they describe" }
 }
 
+// Whether these are different reports, which all have the edition's fingerprint.
+pub spec fn are_rivals(reports: [List<List<u8>>], edition: Edition) -> Bool {
+  reports.all_distinct(sections => sections) and every sections in reports {
+    sections.size == edition.thresholds.size
+      and sender.fingerprint_of(columns.joined(sections)) == edition.fingerprint
+  }
+}
+
 // Returns each section whose threshold has been reached. `Inbox.read` has the claims about it.
 pub fn recover(edition: Edition, slices: [Slice]) -> List<List<u8>> fails Corrupt {
   proved require belong_together(slices)
@@ -35,18 +44,56 @@ pub fn recover(edition: Edition, slices: [Slice]) -> List<List<u8>> fails Corrup
   agreed = gather_agreed(edition, slices)
   if adds_up(agreed.sections, edition, thresholds) { return agreed.sections }
 
-  // The damage may be only in spares, which the fingerprint or the good spares can overrule. But
-  // now that some slice is known to be bad, a section with neither check can't be given out.
   trusted = agreed.sections.first_items(reached(edition, slices.size - 2).size)
-  if is_complete or not thresholds.has(slices.size) {
-    check: Check = if is_complete { :no_spares } else { :most_spares }
-    sections = gather(slices, thresholds, check).sections
-    if adds_up(sections, edition, thresholds) and sections[..trusted.size] == trusted {
-      return sections
-    }
+  if is_complete {
+    matches = matching_reports(edition, slices, agreed)
+    if matches is [only] and only[..trusted.size] == trusted { return only }
+  } else if thresholds.all(threshold => threshold < slices.size) {
+    // Good spares can overrule several bad ones. But some slice is now known to be bad, so every
+    // section has to have a spare.
+    sections = gather(slices, thresholds, :most_spares).sections
+    if sections.size == thresholds.size { return sections }
   }
 
   fail Corrupt { sections: trusted }
+}
+
+// Returns the different reports with the fingerprint that these slices could stand for. It tries
+// ignoring all the spares, and if the damage has just one, leaving out each slice in turn.
+pub fn matching_reports(
+  edition: Edition,
+  slices: [Slice],
+  agreed: Gathered,
+) -> List<List<List<u8>>> {
+  proved require columns.are_enough(slices, edition.thresholds)
+  proved require agreed.sections.size <= edition.thresholds.size
+
+  claim are_rivals(result, edition)
+  claim every report: Report {
+    if can_be_completed(report, edition, slices, agreed) { result.has(report.sections) }
+  }
+
+  thresholds = edition.thresholds
+  var matches = List<List<List<u8>>>()
+  unchecked = gather(slices, thresholds, :no_spares).sections
+  if adds_up(unchecked, edition, thresholds) { matches.push(unchecked) }
+
+  disputed = thresholds.get(agreed.sections.size) else return matches
+  if disputed + 1 != slices.size or thresholds.last() != disputed { return matches }
+  for suspect in 0..slices.size {
+    invariant are_rivals(matches, edition)
+    invariant every report: Report {
+      if can_be_completed(report, edition, slices, agreed) {
+        matches.has(report.sections) or report.has_slices(slices[..suspect])
+      }
+    }
+
+    // Starting afresh would build every lower threshold's table again, and can be 50 times slower.
+    sections = gather(without(slices, suspect), thresholds, :no_spares, copy agreed).sections
+    if adds_up(sections, edition, thresholds) { matches.push_unique(sections) }
+  }
+
+  matches
 }
 
 // Gathers the leading sections on which all the slices agree. If a section with two to spare shows
@@ -68,6 +115,9 @@ fn gather_agreed(edition: Edition, slices: [Slice]) -> Gathered {
   claim every report: Report {
     if is_edition_of(edition, report) and report.impostors(slices) <= 1 {
       result.sections.size >= reached(edition, slices.size - 2).size
+        and if result.sections.size < reached(edition, slices.size - 1).size {
+          result.follows(report)
+        }
     }
   }
 

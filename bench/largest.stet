@@ -3,6 +3,7 @@ import random
 import triage { Budget, Inbox, Label, Section }
 
 data Mismatch { rank: Size }
+data TooSlow { taken: Duration }
 
 fn round_trip(title: Str, sizes: [Size], budget: Budget) {
   var rng = random.new(1)
@@ -25,6 +26,7 @@ fn round_trip(title: Str, sizes: [Size], budget: Budget) {
 
   Console.print("{title}: encoded in {encoded_at - start}, decoded in {decoded_at - encoded_at}")
   read_one_short(sent, contents)
+  repair(sent, contents)
 }
 
 // One message short of the whole report, there are the most spares to check.
@@ -41,9 +43,45 @@ fn read_one_short(sent: triage.Encoded, contents: [List<u8>]) {
   }
 }
 
+// Repair is slowest when the first spare is damaged, early in the last section.
+fn repair(sent: triage.Encoded, contents: [List<u8>]) {
+  needed = sent.edition.thresholds[contents.size - 1]
+  var texts = sent.messages.reversed()
+  spare = texts.get(needed) else return
+  texts[needed] = damaged(spare, spare.size - 3 - contents[contents.size - 1].size / needed)
+
+  for held in needed + 1..=min(needed + 2, texts.size) {
+    var inbox = Inbox()
+    for text in texts[..held] { _ = inbox.receive(text) }
+
+    start = Clock.monotonic()
+    reading = inbox.read(sent.edition)
+    taken = Clock.monotonic() - start
+    Console.print("  {inbox.count(sent.edition) - needed} to spare: repaired in {taken}")
+
+    if sent.messages[0].size <= 160 and taken >= 1s { fail TooSlow { taken } }
+    for rank, content in contents {
+      if reading.sections[rank] != content { fail Mismatch { rank } }
+    }
+  }
+}
+
+// Changes one character and the check digits at random, until they agree again.
+fn damaged(text: Str, at: Size) -> Text {
+  var bytes = copy text.bytes, rng = random.new(2)
+  loop {
+    for place in [at, text.size - 2, text.size - 1] { bytes[place] = u8(rng.between('!', 'z')) }
+    changed = bytes.utf8_lossy()
+    var inbox = Inbox()
+    _ = inbox.receive(changed) catch _ { continue }
+    if changed != text { return changed }
+  }
+}
+
 fn main() {
   round_trip("4 sections in 12 texts", [24, 110, 260, 420], Budget { messages: 12 })
   round_trip("1 section that fills 256 texts", [256 * 116 - 3], Budget { messages: 256 })
+  round_trip("1 section that needs 254 of them", [254 * 115 - 3], Budget { messages: 256 })
   round_trip("60 sections in 256 texts", List.filled(60, 200), Budget { messages: 256 })
   round_trip("700 sections in 256 texts", List.filled(700, 1), Budget { messages: 256 })
 
