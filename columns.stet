@@ -181,6 +181,17 @@ pub fn gather(
     }
   }
 
+  // Checking all the spares misses no damage.
+  claim every report: Report {
+    if report.is_fully_checked(thresholds, check, start) {
+      every rank in 0..result.sections.size {
+        if report.is_trusted(slices, thresholds[rank], check) {
+          report.are_agreed(slices, rank + 1)
+        }
+      }
+    }
+  }
+
   var gathered = start
   var decoder = Decoder(slices, thresholds.get(gathered.sections.size) else return gathered, check)
   for rank in gathered.sections.size..thresholds.size {
@@ -199,8 +210,28 @@ pub fn gather(
       }
     }
 
+    invariant every report: Report {
+      every other, threshold in thresholds {
+        if report.is_fully_checked(thresholds, check, old start)
+            and report.is_trusted(slices, threshold, check) {
+          if other < rank {
+            report.are_agreed(slices, other + 1)
+          } else {
+            gathered.is_unanimous(report, slices)
+          }
+        }
+      }
+    }
+
     if decoder.height != thresholds[rank] { decoder = Decoder(slices, thresholds[rank], check) }
     if not gathered.add_section(decoder) { break }
+    prove every report: Report {
+      if gathered.follows(report) and gathered.is_unanimous(report, slices) {
+        report.are_agreed(slices, rank + 1)
+      }
+    } by {
+      sections_are_agreed(gathered, report, slices)
+    }
   }
 
   gathered
@@ -211,7 +242,7 @@ fn Gathered.add_section(edit self, decoder: Decoder) -> Bool {
   claim @sections.size == old @sections.size + Int(result)
     and (old @sections).is_prefix_of(@sections)
   claim every report: Report {
-    if (old self).is_at(report, decoder) { @has_advanced(report, decoder, result) }
+    if (old self).is_at(report, decoder) { @has_advanced(old self, report, decoder, result) }
   }
 
   (start, size) = @find_content(decoder) else return false
@@ -219,7 +250,7 @@ fn Gathered.add_section(edit self, decoder: Decoder) -> Bool {
     decreases decoder.slices[0].bytes.size - @columns_done
     invariant @sections == old @sections and start <= @decoded.size
     invariant every report: Report {
-      if (old self).is_at(report, decoder) { @follows(report) }
+      if (old self).is_at(report, decoder) { @has_advanced(old self, report, decoder, true) }
     }
 
     if not @add_column(decoder) { return false }
@@ -244,7 +275,7 @@ fn Gathered.find_content(edit self, decoder: Decoder) -> (Size, Size)? {
   claim if result is some((start, _)) { @offset <= start <= @decoded.size }
   claim every report: Report {
     if (old self).is_at(report, decoder) {
-      @has_advanced(report, decoder, result is not none)
+      @has_advanced(old self, report, decoder, result is not none)
         and if result is some((start, size)) {
           size == report.sections[@sections.size].size
             and start + size == start_of(report.sections, @sections.size + 1)
@@ -256,7 +287,7 @@ fn Gathered.find_content(edit self, decoder: Decoder) -> (Size, Size)? {
     decreases decoder.slices[0].bytes.size - @columns_done
     invariant @sections == old @sections
     invariant every report: Report {
-      if (old self).is_at(report, decoder) { @follows(report) }
+      if (old self).is_at(report, decoder) { @has_advanced(old self, report, decoder, true) }
     }
 
     prove every report: Report {
@@ -279,7 +310,7 @@ fn Gathered.add_column(edit self, decoder: Decoder) -> Bool {
   }
 
   claim every report: Report {
-    if (old self).is_inside(report, decoder) { @has_advanced(report, decoder, result) }
+    if (old self).is_inside(report, decoder) { @has_advanced(old self, report, decoder, result) }
   }
 
   prove every report: Report {

@@ -167,6 +167,17 @@ pub fn Inbox.read(self, edition: Edition) -> Reading fails Corrupt {
     }
   }
 
+  // Until it's complete, a text that two spares show to be bad isn't used. The sections come from
+  // the other messages, and the reading fails just if those are too few for one of them.
+  claim every report: Report {
+    if @has_one_bad_at_most(edition, report)
+        and report.shows_impostor(@slices(edition))
+        and edition.thresholds.any(threshold => threshold > @count(edition)) {
+      fails == edition.thresholds.any(threshold => threshold == @count(edition))
+        and if succeeds { result.sections.is_prefix_of(report.sections) }
+    }
+  }
+
   // Nothing that's held of another edition makes any difference.
   claim succeeds == (decode(edition, @slices(edition)) succeeds)
   claim if succeeds { result == decode(edition, @slices(edition)) }

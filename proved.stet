@@ -7,9 +7,9 @@ import ./plan { Budget, TooLarge }
 import ./sender { Section }
 import ./triage
 
-// `impostor` means that a text which wasn't sent passed for a message of the report. That takes the
-// right check digits. A well-formed message also needs the edition's whole header and size, but
-// it's only tested that a malformed one is refused.
+// `impostor` means that more texts than a law allows passed for messages of the report, though they
+// weren't sent. That takes the right check digits. A well-formed message also needs the edition's
+// whole header and size, but it's only tested that a malformed one is refused.
 pub type Delivery = exact | wrong | not_sent | impostor
 
 // The spec's main rule, from end to end. `texts` is whatever arrives: any of the report's messages,
@@ -69,6 +69,47 @@ fn is_exact(reading: Reading, sections: [Section], thresholds: [Threshold], arri
           == Pending { rank, threshold, more_needed: threshold - arrived }
       }
     }
+}
+
+// The main rule with one bad text: each section comes back exactly, in the reading or with
+// `Corrupt`, if one more of the report's own messages is held than its threshold.
+pub fn deliver_with_bad_text(
+  edit inbox: Inbox,
+  label: Label,
+  sections: [Section],
+  budget: Budget,
+  texts: [Text],
+) -> Delivery {
+  require sections.size <= max_sections
+
+  claim result != :wrong
+
+  sent = triage.encode(label, sections, budget) catch _ { return :not_sent }
+  inbox.forget(sent.edition)
+
+  var good = 0, bad = 0
+  for text in texts {
+    invariant sender.report_of(sections, sent.edition).impostors(inbox.slices(sent.edition)) <= bad
+    invariant good >= 0 and 0 <= bad <= 1 and good + bad == inbox.count(sent.edition)
+
+    arrival = inbox.receive(text) catch _ { continue }
+    if arrival.edition != sent.edition or arrival.is_duplicate { continue }
+    if sent.messages.find_where(original => original == text.trim()) is some(index) {
+      prove message.parse(text) == message.parse(sent.messages[index])
+      good += 1
+    } else {
+      bad += 1
+      if bad > 1 { return :impostor }
+    }
+  }
+
+  recovered = (inbox.read(sent.edition).sections) catch corrupt { corrupt.sections }
+  for rank, threshold in sent.edition.thresholds {
+    is_right = recovered.get(rank) is some(bytes) and bytes == sections[rank].content
+    if good > threshold and not is_right { return :wrong }
+  }
+
+  :exact
 }
 
 // A text that arrives a second time changes nothing.

@@ -34,6 +34,16 @@ test "a forgery with the edition's own header is outside the law" {
   expect deliver(edit inbox, label, sample(), budget, texts) == :impostor
 }
 
+test "one forgery is inside the law for bad texts, and two are outside it" {
+  var texts = triage.encode(label, sample(), budget).messages, inbox = Inbox()
+  for index, expected in [Delivery.exact, Delivery.impostor] {
+    var forged = message.parse(texts[index]) else panic("not a message")
+    forged.slice.bytes[1] ^= 1
+    texts[index] = message.write(forged.edition, forged.slice)
+    expect deliver_with_bad_text(edit inbox, label, sample(), budget, texts) == expected
+  }
+}
+
 test "a message is filed under its own edition, and not under another revision or content" {
   edition = triage.encode(label, sample(), budget).edition
   var changed = sample(), inbox = Inbox()

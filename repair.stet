@@ -28,9 +28,18 @@ pub spec fn are_rivals(reports: [List<List<u8>>], edition: Edition) -> Bool {
   }
 }
 
-// Returns each section whose threshold has been reached. `Inbox.read` has the claims about it.
+// Returns each section whose threshold has been reached. `Inbox.read` has more claims about it.
 pub fn recover(edition: Edition, slices: [Slice]) -> List<List<u8>> fails Corrupt {
   proved require belong_together(slices)
+
+  claim every report: Report {
+    if is_edition_of(edition, report)
+        and report.impostors(slices) <= 1
+        and edition.thresholds.all(threshold => threshold < slices.size)
+        and succeeds {
+      result == report.sections
+    }
+  }
 
   thresholds = reached(edition, slices.size)
   is_complete = thresholds.size == edition.thresholds.size
@@ -60,7 +69,7 @@ pub fn recover(edition: Edition, slices: [Slice]) -> List<List<u8>> fails Corrup
 
 // Returns the different reports with the fingerprint that these slices could stand for. It tries
 // ignoring all the spares, and if the damage has just one, leaving out each slice in turn.
-pub fn matching_reports(
+internal fn matching_reports(
   edition: Edition,
   slices: [Slice],
   agreed: Gathered,
@@ -118,6 +127,14 @@ fn gather_agreed(edition: Edition, slices: [Slice]) -> Gathered {
         and if result.sections.size < reached(edition, slices.size - 1).size {
           result.follows(report)
         }
+    }
+  }
+
+  claim every report: Report {
+    if is_edition_of(edition, report)
+        and report.impostors(slices) <= 1
+        and report.shows_impostor(slices) {
+      result.sections == report.sections[..reached(edition, slices.size - 1).size]
     }
   }
 

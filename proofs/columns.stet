@@ -66,10 +66,36 @@ spec fn Gathered.is_inside(self, report: Report, decoder: Decoder) -> Bool {
   @is_at(report, decoder) and @decoded.size < start_of(report.sections, @sections.size + 1)
 }
 
-// Whether a step decoded nothing wrong, and only stopped short for a bad slice.
-spec fn Gathered.has_advanced(self, report: Report, decoder: Decoder, is_done: Bool) -> Bool {
+// Whether a step decoded nothing wrong, only stopped short for a bad slice, and passed over none if
+// it checked all the spares.
+spec fn Gathered.has_advanced(
+  self,
+  before: Gathered,
+  report: Report,
+  decoder: Decoder,
+  is_done: Bool,
+) -> Bool {
   @follows(report)
     and (is_done or report.is_disputed(decoder.slices, @columns_done, decoder.height))
+    and if decoder.check is :all_spares and before.is_unanimous(report, decoder.slices) {
+      @is_unanimous(report, decoder.slices)
+    }
+}
+
+spec fn Gathered.is_unanimous(self, report: Report, slices: [Slice]) -> Bool {
+  every at in 0..@columns_done { report.is_agreed(slices, at) }
+}
+
+proof fn sections_are_agreed(gathered: Gathered, report: Report, slices: [Slice]) {
+  require gathered.follows(report), gathered.is_unanimous(report, slices)
+
+  claim report.are_agreed(slices, gathered.sections.size)
+
+  prove every at: Size {
+    if at >= gathered.columns_done { report.column_start(at) >= gathered.offset }
+  } by {
+    columns_rise(report, gathered.columns_done, at)
+  }
 }
 
 // Whether the next varint is the section's size, or else more of the section is still to be

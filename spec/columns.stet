@@ -111,6 +111,21 @@ pub spec fn Report.is_agreed(self, slices: [Slice], at: Int) -> Bool {
   every slice in slices { slice.bytes.get(at) == coded(@column(at), slice.index) }
 }
 
+// The same for each column that holds any of the first `count` sections.
+pub spec fn Report.are_agreed(self, slices: [Slice], count: Int) -> Bool {
+  opaque
+  every at: Size {
+    if @column_start(at) < start_of(@sections, count) { @is_agreed(slices, at) }
+  }
+}
+
+// Whether a slice is wrong in a section that has two to spare.
+pub spec fn Report.shows_impostor(self, slices: [Slice]) -> Bool {
+  any rank, threshold in @thresholds {
+    threshold + 2 <= slices.size and not @are_agreed(slices, rank + 1)
+  }
+}
+
 // Whether the slices have a column of this height here, and one of them has it wrong.
 pub spec fn Report.is_disputed(self, slices: [Slice], at: Int, height: Int) -> Bool {
   @column(at).size == height
@@ -129,6 +144,19 @@ pub spec fn are_enough(slices: [Slice], thresholds: [Threshold]) -> Bool {
   belong_together(slices) and every rank, threshold in thresholds {
     threshold <= slices.size and every earlier in 0..rank { thresholds[earlier] <= threshold }
   }
+}
+
+// Whether `gather` would check the report's columns against all their spares, from the first on.
+pub spec fn Report.is_fully_checked(
+  self,
+  thresholds: [Threshold],
+  check: Check,
+  start: Gathered,
+) -> Bool {
+  @has_thresholds(thresholds)
+    and check is :all_spares
+    and start.follows(self)
+    and start.columns_done == 0
 }
 
 // Whether all that has been decoded so far is right.
