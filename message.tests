@@ -62,6 +62,8 @@ test "an impossible header is refused" {
 
 // Random text would seldom get past the check digits.
 test "whatever is accepted would be written the same way" (bytes: List<u8>) {
-  text = armor.write(bytes)
+  // Random bytes are seldom a header either, so they're also tried after the start of one.
+  start: List<u8> = each([], [0b1101_1101], [0b1101_1110])
+  text = armor.write(start + bytes)
   if parse(text) is some(message) { expect write(message.edition, message.slice) == text }
 }
