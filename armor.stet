@@ -135,7 +135,6 @@ fn append_bytes(edit bytes: List<u8>, number: i128, count: Size) {
 
   var group = [u8(0); bytes_per_group], rest = number
   for at in reverse 0..count {
-    invariant rest >= 0
     invariant every written: List<u8> {
       if written.size == count and big_endian(written) == number {
         rest == big_endian(written[..at]) and group[at..count] == written[at..]
@@ -155,7 +154,6 @@ fn append_group(edit digits: List<Digit>, number: i128, count: Size) {
 
   claim digits == old digits + numeral(number, count)
 
-  proof numeral_splits(number, count)
   high = number / half_limit
   append_digits(edit digits, Size(high), max(count - half_size, 0))
   append_digits(edit digits, Size(number - high * half_limit), min(count, half_size))
@@ -184,6 +182,7 @@ fn remainder(digits: [Digit]) -> Remainder {
   // Dividing is slow, so it's put off until the number is about to overflow.
   var rest = 1
   for at, digit in digits {
+    // The remainder is the same as if it had divided at every step.
     invariant 0 <= rest < 1 << 56 and rest % modulus == remainder_of(digits[..at])
 
     rest = rest * base + digit

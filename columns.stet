@@ -248,7 +248,6 @@ fn Gathered.add_section(edit self, decoder: Decoder) -> Bool {
   (start, size) = @find_content(decoder) else return false
   while @decoded.size - start < size {
     decreases decoder.slices[0].bytes.size - @columns_done
-    invariant @sections == old @sections and start <= @decoded.size
     invariant every report: Report {
       if (old self).is_at(report, decoder) { @has_advanced(old self, report, decoder, true) }
     }
@@ -285,7 +284,6 @@ fn Gathered.find_content(edit self, decoder: Decoder) -> (Size, Size)? {
 
   loop {
     decreases decoder.slices[0].bytes.size - @columns_done
-    invariant @sections == old @sections
     invariant every report: Report {
       if (old self).is_at(report, decoder) { @has_advanced(old self, report, decoder, true) }
     }

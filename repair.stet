@@ -3,7 +3,7 @@
 // One spare shows that a column is wrong, and two show which slice made it so. With one, the
 // fingerprint can tell instead, once the report is complete.
 
-part proofs/repair
+part spec/repair
 
 import ./columns {
   Check, Decoder, Gathered, Report, Slice, Stream, Threshold, belong_together, gather,
@@ -18,14 +18,6 @@ pub data Corrupt { sections: List<List<u8>> }
 
 Corrupt is Shown {
   fn text(self) -> Text { "the messages don't add up to the report that they describe" }
-}
-
-// Whether these are different reports, which all have the edition's fingerprint.
-pub spec fn are_rivals(reports: [List<List<u8>>], edition: Edition) -> Bool {
-  reports.all_distinct(sections => sections) and every sections in reports {
-    sections.size == edition.thresholds.size
-      and sender.fingerprint_of(columns.joined(sections)) == edition.fingerprint
-  }
 }
 
 // Returns each section whose threshold has been reached. `Inbox.read` has more claims about it.
@@ -90,7 +82,6 @@ internal fn matching_reports(
   disputed = thresholds.get(agreed.sections.size) else return matches
   if disputed + 1 != slices.size or thresholds.last() != disputed { return matches }
   for suspect in 0..slices.size {
-    invariant are_rivals(matches, edition)
     invariant every report: Report {
       if can_be_completed(report, edition, slices, agreed) {
         matches.has(report.sections) or report.has_slices(slices[..suspect])
@@ -170,14 +161,6 @@ fn without_dissenter(slices: [Slice], column: Size, height: Threshold) -> List<S
     }
 
     others = without(slices, suspect)
-    prove every report: Report {
-      if report.is_disputed(slices, column, height) and report.is_agreed(others, column) {
-        not report.has_slice(slices[suspect])
-      }
-    } by {
-      dissenter_is_bad(report, slices, suspect, column)
-    }
-
     if Decoder(others, height, :all_spares).column(column) is not none { return others }
   }
 

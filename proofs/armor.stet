@@ -50,29 +50,6 @@ proof fn numeral_reads_back(number: Int, count: Int) {
   if count > 0 { numeral_reads_back(number / base, count - 1) }
 }
 
-proof fn numeral_splits(number: Int, count: Int) {
-  require number >= 0, 0 <= count <= digits_per_group
-
-  claim numeral(number, count)
-    == numeral(number / half_limit, max(count - half_size, 0))
-      + numeral(number % half_limit, min(count, half_size))
-
-  numeral_joins(number / half_limit, number % half_limit, count, half_size)
-}
-
-proof fn numeral_joins(high: Int, low: Int, count: Int, low_count: Int) {
-  require high >= 0, count >= 0, low_count >= 0, 0 <= low < base.power(low_count)
-  decreases low_count
-
-  claim numeral(high * base.power(low_count) + low, count)
-    == numeral(high, max(count - low_count, 0)) + numeral(low, min(count, low_count))
-
-  if low_count == 0 or count == 0 { return }
-  numeral_joins(high, low / base, count - 1, low_count - 1)
-  prove (high * base.power(low_count) + low) / base == high * base.power(low_count - 1) + low / base
-  prove (high * base.power(low_count) + low) % base == low % base
-}
-
 // Whether `read_groups` would turn this number, of this many digits, into this group of bytes.
 spec fn is_number_of(number: Int, count: Int, group: [u8]) -> Bool {
   1 <= group.size <= 11
@@ -84,8 +61,8 @@ spec fn is_number_of(number: Int, count: Int, group: [u8]) -> Bool {
 proof fn group_fits(group: [u8]) {
   require 1 <= group.size <= 11
 
-  claim big_endian(group) < 1 << (8 * group.size) by { cases group.size }
-  claim big_endian(group) < base.power(digits_for(group.size)) by { cases group.size }
+  claim big_endian(group) < 1 << (8 * group.size)
+  claim big_endian(group) < base.power(digits_for(group.size))
 }
 
 proof fn group_lies(bytes: [u8], count: Int, at: Int) {

@@ -93,8 +93,6 @@ proof fn sections_are_agreed(gathered: Gathered, report: Report, slices: [Slice]
 
   prove every at: Size {
     if at >= gathered.columns_done { report.column_start(at) >= gathered.offset }
-  } by {
-    columns_rise(report, gathered.columns_done, at)
   }
 }
 

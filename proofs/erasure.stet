@@ -63,7 +63,6 @@ proof fn weight_at_known(known: [u8], point: u8, x: u8) {
   claim weight(known, point, x) == if x == point { 1 } else { 0 }
 
   field.inverse_cancels(distances(known, point, point))
-  unfold weight(known, point, x)
 }
 
 proof fn terms_at_known(known: [u8], values: [u8], count: Int, at: Int) {
@@ -112,12 +111,9 @@ pub proof fn any_points_recover(data: [u8], known: [u8], values: [u8], right: [u
   // The sender's polynomial and the receiver's agree at k points, so they agree everywhere.
   prove every point in right { value_at(found, point) == value_at(sent, point) } by {
     is_polynomial(known, values, point)
-    is_polynomial(points, data, point)
   }
 
   polynomial.points_determine(found, sent, right, x)
-  is_polynomial(known, values, x)
-  is_polynomial(points, data, x)
 }
 
 // The first k messages carry the k bytes as they are.

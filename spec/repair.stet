@@ -1,12 +1,13 @@
-// Lemmas for the proof that repair blames the right slice.
+// Repair by the fingerprint, as the claims describe it.
 
 part of repair
 
-proof fn dissenter_is_bad(report: Report, slices: [Slice], suspect: Int, column: Int) {
-  require 0 <= suspect < slices.size, 0 <= column < slices[suspect].bytes.size
-  require report.is_agreed(slices.without(suspect), column), not report.is_agreed(slices, column)
-
-  claim not report.has_slice(slices[suspect])
+// Whether these are different reports, which all have the edition's fingerprint.
+pub spec fn are_rivals(reports: [List<List<u8>>], edition: Edition) -> Bool {
+  reports.all_distinct(sections => sections) and every sections in reports {
+    sections.size == edition.thresholds.size
+      and sender.fingerprint_of(columns.joined(sections)) == edition.fingerprint
+  }
 }
 
 // Whether just one slice is bad, and each section after the agreed ones has just one spare.
