@@ -1,10 +1,12 @@
 # Notes
 
 ## Open questions
-- **Should the receiver repair damage that the check digits miss?** The spec only speaks of loss.
-  One bad message that arrives early makes its edition corrupt, totals and all, however many good
-  ones follow. Leaving out each message in turn would repair that, but could make such a read take
-  256 times as long, and would give a wrong report as many chances to match the fingerprint.
+- **With two bad texts, is "all the held messages but one" the same one for every section?** We take
+  it so, since only one is repaired. If one text is wrong in the first section and another in the
+  second, `Corrupt` carries the first alone.
+- **Should `Corrupt` carry a whole report that fails its fingerprint?** If every section has two to
+  spare and the messages agree, the ticket's rule carries them all, and so do we, though one must be
+  wrong. That takes more than one bad text.
 
 The questions that the owner has settled are in README.md, under "Settled choices".
 
@@ -20,6 +22,8 @@ The questions that the owner has settled are in README.md, under "Settled choice
 8. While I wait for the rest of a report, one bad message can't give me a wrong section for which I
    have a message to spare.
 9. Every character that's sent has the same code in ASCII and in GSM 03.38.
+10. One bad text never costs me a section of which I hold one more good message than its threshold.
+    I get it exactly, in the reading or with `Corrupt`.
 
 ## Other rules
 - The whole budget is used. A short report is still sent in every message that the budget gives, and
@@ -32,8 +36,10 @@ The questions that the owner has settled are in README.md, under "Settled choice
   first one's. To replace a lost message, encode again with the same arguments.
 - A newer revision doesn't displace an older one. Both are kept until the receiver forgets one.
 - Whitespace around a text is ignored.
-- A section is decoded from the first messages to arrive, as many as its threshold. Later ones are
-  spares. While the report is incomplete, it's corrupt if more than half of a section's spares
-  contradict any part of it. Once it's complete, the fingerprint alone decides.
-- When two copies of a message disagree, the first is kept. If that makes the edition corrupt, the
-  receiver has to forget it and receive its messages again, with the bad one last or left out.
+- A complete report with nothing to spare isn't repaired. Each section is decoded from the first
+  messages to arrive, and the report is read if that matches the fingerprint and the sections that
+  `Corrupt` would carry. The same is tried when one bad text doesn't explain the damage.
+- If one bad text doesn't explain an incomplete report's damage, its sections are also decoded from
+  the first messages to arrive. It's corrupt if one of them has no spare, or more than half of its
+  spares contradict any part of it.
+- When two copies of a message disagree, the first is kept, even if it's known to be the bad one.

@@ -49,7 +49,7 @@ text. To build it, run `stet build demo/main.stet -o out/demo`.
 |-|-|-|
 | `encode(label, sections, budget)` | Returns the messages, and their edition | `NoSections`, or `TooLarge`, which says how many characters would do |
 | `inbox.receive(text)` | Keeps a message, and gives its edition and whether it's a duplicate | `:unreadable` if it's damaged or unrelated, or `:conflict` if it contradicts an earlier copy |
-| `inbox.read(edition)` | Returns the recovered sections and the pending ones | `Corrupt` if the messages don't add up |
+| `inbox.read(edition)` | Returns the recovered sections and the pending ones | `Corrupt` if the messages don't add up. Its `sections` are those that can still be trusted |
 | `inbox.editions()`, `inbox.count(edition)` | Say what has arrived | |
 | `inbox.forget(edition)` | Drops an edition's messages | |
 
@@ -60,8 +60,29 @@ text. To build it, run `stet build demo/main.stet -o out/demo`.
   number, since the fingerprint alone misses one change in 16 million.
 - Keep an inbox for each sender. It lives in memory, so to survive a restart, save the texts and
   receive them again.
-- If `read` fails with `Corrupt`, doubt what it gave earlier for that edition too.
+- If `read` fails with `Corrupt`, use its `sections`, and doubt any others that it gave earlier.
 - Messages are neither secret nor signed.
+
+## Bad texts
+A *bad text* is one that wasn't sent, but that `receive` files under the edition. It could be a
+forgery, damage that the check digits missed, or part of another report with the same label and, by
+chance, the same fingerprint. It's counted by `count` and `more_needed`, and among the messages that
+a section has *to spare* beyond its threshold. With one bad text held:
+
+- A section with two to spare comes back exactly, in the reading or with `Corrupt`.
+- A complete report with one to spare comes back exactly. If repair finds two different reports that
+  match the fingerprint, it fails rather than choose, and one more message settles it. By chance,
+  that happens at most about once in 65,000 such repairs.
+- While the report is incomplete, a text that a section with two to spare shows to be bad isn't
+  used. The sections come from the other messages, and `read` fails if those are too few for one
+  whose threshold has been reached.
+- `Corrupt` carries the leading sections that have two to spare, and on which all the held messages
+  but one at most agree.
+
+**The limit is one bad text in an edition.** With more, no repair is promised, and the remedy is to
+forget the edition and have it sent again. While the report is incomplete, and with `Corrupt`, two
+bad texts can't pass off a wrong section that has three to spare, three can't if it has five, and so
+on. With fewer to spare they can. A complete reading always matches its fingerprint.
 
 ## What it costs
 The code is Reed-Solomon. Messages use the 82 visible characters that have the same code in ASCII
@@ -74,12 +95,16 @@ byte per message.
 The format is described at the top of [columns.stet](columns.stet), [message.stet](message.stet)
 and [armor.stet](armor.stet), and the choice of thresholds in [plan.stet](plan.stet).
 
-| Report, as timed by [bench/largest.stet](bench/largest.stet) | Encode | Decode |
-|-|-|-|
-| 4 sections in 12 messages | 0.03 ms | 0.02 ms |
-| 30 KB, which fills 256 messages | 0.5 ms | 0.4 ms |
-| 700 sections in 256 messages | 40 ms | 1 ms |
-| 5 MB in 256 messages of 39,015 characters | 95 ms | 80 ms |
+| Report, as timed by [bench/largest.stet](bench/largest.stet) | Encode | Decode | Repair |
+|-|-|-|-|
+| 4 sections in 12 messages | 0.05 ms | 0.03 ms | 0.05 ms |
+| 29 KB, which needs 254 of 256 messages | 0.8 ms | 0.9 ms | 100 ms |
+| 700 sections in 256 messages | 55 ms | 1.5 ms | 5 ms |
+| 5 MB as 50 sections, in 256 messages of 39,015 characters | 190 ms | 130 ms | 1.7 s |
+
+A repair isn't remembered, so each `read` makes it again. With one to spare, it decodes the damaged
+part once for each message, which is slow if that's megabytes. These times are from `stet build`.
+`stet run` doesn't optimize, and takes about 15 times as long to repair.
 
 Each `forget` visits all the editions that are held.
 
@@ -116,9 +141,15 @@ Each `forget` visits all the editions that are held.
 - A reading has just the sections whose thresholds have been reached, and lists each of the others
   with the number of messages that it still needs. One with none pending matches its fingerprint,
   whatever was lost or damaged.
-- While sections are pending, one bad message can't make `read` return a wrong section that has a
-  message to spare beyond its threshold. Nor can two if it has three to spare, and so on. `read`
-  gives the right section or fails.
+- **One bad text never costs a section of which one more good message is held than its threshold.**
+  This runs from `encode` to `read` too, and is `deliver_with_bad_text`.
+- With one bad text, a complete report with one to spare is read exactly, unless repair has found
+  two different reports with the fingerprint, and then it fails.
+- With one bad text that a section with two to spare shows up, an incomplete report's reading is
+  exact. It fails just if a section has reached its threshold with nothing to spare.
+- While sections are pending, one bad text can't make `read` return a wrong section that has a
+  message to spare. Nor can two if it has three to spare, and so on. The same goes for the sections
+  that `Corrupt` carries, which all have two to spare.
 - `editions()` lists each edition of which a message is held, once, and no others.
 - A text whose check digits are wrong is refused as unreadable, and a message that contradicts an
   earlier copy as a conflict.
@@ -126,9 +157,7 @@ Each `forget` visits all the editions that are held.
 - `encode`, `receive` and `read` never panic or loop forever.
 
 **Where the proofs stop:**
-- Exact recovery isn't promised once an *impostor* has arrived: a text that wasn't sent, but that
-  `receive` files under the edition. It could be a forgery, damage that the check digits missed, or
-  part of another report with the same label and, by chance, the same fingerprint.
+- Exact recovery at the threshold itself isn't promised once a bad text has arrived.
 - They set no limit on time or memory. An inbox grows until its editions are forgotten.
 - They rely on the claims of Stet's own libraries, such as those for SHA-256 and varints.
 
@@ -139,12 +168,16 @@ Each `forget` visits all the editions that are held.
 - That a text with the right check digits is refused if its header or its digits are impossible.
 - That a text with `@`, `$` or `_` is refused, and that 160 characters hold 124 bytes.
 - That the check digits catch any one wrong character, and any swap of two neighbors.
+- That several bad texts which arrive as spares are overruled, by as many good spares or by the
+  fingerprint, and that `Corrupt` carries no section which two texts contradict.
+- That repairing 256 messages of 160 characters takes under a second.
 - That the spare room is shared out well, and that the header and the padding are small.
 - That editions are listed in the order of their arrival.
 
 **Checked at run time:** other damage gets past the check digits about once in 6,719 times. Spare
 messages catch it, and so does the fingerprint once the report is complete. Until then, a section
-that has only just reached its threshold has neither check, and could be wrong.
+that has only just reached its threshold has neither check, and could be wrong. A forger can match
+the fingerprint, so if the last section has nothing to spare, only those with two are safe from one.
 
 The terms that the claims use are mostly defined in [spec/](spec), and the lemmas are in
 [proofs/](proofs).
