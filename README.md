@@ -168,8 +168,8 @@ Each `forget` visits all the editions that are held.
 - That a text with the right check digits is refused if its header or its digits are impossible.
 - That a text with `@`, `$` or `_` is refused, and that 160 characters hold 124 bytes.
 - That the check digits catch any one wrong character, and any swap of two neighbors.
-- That several bad texts which arrive as spares are overruled, by as many good spares or by the
-  fingerprint, and that `Corrupt` carries no section which two texts contradict.
+- That several bad texts which arrive as spares can be overruled, as [NOTES.md](NOTES.md) describes,
+  and that `Corrupt` carries no section which two texts contradict.
 - That repairing 256 messages of 160 characters takes under a second.
 - That the spare room is shared out well, and that the header and the padding are small.
 - That editions are listed in the order of their arrival.

@@ -126,6 +126,10 @@ test "Corrupt carries no section that two texts have wrong" {
   expect salvaged(sent, 14) == first(trusted)
 }
 
+test "Corrupt stops at the section where a second bad text shows" {
+  expect salvaged(damaged(damaged(sample(), 0, in_first), 1, in_second), 14) == first(1)
+}
+
 test "the fingerprint overrules any number of bad spares" {
   var sent = sample(), rng = random.new(each(0..20))
   for index in 12..14 {

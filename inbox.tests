@@ -213,19 +213,43 @@ test "an edition can be forgotten, and received again" {
   expect not inbox.receive(sent.messages[0]).is_duplicate
 }
 
+// Well-formed messages of one edition, whose slices are random.
+fn nonsense(thresholds: [Threshold], size: Size, seed: Int) -> (Edition, List<Text>) {
+  edition = Edition(label, thresholds[1], thresholds, 0, size)
+  var rng = random.new(seed)
+  texts = List.filled_by(edition.message_count, index => {
+    message.write(edition, Slice { index: u8(index), bytes: rng.bytes(size) })
+  })
+
+  (edition, texts)
+}
+
 test "well-formed messages with any slices can be read without a panic" (
   low: Threshold,
   high: Threshold,
   size: u8,
   seed: Int,
 ) {
-  thresholds = [low, high].sorted()
-  edition = Edition(label, thresholds[1], thresholds, 0, size)
-  var rng = random.new(seed), inbox = Inbox()
-  for index in 0..edition.message_count {
-    slice = Slice { index: u8(index), bytes: rng.bytes(size) }
-    _ = inbox.receive(message.write(edition, slice))
+  (edition, texts) = nonsense([low, high].sorted(), size, seed)
+  inbox = inbox_of(texts)
+  expect inbox.read(edition) fails Corrupt { .. }
+  _ = inbox.read(edition) catch corrupt {
+    expect corrupt.sections.size <= Int((high - low).abs() >= 2)
+  }
+}
+
+test "with many bad texts, all but one can agree on a section by chance, and it's carried" {
+  (edition, texts) = nonsense([254, 256], 1, 2)
+  inbox = inbox_of(texts)
+  carried = (inbox.read(edition).sections) catch corrupt { corrupt.sections }
+  expect carried.size == 1
+
+  var agreements = 0
+  for at in 0..texts.size {
+    reading = inbox_of(texts[..at] + texts[at + 1..]).read(edition) catch _ { continue }
+    expect reading.sections == carried
+    agreements += 1
   }
 
-  expect inbox.read(edition) fails Corrupt { sections: [] }
+  expect agreements == 1
 }
