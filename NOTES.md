@@ -1,12 +1,9 @@
 # Notes
 
 ## Open questions
-- **With two bad texts, is "all the held messages but one" the same one for every section?** We take
-  it so, since only one is repaired. If one text is wrong in the first section and another in the
-  second, `Corrupt` carries the first alone.
-- **Should `Corrupt` carry a whole report that fails its fingerprint?** If every section has two to
-  spare and the messages agree, the ticket's rule carries them all, and so do we, though one must be
-  wrong. That takes more than one bad text.
+- **Should a request count a refused copy as a contradiction?** A `:conflict` shows that one of two
+  copies is bad, but the ticket speaks of the held messages, and a refused text changes nothing. So
+  it adds nothing to the need. A receiver that has seen one can ask for an extra.
 
 The questions that the owner has settled are in README.md, under "Settled choices".
 
@@ -16,7 +13,8 @@ The questions that the owner has settled are in README.md, under "Settled choice
 2. A more urgent section never needs more messages than a less urgent one.
 3. A message that arrives twice counts once.
 4. Messages of different revisions are never combined.
-5. I never pay for more messages, or longer ones, than my budget allows.
+5. I never pay for more messages, or longer ones, than my budget allows, apart from the further ones
+   that I allow an outbox.
 6. Every section is either in my hands or listed as pending.
 7. No text that arrives can crash the receiver, and one that's refused changes nothing.
 8. While I wait for the rest of a report, one bad message can't give me a wrong section for which I
@@ -24,6 +22,11 @@ The questions that the owner has settled are in README.md, under "Settled choice
 9. Every character that's sent has the same code in ASCII and in GSM 03.38.
 10. One bad text never costs me a section of which I hold one more good message than its threshold.
     I get it exactly, in the reading or with `Corrupt`.
+11. Without a bad text, once the messages that I asked for have arrived, I have the section that I
+    wanted, exactly. Without extras, no fewer would have done.
+12. Whatever texts reach the outbox, it never crashes, and never gives out more of an edition's
+    messages than I allowed.
+13. A request never passes for a message, nor a message for a request.
 
 ## Other rules
 - The whole budget is used. A short report is still sent in every message that the budget gives, and
@@ -33,13 +36,24 @@ The questions that the owner has settled are in README.md, under "Settled choice
 - A section is released at its threshold and no sooner, even if its bytes could be worked out from
   fewer messages.
 - The same report sent with another budget may be another edition, whose messages don't add to the
-  first one's. To replace a lost message, encode again with the same arguments.
+  first one's. Encoding again with the same arguments gives the same messages.
 - A newer revision doesn't displace an older one. Both are kept until the receiver forgets one.
 - Whitespace around a text is ignored.
 - A complete report with nothing to spare isn't repaired. Each section is decoded from the first
-  messages to arrive, and the report is read if that matches the fingerprint and the sections that
-  `Corrupt` would carry. The same is tried when one bad text doesn't explain the damage.
+  messages to arrive, and the report is read if that matches the fingerprint and the leading
+  sections that have two to spare and on which all the messages but one agree. The same is tried
+  when one bad text doesn't explain the damage.
+- `Corrupt` never carries a whole report. If the agreed sections are all of them and fail the
+  fingerprint, it carries none.
 - If one bad text doesn't explain an incomplete report's damage, its sections are also decoded from
   the first messages to arrive. It's corrupt if one of them has no spare, or more than half of its
   spares contradict any part of it.
 - When two copies of a message disagree, the first is kept, even if it's known to be the bad one.
+- Held messages contradict each other if they don't all agree on the sections whose thresholds they
+  have reached. Damage to a later section can't be seen yet, so it may take a second request.
+- A request is well formed only if it's written just as an inbox would write it, and asks for at
+  least one message.
+- An outbox lists its editions in the order that they were first kept. One whose allowance is spent
+  stays until it's forgotten, and one that isn't kept has no allowance, which differs from 0.
+- An outbox takes a report as `encode` returned it. Keeping one whose messages were removed,
+  reordered or swapped for another edition's is the caller's mistake, and panics there and then.
