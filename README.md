@@ -77,7 +77,7 @@ a section has *to spare* beyond its threshold. With one bad text held:
   used. The sections come from the other messages, and `read` fails if those are too few for one
   whose threshold has been reached.
 - `Corrupt` carries the leading sections that have two to spare, and on which all the held messages
-  but one at most agree.
+  but one at most agree. If that would be a whole report that fails its fingerprint, it carries none.
 
 **The limit is one bad text in an edition.** With more, no repair is promised, and the remedy is to
 forget the edition and have it sent again. While the report is incomplete, and with `Corrupt`, two
@@ -121,6 +121,8 @@ Each `forget` visits all the editions that are held.
 - **Reports won't have thousands of sections.** A text of 160 characters has room for under 1,000.
   The time to choose thresholds grows with the square of their number, and is 5 s for 8,000, so put
   items of equal urgency in one section.
+- **"All but one" means the same one for every section.** If one text is wrong in the first section
+  and another in the second, `Corrupt` carries the first alone.
 
 ## What's proved, and what's tested
 **Proved, for every input:**

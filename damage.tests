@@ -130,6 +130,33 @@ test "Corrupt stops at the section where a second bad text shows" {
   expect salvaged(damaged(damaged(sample(), 0, in_first), 1, in_second), 14) == first(1)
 }
 
+test "Corrupt carries no section of a whole report that fails its fingerprint" {
+  sections = contents.map(content => Section { content })
+  sent = triage.encode(Label { report: 41, revision: 0 }, sections, Budget { messages: 14 })
+  right = sent.edition
+  expect right.thresholds == [3, 6, 12]
+
+  edition = Edition(right.label, 14, right.thresholds, right.fingerprint ^ 1, right.slice_size)
+  messages = sent.messages
+    .filter_map(text => message.parse(text))
+    .map(parsed => message.write(edition, parsed.slice))
+  expect salvaged(Encoded { edition, messages }, 14) == first(0)
+
+  // Without two to spare for the last section, the others are still carried.
+  expect salvaged(Encoded { edition, messages }, each(12, 13)) == first(2)
+}
+
+test "nor does it when two bad spares put the blame on a good text" {
+  var sent = sample(), draft = copy contents
+  draft[2][500] ^= 1
+  slices = columns.spread(Stream(draft.map(section => section[..])), sent.edition.thresholds, 14)
+  for index in 12..14 {
+    sent.messages[index] = message.write(sent.edition, slices[index])
+  }
+
+  expect salvaged(sent, 14) == first(0)
+}
+
 test "the fingerprint overrules any number of bad spares" {
   var sent = sample(), rng = random.new(each(0..20))
   for index in 12..14 {

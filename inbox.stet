@@ -127,7 +127,8 @@ pub fn Inbox.read(self, edition: Edition) -> Reading fails Corrupt {
     }
   }
 
-  // Nor can they pass one off with `Corrupt`, which only carries sections that have two to spare.
+  // Nor can they pass one off with `Corrupt`, which only carries sections that have two to spare,
+  // and never the whole report.
   claim every report: Report {
     if sender.is_edition_of(edition, report) and fails Corrupt { sections } {
       report.is_unchanged_by_few(sections, @slices(edition))
@@ -135,7 +136,7 @@ pub fn Inbox.read(self, edition: Edition) -> Reading fails Corrupt {
   }
 
   claim if fails Corrupt { sections } {
-    sections.size <= edition.thresholds.size
+    sections.size < edition.thresholds.size
       and every threshold in edition.thresholds[..sections.size] {
         threshold + 2 <= @count(edition)
       }

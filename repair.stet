@@ -13,7 +13,7 @@ import ./sender { is_edition_of }
 
 // A message was forged, or was damaged in a way that its check digits missed. `sections` has the
 // leading ones that can still be trusted: they have two messages to spare, and all the held
-// messages but one at most agree on them.
+// messages but one at most agree on them. If that's the whole report, it has none.
 pub data Corrupt { sections: List<List<u8>> }
 
 Corrupt is Shown {
@@ -49,6 +49,9 @@ pub fn recover(edition: Edition, slices: [Slice]) -> List<List<u8>> fails Corrup
   if is_complete {
     matches = matching_reports(edition, slices, agreed)
     if matches is [only] and only[..trusted.size] == trusted { return only }
+
+    // Together they failed the fingerprint, so one is wrong, and nothing says which.
+    if trusted.size == thresholds.size { fail Corrupt { sections: [] } }
   } else if thresholds.all(threshold => threshold < slices.size) {
     // Good spares can overrule several bad ones. But some slice is now known to be bad, so every
     // section has to have a spare.
