@@ -30,6 +30,9 @@ pub const max_sections = 1 << 32
 // How many of the header's numbers come before the thresholds.
 const leading_count = 4
 
+// No message begins with this byte, `1 1 1 1 010 0`, which would give its section a threshold of 0.
+pub const impossible_start: u8 = 0b1111_0100
+
 pub type Fingerprint = Int where 0 <= it < 1 << fingerprint_bits
 
 // The sender's name for a report, such as its week, and for a correction of it.
@@ -69,6 +72,10 @@ pub fn Edition.new(
   Edition { label, message_count, thresholds, fingerprint, slice_size }
 }
 
+internal fn Edition.with_slice_size(self, slice_size: Size) -> Edition {
+  Edition { ..self, slice_size }
+}
+
 // Returns the bytes that each message's header would take.
 pub fn header_size(label: Label, message_count: PointCount, thresholds: [Threshold]) -> Size {
   proved require are_ranked(thresholds, message_count)
@@ -95,6 +102,18 @@ pub fn write(edition: Edition, slice: Slice) -> Text {
   // The text parses to just what was written.
   claim parse(result) == Message { edition, slice }
 
+  bytes = write_bytes(edition, slice)
+  proof armor.has_no_whitespace(bytes)
+  proof armor.survives_gateways(bytes)
+  armor.write(bytes)
+}
+
+pub fn write_bytes(edition: Edition, slice: Slice) -> List<u8> {
+  proved require slice.index < edition.message_count and slice.bytes.size == edition.slice_size
+
+  claim result.size == edition.header_size() + slice.bytes.size
+  claim Message { edition, slice }.is_written_as(result)
+
   var writer = Writer()
   for done in 0..leading_count + edition.thresholds.size {
     invariant writer.written() + codes_from(edition.numbers(), done)
@@ -107,9 +126,7 @@ pub fn write(edition: Edition, slice: Slice) -> Text {
   writer.put(u64(edition.fingerprint), fingerprint_bits)
   header = writer.finish()
   proof header_and_slice(Message { edition, slice }, header)
-  proof armor.has_no_whitespace(header + slice.bytes)
-  proof armor.survives_gateways(header + slice.bytes)
-  armor.write(header + slice.bytes)
+  header + slice.bytes
 }
 
 // Returns none if the text is damaged, or isn't one of these messages. Whitespace around it is
@@ -117,7 +134,7 @@ pub fn write(edition: Edition, slice: Slice) -> Text {
 pub fn parse(text: Str) -> Message? { parse_bytes(try armor.read(text.trim())) }
 
 // Returns none if the bytes end inside the header, or a field is impossible.
-fn parse_bytes(bytes: [u8]) -> Message? {
+pub fn parse_bytes(bytes: [u8]) -> Message? {
   claim every sent: Message {
     if sent.is_written_as(bytes) { result == sent }
   }
