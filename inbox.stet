@@ -1,9 +1,12 @@
 // The receiver's side: texts go in as they arrive, and sections come out.
 
+part asking
+
 import ./armor
 import ./columns { Report, Slice, Threshold, have_distinct_indexes }
 import ./message { Edition, Message }
 import ./repair { Corrupt }
+import ./request { Request }
 import ./sender
 
 // The messages that have arrived from one sender, for any number of reports and revisions.

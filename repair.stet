@@ -62,6 +62,14 @@ pub fn recover(edition: Edition, slices: [Slice]) -> List<List<u8>> fails Corrup
   fail Corrupt { sections: trusted }
 }
 
+// Whether all the slices agree on each section whose threshold has been reached.
+pub fn are_unanimous(edition: Edition, slices: [Slice]) -> Bool {
+  proved require belong_together(slices)
+
+  thresholds = reached(edition, slices.size)
+  gather(slices, thresholds, :all_spares).sections.size == thresholds.size
+}
+
 // Returns the different reports with the fingerprint that these slices could stand for. It tries
 // ignoring all the spares, and if the damage has just one, leaving out each slice in turn.
 internal fn matching_reports(

@@ -41,6 +41,9 @@ pub type Pending = inbox.Pending
 pub type Refusal = inbox.Refusal
 pub type Corrupt = repair.Corrupt
 
+// For topping up.
+pub type CannotAsk = inbox.CannotAsk
+
 // Returns the messages to send for a report, whose sections are given most urgent first. The same
 // arguments always give the same messages, so a lost one can be made again.
 pub fn encode(label: Label, sections: [Section], budget: Budget) -> Encoded
