@@ -11,6 +11,7 @@ import ./columns
 import ./erasure
 import ./inbox
 import ./message
+import ./outbox
 import ./plan
 import ./repair
 import ./sender
@@ -43,6 +44,9 @@ pub type Corrupt = repair.Corrupt
 
 // For topping up.
 pub type CannotAsk = inbox.CannotAsk
+pub type Outbox = outbox.Outbox
+pub type Answer = outbox.Answer
+pub type CannotAnswer = outbox.CannotAnswer
 
 // Returns the messages to send for a report, whose sections are given most urgent first. The same
 // arguments always give the same messages, so a lost one can be made again.

@@ -1,0 +1,71 @@
+// Keeps reports that have been sent, and answers requests for their messages.
+
+import ./message { Edition }
+import ./request
+import ./sender { Encoded }
+
+pub type Outbox { kept: Map<Edition, Kept> }
+  claim every edition, kept in @kept { are_messages_of(kept.messages, edition) }
+
+type Kept { messages: List<Text>, allowance: Size }
+
+// `withheld` is how many more were asked for than the allowance covered.
+pub data Answer { edition: Edition, messages: List<Text>, withheld: Size }
+
+pub type CannotAnswer = unreadable | not_kept(Edition)
+
+CannotAnswer is Shown {
+  fn text(self) -> Text {
+    match self {
+      :unreadable => "the text is damaged, or isn't a request"
+      :not_kept(edition) => {
+        label = edition.label
+        "that edition of report {label.report}, revision {label.revision}, isn't kept"
+      }
+    }
+  }
+}
+
+pub fn Outbox.new() -> Outbox { Outbox { kept: Map() } }
+
+// Keeps a report, as `encode` returned it. `allowance` is how many further messages may be given
+// out, over all requests, and replaces any that the edition had.
+pub fn Outbox.keep(edit self, take sent: Encoded, allowance: Size) {
+  require are_messages_of(sent.messages, sent.edition)
+
+  Encoded { edition, messages } = take sent
+  @kept[edition] = Kept { messages, allowance }
+}
+
+// Whether these are all of an edition's messages, in order.
+fn are_messages_of(texts: [Text], edition: Edition) -> Bool {
+  texts.size == edition.message_count and every index, text in texts {
+    message.parse(text) is some(parsed)
+      and parsed.edition == edition
+      and parsed.slice.index == index
+  }
+}
+
+// Returns the messages that a request asks for, lowest first, as far as the allowance goes. A
+// repeated request is answered and deducted again, since the first answer may have been lost.
+pub fn Outbox.answer(edit self, text: Str) -> Answer fails CannotAnswer {
+  asked = request.parse(text) else fail :unreadable
+  edit kept = @kept.get(asked.edition) else fail :not_kept(asked.edition)
+
+  count = min(asked.indexes.size, kept.allowance)
+  kept.allowance -= count
+  Answer {
+    edition: asked.edition,
+    messages: asked.indexes[..count].map(index => kept.messages[index]),
+    withheld: asked.indexes.size - count,
+  }
+}
+
+// Returns what's left of an edition's allowance, or none if it isn't kept.
+pub fn Outbox.allowance(self, edition: Edition) -> Size? { @kept.get(edition)?.allowance }
+
+// Returns the editions in the order that they were first kept.
+pub fn Outbox.editions(self) -> List<Edition> { @kept.keys() }
+
+// Drops an edition's messages, and its allowance.
+pub fn Outbox.forget(edit self, edition: Edition) { @kept.retain((other, _) => other != edition) }

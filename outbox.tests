@@ -1,0 +1,136 @@
+import ./inbox { Inbox }
+import ./samples { contents, damaged, encoded, holding, in_first, in_third, sample, up_to }
+
+fn keeping(sent: Encoded, allowance: Size = 20) -> Outbox {
+  var outbox = Outbox()
+  outbox.keep(sent, allowance)
+  outbox
+}
+
+fn ask(inbox: Inbox, sent: Encoded, rank: Int? = none, extra: Size = 0) -> Text {
+  inbox.request(sent.edition, rank, extra) else panic("there's no request")
+}
+
+fn answer_of(sent: Encoded, indexes: [Int], withheld: Size = 0) -> Answer {
+  Answer { edition: sent.edition, messages: indexes.map(index => sent.messages[index]), withheld }
+}
+
+fn after_four_losses(sent: Encoded) -> Inbox { holding(sent, up_to(13, lost: [1, 4, 8, 13])) }
+
+test "two messages top up a report that lost four" {
+  sent = sample()
+  var inbox = after_four_losses(sent), outbox = keeping(sent)
+  expect ask(inbox, sent).size <= 24
+
+  answer = outbox.answer(ask(inbox, sent))
+  expect answer == answer_of(sent, [1, 4])
+  expect outbox.allowance(sent.edition) == 18
+  expect outbox.answer(ask(inbox, sent, extra: 1)) == answer_of(sent, [1, 4, 8])
+  expect outbox.answer(ask(inbox, sent, extra: 5)) == answer_of(sent, [1, 4, 8, 13])
+
+  for text in answer.messages { _ = inbox.receive(text) }
+  expect inbox.read(sent.edition).sections == contents
+  expect inbox.request(sent.edition) is none
+}
+
+test "an urgent section can be topped up by itself, or from nothing" {
+  sent = sample()
+  var inbox = holding(sent, [2, 9, 11, 13]), outbox = keeping(sent)
+  expect outbox.answer(ask(inbox, sent, 1)) == answer_of(sent, [0, 1])
+  inbox.forget(sent.edition)
+  expect outbox.answer(ask(inbox, sent, 0)) == answer_of(sent, [0, 1, 2])
+}
+
+test "a repeated request is answered until the allowance is spent" {
+  sent = sample()
+  text = ask(after_four_losses(sent), sent)
+  var outbox = keeping(sent, 3)
+  expect outbox.answer(text) == answer_of(sent, [1, 4])
+  expect outbox.answer(text) == answer_of(sent, [1], withheld: 1)
+  expect outbox.answer(text) == answer_of(sent, [], withheld: 2)
+
+  outbox.keep(sent, 2)
+  expect outbox.answer(text) == answer_of(sent, [1, 4])
+  expect outbox.allowance(sent.edition) == 0 and outbox.editions() == [sent.edition]
+}
+
+test "keeping a report again replaces its allowance, and leaves its place in the list" {
+  sent = [0, 1, 2].map(revision => encoded(contents, u32(revision)))
+  var outbox = Outbox()
+  for report in sent { outbox.keep(report, 20) }
+  outbox.keep(sent[1], 5)
+  outbox.forget(sent[0].edition)
+  expect outbox.editions() == [sent[1].edition, sent[2].edition]
+  expect sent.map(report => outbox.allowance(report.edition)) == [none, 5, 20]
+}
+
+test "another revision, draft or budget never stands in" {
+  sent = sample()
+  text = ask(after_four_losses(sent), sent)
+  var draft = copy contents, outbox = Outbox()
+  draft[2][500] ^= 1
+  for other in [encoded(contents, revision: 1), encoded(draft), encoded(contents, messages: 16)] {
+    outbox.keep(other, 20)
+  }
+
+  before = copy outbox
+  expect outbox.answer(text) fails :not_kept(edition) and edition == sent.edition
+  expect outbox == before
+
+  outbox.keep(sample(), 20)
+  expect outbox.answer(text) == answer_of(sent, [1, 4])
+
+  outbox.forget(sent.edition)
+  expect outbox.answer(text) fails :not_kept(again) and again == sent.edition
+  expect outbox == before
+}
+
+test "a request isn't a message, and nothing else is a request" {
+  sent = sample()
+  var inbox = after_four_losses(sent), outbox = keeping(sent)
+  text = ask(inbox, sent)
+  expect inbox.receive(text) fails :unreadable
+  for other in sent.messages + [""] { expect outbox.answer(other) fails :unreadable }
+  for at in 0..text.size {
+    for code in u8(0)..=255 {
+      changed = "{text[..at]}{Char(code)}{text[at + 1..]}"
+      if changed != text { expect outbox.answer(changed) fails :unreadable }
+    }
+  }
+
+  expect outbox == keeping(sent)
+  expect outbox.answer(text + each("\n", "\r\n")) == answer_of(sent, [1, 4])
+}
+
+test "a bad text is made up for" {
+  sent = sample()
+  bad = damaged(sent, 0, in_first)
+  var outbox = keeping(sent)
+  expect outbox.answer(ask(holding(bad, up_to(3)), sent, 0)) == answer_of(sent, [4])
+  expect holding(bad, up_to(5)).request(sent.edition, 0) is none
+  expect outbox.answer(ask(holding(bad, up_to(5)), sent, 1)) == answer_of(sent, [6])
+
+  var inbox = holding(bad, up_to(6))
+  expect inbox.read(sent.edition).pending[0].more_needed == 5
+  answer = outbox.answer(ask(inbox, sent))
+  expect answer == answer_of(sent, [7, 8, 9, 10, 11, 12])
+  for text in answer.messages { _ = inbox.receive(text) }
+  expect inbox.read(sent.edition).sections == contents
+}
+
+test "when every message is held and one is bad, the edition has to be forgotten" {
+  sent = sample(12)
+  var inbox = holding(damaged(sent, 0, in_third), up_to(11)), outbox = keeping(sent)
+  expect inbox.request(sent.edition, 1) is none
+  expect inbox.request(sent.edition) fails :all_held
+  inbox.forget(sent.edition)
+  expect outbox.answer(ask(inbox, sent)) == answer_of(sent, up_to(11))
+}
+
+test "a report that has been rearranged isn't fit to keep" {
+  sent = sample()
+  expect are_messages_of(sent.messages, sent.edition)
+  for texts in [copy sent.messages[..13], sent.messages.reversed(), encoded(contents, 1).messages] {
+    expect not are_messages_of(texts, sent.edition)
+  }
+}
