@@ -1,6 +1,6 @@
 // Runs the largest reports through the built package, and prints how long each part takes.
 import random
-import triage { Budget, Inbox, Label, Section }
+import triage { Budget, Inbox, Label, Outbox, Section }
 
 data Mismatch { rank: Size }
 data TooSlow { taken: Duration }
@@ -26,6 +26,7 @@ fn round_trip(title: Str, sizes: [Size], budget: Budget) {
 
   Console.print("{title}: encoded in {encoded_at - start}, decoded in {decoded_at - encoded_at}")
   read_one_short(sent, contents)
+  top_up(sent, contents)
   repair(sent, contents)
 }
 
@@ -40,6 +41,30 @@ fn read_one_short(sent: triage.Encoded, contents: [List<u8>]) {
 
   for rank, threshold in sent.edition.thresholds {
     if threshold <= arrived and reading.sections[rank] != contents[rank] { fail Mismatch { rank } }
+  }
+}
+
+// Asking is slowest when one message short, and answering when all the others are extras.
+fn top_up(sent: triage.Encoded, contents: [List<u8>]) {
+  var inbox = Inbox(), outbox = Outbox()
+  arrived = sent.edition.thresholds[contents.size - 1] - 1
+  for text in sent.messages.last_items(arrived) { _ = inbox.receive(text) }
+
+  start = Clock.monotonic()
+  outbox.keep(sent, sent.messages.size)
+  kept_at = Clock.monotonic()
+  request = inbox.request(sent.edition, extra: 256) else panic("a section is pending")
+  asked_at = Clock.monotonic()
+  answer = outbox.answer(request)
+  Console.print(
+    "  kept in {kept_at - start}, asked in {asked_at - kept_at} and {request.size} characters, "
+      + "answered in {Clock.monotonic() - asked_at}"
+  )
+
+  for text in answer.messages { _ = inbox.receive(text) }
+  reading = inbox.read(sent.edition)
+  for rank, content in contents {
+    if reading.sections[rank] != content { fail Mismatch { rank } }
   }
 }
 
