@@ -56,4 +56,4 @@ The questions that the owner has settled are in README.md, under "Settled choice
 - An outbox lists its editions in the order that they were first kept. One whose allowance is spent
   stays until it's forgotten, and one that isn't kept has no allowance, which differs from 0.
 - An outbox takes a report as `encode` returned it. Keeping one whose messages were removed,
-  reordered or swapped for another edition's is the caller's mistake, and panics there and then.
+  reordered or swapped for another edition's fails with `Altered`, and changes nothing.

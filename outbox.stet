@@ -26,14 +26,20 @@ CannotAnswer is Shown {
   }
 }
 
+// Messages were removed, reordered or taken from another edition since the report was encoded.
+pub data Altered {}
+
+Altered is Shown {
+  fn text(self) -> Text { "these aren't all of the edition's messages, in order" }
+}
+
 pub fn Outbox.new() -> Outbox { Outbox { kept: Map() } }
 
 // Keeps a report, as `encode` returned it. `allowance` is how many further messages may be given
 // out, over all requests, and replaces any that the edition had.
-pub fn Outbox.keep(edit self, take sent: Encoded, allowance: Size) {
-  require are_messages_of(sent.messages, sent.edition)
-
+pub fn Outbox.keep(edit self, take sent: Encoded, allowance: Size) fails Altered {
   Encoded { edition, messages } = take sent
+  if not are_messages_of(messages, edition) { fail Altered {} }
   @kept[edition] = Kept { messages, allowance }
 }
 

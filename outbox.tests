@@ -127,10 +127,12 @@ test "when every message is held and one is bad, the edition has to be forgotten
   expect outbox.answer(ask(inbox, sent)) == answer_of(sent, up_to(11))
 }
 
-test "a report that has been rearranged isn't fit to keep" {
+test "a report that has been rearranged isn't kept" {
   sent = sample()
-  expect are_messages_of(sent.messages, sent.edition)
+  var outbox = keeping(sent)
   for texts in [copy sent.messages[..13], sent.messages.reversed(), encoded(contents, 1).messages] {
-    expect not are_messages_of(texts, sent.edition)
+    expect outbox.keep(Encoded { ..sent, messages: texts }, 5) fails Altered {}
   }
+
+  expect outbox == keeping(sent)
 }

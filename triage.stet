@@ -45,6 +45,7 @@ pub type Corrupt = repair.Corrupt
 // For topping up.
 pub type CannotAsk = inbox.CannotAsk
 pub type Outbox = outbox.Outbox
+pub type Altered = outbox.Altered
 pub type Answer = outbox.Answer
 pub type CannotAnswer = outbox.CannotAnswer
 
