@@ -91,7 +91,7 @@ pub fn header_size(label: Label, message_count: PointCount, thresholds: [Thresho
   size.ceil_div(8)
 }
 
-fn Edition.header_size(self) -> Size { header_size(@label, @message_count, @thresholds) }
+internal fn Edition.header_size(self) -> Size { header_size(@label, @message_count, @thresholds) }
 
 pub fn write(edition: Edition, slice: Slice) -> Text {
   proved require slice.index < edition.message_count and slice.bytes.size == edition.slice_size
@@ -139,6 +139,9 @@ pub fn parse_bytes(bytes: [u8]) -> Message? {
     if sent.is_written_as(bytes) { result == sent }
   }
 
+  claim if bytes.first() == impossible_start { result is none }
+
+  proof start_unpacks(bytes)
   var reader = Reader(bytes)
   (label, message_count) = try read_label_and_count(edit reader)
   thresholds = try read_thresholds(edit reader, message_count)
@@ -159,6 +162,10 @@ fn read_label_and_count(edit reader: Reader) -> (Label, PointCount)? {
     }
   }
 
+  claim if is_impossible_from((old reader).rest(), 0) {
+    result is some((_, 1)) and is_impossible_from(reader.rest(), 3)
+  }
+
   report = try read_number(edit reader, proof_only(0))
   revision = try read_number(edit reader, proof_only(1))
   message_count = try PointCount.of(Int(try read_number(edit reader, proof_only(2))) + 1)
@@ -168,6 +175,7 @@ fn read_label_and_count(edit reader: Reader) -> (Label, PointCount)? {
 fn read_thresholds(edit reader: Reader, message_count: PointCount) -> List<Threshold>? {
   claim reader.bytes == old reader.bytes
   claim if result is some(thresholds) { are_ranked(thresholds, message_count) }
+  claim if is_impossible_from((old reader).rest(), 3) and message_count == 1 { result is none }
   claim every sent: Message {
     if (old reader).rest() == sent.bits_from(3) and message_count == sent.edition.message_count {
       result == some(sent.edition.thresholds) and reader.rest() == sent.bits_after_numbers()
@@ -191,6 +199,10 @@ fn read_thresholds(edit reader: Reader, message_count: PointCount) -> List<Thres
             later == sent.edition.thresholds[section_count - 1 - at]
           }
       }
+    }
+
+    invariant if is_impossible_from((old reader).rest(), 3) and message_count == 1 {
+      done == 0 and is_impossible_from(reader.rest(), leading_count)
     }
 
     threshold = try Threshold.of(
@@ -232,6 +244,10 @@ fn read_number(edit reader: Reader, at: ProofOnly<Int>) -> u32? {
     if (old reader).rest() == sent.bits_from(at) and 0 <= at < sent.edition.numbers().size {
       result == sent.edition.numbers()[at] and reader.rest() == sent.bits_from(at + 1)
     }
+  }
+
+  claim if is_impossible_from((old reader).rest(), at) and 0 <= at <= leading_count {
+    result == impossible_numbers[at] and is_impossible_from(reader.rest(), at + 1)
   }
 
   reader.read_code()

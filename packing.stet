@@ -128,6 +128,15 @@ pub fn Reader.read(edit self, width: Width) -> u64? {
   found
 }
 
+// Returns none if the bytes have ended.
+pub fn Reader.read_flag(edit self) -> Bool? {
+  claim @bytes == old @bytes and result == (old self).rest().first()
+  claim if result is not none { @position == old @position + 1 }
+
+  prove bits_of(0, 1) == [false] and bits_of(1, 1) == [true]
+  (try @read(1)) == 1
+}
+
 // Returns none if the bytes end inside the code, or its number is too large.
 pub fn Reader.read_code(edit self) -> u32? {
   claim @bytes == old @bytes

@@ -10,22 +10,17 @@
 //
 // So all but the first byte is laid out as a message, whose slice is the request's body.
 
+part spec/request
+
 import leb128
 import ./armor
 import ./columns { Slice }
 import ./erasure { PointCount }
 import ./message { Edition, Message, impossible_start }
-import ./packing { Reader, Writer }
+import ./packing { Reader, Writer, unpacked }
 
 pub type Request { pub readonly edition: Edition, pub readonly indexes: List<u8> }
   claim not @indexes.is_empty() and are_ascending(@indexes, @edition.message_count)
-
-// Whether these are different indexes below a limit, lowest first.
-pub spec fn are_ascending(indexes: [u8], limit: Int) -> Bool {
-  every at, index in indexes {
-    index < limit and every earlier in 0..at { indexes[earlier] < index }
-  }
-}
 
 pub fn Request.new(take edition: Edition, take indexes: List<u8>) -> Request {
   proved require not indexes.is_empty() and are_ascending(indexes, edition.message_count)
@@ -33,9 +28,19 @@ pub fn Request.new(take edition: Edition, take indexes: List<u8>) -> Request {
   Request { edition, indexes }
 }
 
-pub fn write(request: Request) -> Text { armor.write(write_bytes(request)) }
+pub fn write(request: Request) -> Text {
+  claim armor.is_same_in_gsm(result.bytes)
+  claim parse(result) == request
+
+  bytes = write_bytes(request)
+  proof armor.has_no_whitespace(bytes)
+  proof armor.survives_gateways(bytes)
+  armor.write(bytes)
+}
 
 fn write_bytes(request: Request) -> List<u8> {
+  claim request.is_written_as(result)
+
   var body = List<u8>()
   leb128.put(edit body, u64(request.edition.slice_size))
   body.append(write_indexes(request.indexes, request.edition.message_count))
@@ -45,13 +50,25 @@ fn write_bytes(request: Request) -> List<u8> {
 }
 
 fn write_indexes(indexes: [u8], message_count: PointCount) -> List<u8> {
+  claim flags_of(indexes, message_count).is_prefix_of(unpacked(result))
+
   var writer = Writer()
-  for index in 0..message_count { writer.put(u64(indexes.has(u8(index))), 1) }
+  for index in 0..message_count {
+    invariant writer.written() == flags_of(indexes, index)
+
+    writer.put(u64(indexes.has(u8(index))), 1)
+  }
+
   writer.finish()
 }
 
 // Returns none if the text is damaged, or isn't a request. Whitespace around it is ignored.
 pub fn parse(text: Str) -> Request? {
+  claim if result is not none { armor.passes_check(text.trim().bytes) }
+
+  // No text is both a request and a message.
+  claim result is none or message.parse(text) is none
+
   bytes = try armor.read(text.trim())
   request = try parse_bytes(bytes)
 
@@ -61,6 +78,11 @@ pub fn parse(text: Str) -> Request? {
 }
 
 fn parse_bytes(bytes: [u8]) -> Request? {
+  claim if result is not none { bytes.first() == impossible_start }
+  claim every sent: Request {
+    if sent.is_written_as(bytes) { result == sent }
+  }
+
   if bytes.first() != impossible_start { return none }
   Message { edition, slice } = try message.parse_bytes(bytes[1..])
 
@@ -72,9 +94,26 @@ fn parse_bytes(bytes: [u8]) -> Request? {
 }
 
 fn read_indexes(bytes: [u8], message_count: PointCount) -> List<u8>? {
+  claim if result is some(indexes) { are_ascending(indexes, message_count) }
+  claim every sent: List<u8> {
+    if are_flagged(sent, message_count, bytes) { result == some(sent) }
+  }
+
   var reader = Reader(bytes), indexes = List<u8>()
   for index in 0..message_count {
-    if (try reader.read(1)) == 1 { indexes.push(u8(index)) }
+    invariant reader.bytes == bytes and reader.position == index and are_ascending(indexes, index)
+    invariant every sent: List<u8> {
+      if are_flagged(sent, message_count, bytes) {
+        indexes.is_prefix_of(sent) and every later in sent[indexes.size..] { later >= index }
+      }
+    }
+
+    is_asked = try reader.read_flag()
+    prove every sent: List<u8> {
+      if are_flagged(sent, message_count, bytes) { is_asked == sent.has(u8(index)) }
+    }
+
+    if is_asked { indexes.push(u8(index)) }
   }
 
   indexes

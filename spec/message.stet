@@ -2,7 +2,7 @@
 
 part of message
 
-spec fn Message.is_written_as(self, bytes: [u8]) -> Bool {
+pub spec fn Message.is_written_as(self, bytes: [u8]) -> Bool {
   opaque
   unpacked(bytes) == @bits_from(0)
     and @slice.bytes.size <= bytes.size
