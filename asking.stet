@@ -19,6 +19,41 @@ CannotAsk is Shown {
 // already gives it.
 pub fn Inbox.request(self, edition: Edition, rank: Int? = none, extra: Size = 0) -> Text?
     fails CannotAsk {
+  claim never panics
+  claim terminates
+
+  spec section = rank else (edition.thresholds.size - 1)
+  claim (fails :no_such_rank) == (edition.thresholds.get(section) is none)
+  claim if fails :all_held { @count(edition) == edition.message_count }
+
+  // Whatever is held, there's no request just if `read` gives the section.
+  claim if 0 <= section < edition.thresholds.size {
+    (succeeds and result is none) == (section < @given(edition))
+  }
+
+  // It names the edition exactly, and neither asks for a held message nor skips a missing one.
+  claim if succeeds and result is some(text) {
+    request.parse(text) is some(asked)
+      and asked.edition == edition
+      and @are_lowest_missing(edition, asked.indexes)
+  }
+
+  claim if succeeds and result is some(text) {
+    armor.is_same_in_gsm(text.bytes) and (text.size <= 160 or edition.thresholds.size > 50)
+  }
+
+  // Without a bad text, it asks for just enough to reach the threshold, and the extras.
+  claim if @is_undamaged(edition) and edition.thresholds.get(section) is some(threshold) {
+    succeeds
+      and if result is some(text) {
+        @count(edition) < threshold
+          and request.parse(text) is some(asked)
+          and @count(edition) + asked.indexes.size == min(threshold + extra, edition.message_count)
+      } else {
+        @count(edition) >= threshold
+      }
+  }
+
   wanted = rank else (edition.thresholds.size - 1)
   if not (0 <= wanted < edition.thresholds.size) { fail :no_such_rank }
 
@@ -34,6 +69,9 @@ pub fn Inbox.request(self, edition: Edition, rank: Int? = none, extra: Size = 0)
 fn Inbox.need(self, edition: Edition, rank: Size) -> Size {
   require rank < edition.thresholds.size
 
+  claim (result == 0) == (rank < @given(edition))
+  claim if @is_undamaged(edition) { result == max(edition.thresholds[rank] - @count(edition), 0) }
+
   (given, is_corrupt) = ((@read(edition).sections.size, false)) catch corrupt {
     (corrupt.sections.size, true)
   }
@@ -48,8 +86,19 @@ fn Inbox.need(self, edition: Edition, rank: Size) -> Size {
 
 // Returns the indexes of the messages that aren't held, lowest first.
 fn Inbox.missing(self, edition: Edition) -> List<u8> {
+  claim result.size == edition.message_count - @count(edition)
+  claim @are_lowest_missing(edition, result)
+
   slices = @slices(edition)
-  List
-    .filled_by(edition.message_count, index => u8(index))
-    .filter(index => not slices.any(slice => slice.index == index))
+  var missing = List<u8>()
+  for index in 0..edition.message_count {
+    invariant missing.size + count_below(slices, index) == index
+    invariant request.are_ascending(missing, index)
+    invariant every lower in 0..index { missing.has(u8(lower)) != has_index(slices, lower) }
+
+    proof counts_next(slices, index)
+    if not slices.any(slice => slice.index == index) { missing.push(u8(index)) }
+  }
+
+  missing
 }

@@ -1,6 +1,6 @@
 // The receiver's side: texts go in as they arrive, and sections come out.
 
-part asking
+part asking, spec/asking, proofs/asking
 
 import ./armor
 import ./columns { Report, Slice, Threshold, have_distinct_indexes }
@@ -12,7 +12,9 @@ import ./sender
 // The messages that have arrived from one sender, for any number of reports and revisions.
 pub type Inbox { held: Map<Edition, List<Slice>> }
   claim every edition, slices in @held {
-    every slice in slices { slice.bytes.size == edition.slice_size }
+    every slice in slices {
+      slice.index < edition.message_count and slice.bytes.size == edition.slice_size
+    }
   }
 
   // An edition is only listed while it has a message.

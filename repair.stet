@@ -66,6 +66,10 @@ pub fn recover(edition: Edition, slices: [Slice]) -> List<List<u8>> fails Corrup
 pub fn are_unanimous(edition: Edition, slices: [Slice]) -> Bool {
   proved require belong_together(slices)
 
+  claim every report: Report {
+    if is_edition_of(edition, report) and report.has_slices(slices) { result }
+  }
+
   thresholds = reached(edition, slices.size)
   gather(slices, thresholds, :all_spares).sections.size == thresholds.size
 }

@@ -31,6 +31,7 @@ pub fn Request.new(take edition: Edition, take indexes: List<u8>) -> Request {
 pub fn write(request: Request) -> Text {
   claim armor.is_same_in_gsm(result.bytes)
   claim parse(result) == request
+  claim if request.edition.thresholds.size <= 50 { result.size <= 160 }
 
   bytes = write_bytes(request)
   proof armor.has_no_whitespace(bytes)
@@ -40,17 +41,20 @@ pub fn write(request: Request) -> Text {
 
 fn write_bytes(request: Request) -> List<u8> {
   claim request.is_written_as(result)
+  claim if request.edition.thresholds.size <= 50 { result.size <= 124 }
 
   var body = List<u8>()
   leb128.put(edit body, u64(request.edition.slice_size))
   body.append(write_indexes(request.indexes, request.edition.message_count))
 
   carrier = request.edition.with_slice_size(body.size)
+  proof message.header_is_short(carrier)
   [impossible_start] + message.write_bytes(carrier, Slice { index: 0, bytes: body })
 }
 
 fn write_indexes(indexes: [u8], message_count: PointCount) -> List<u8> {
   claim flags_of(indexes, message_count).is_prefix_of(unpacked(result))
+  claim result.size == message_count.ceil_div(8)
 
   var writer = Writer()
   for index in 0..message_count {
@@ -64,6 +68,8 @@ fn write_indexes(indexes: [u8], message_count: PointCount) -> List<u8> {
 
 // Returns none if the text is damaged, or isn't a request. Whitespace around it is ignored.
 pub fn parse(text: Str) -> Request? {
+  claim never panics
+  claim terminates
   claim if result is not none { armor.passes_check(text.trim().bytes) }
 
   // No text is both a request and a message.

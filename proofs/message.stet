@@ -1,4 +1,4 @@
-// Lemmas for the proofs that `parse` undoes `write`, and that it refuses a request.
+// Lemmas for the proofs that `parse` undoes `write` and refuses a request, and on a header's size.
 
 part of message
 
@@ -39,4 +39,25 @@ proof fn start_unpacks(bytes: [u8]) {
   prove codes_from(impossible_numbers, 0) == [true, true, true, true, false, true, false] by {
     unfold codes_from(impossible_numbers, 0) 6
   }
+}
+
+pub proof fn header_is_short(edition: Edition) {
+  claim if edition.thresholds.size <= 50 { edition.header_size() <= 81 }
+
+  gaps_are_short(edition, edition.thresholds.size)
+  numbers = edition.numbers()
+  prove codes_from(numbers, 0).size <= 4 * 65 + codes_from(numbers, 4).size by {
+    unfold codes_from(numbers, 0) 4
+  }
+}
+
+// A gap's code has at most two more bits than the gap, and the gaps can't add up to much.
+proof fn gaps_are_short(edition: Edition, count: Int) {
+  require 0 <= count <= edition.thresholds.size
+  decreases count
+
+  claim codes_from(edition.numbers(), leading_count + edition.thresholds.size - count).size
+    < 2 * count + (edition.thresholds.get(count) else edition.message_count)
+
+  if count > 0 { gaps_are_short(edition, count - 1) }
 }
