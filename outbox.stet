@@ -33,11 +33,26 @@ Altered is Shown {
   fn text(self) -> Text { "these aren't all of the edition's messages, in order" }
 }
 
-pub fn Outbox.new() -> Outbox { Outbox { kept: Map() } }
+pub fn Outbox.new() -> Outbox {
+  claim every edition: Edition { result.allowance(edition) is none }
+
+  Outbox { kept: Map() }
+}
 
 // Keeps a report, as `encode` returned it. `allowance` is how many further messages may be given
 // out, over all requests, and replaces any that the edition had.
 pub fn Outbox.keep(edit self, take sent: Encoded, allowance: Size) fails Altered {
+  claim never panics
+  claim terminates
+  claim succeeds == are_messages_of(old sent.messages, old sent.edition)
+  claim if succeeds {
+    @allowance(old sent.edition) == allowance
+      and @messages(old sent.edition) == old sent.messages
+      and @differs_only_in(old self, old sent.edition)
+  } else {
+    identical(self, old self)
+  }
+
   Encoded { edition, messages } = take sent
   if not are_messages_of(messages, edition) { fail Altered {} }
   @kept[edition] = Kept { messages, allowance }
@@ -55,6 +70,31 @@ fn are_messages_of(texts: [Text], edition: Edition) -> Bool {
 // Returns the messages that a request asks for, lowest first, as far as the allowance goes. A
 // repeated request is answered and deducted again, since the first answer may have been lost.
 pub fn Outbox.answer(edit self, text: Str) -> Answer fails CannotAnswer {
+  claim never panics
+  claim terminates
+  claim if fails { identical(self, old self) }
+  claim if request.parse(text) is some(wanted) {
+    if (old self).allowance(wanted.edition) is some(left) {
+      succeeds
+        and result.edition == wanted.edition
+        and result.messages.size == min(wanted.indexes.size, left)
+        and result.messages.size + result.withheld == wanted.indexes.size
+        and @allowance(wanted.edition) == left - result.messages.size
+        and every at, given in result.messages {
+          given == (old self).messages(wanted.edition)[wanted.indexes[at]]
+        }
+    } else {
+      fails :not_kept(edition) and edition == wanted.edition
+    }
+  } else {
+    fails :unreadable
+  }
+
+  claim if succeeds {
+    @messages(result.edition) == (old self).messages(result.edition)
+      and @differs_only_in(old self, result.edition)
+  }
+
   asked = request.parse(text) else fail :unreadable
   edit kept = @kept.get(asked.edition) else fail :not_kept(asked.edition)
 
@@ -71,7 +111,26 @@ pub fn Outbox.answer(edit self, text: Str) -> Answer fails CannotAnswer {
 pub fn Outbox.allowance(self, edition: Edition) -> Size? { @kept.get(edition)?.allowance }
 
 // Returns the editions in the order that they were first kept.
-pub fn Outbox.editions(self) -> List<Edition> { @kept.keys() }
+pub fn Outbox.editions(self) -> List<Edition> {
+  claim every edition: Edition { result.has(edition) == (@allowance(edition) is not none) }
+  claim result.all_distinct(edition => edition)
+
+  @kept.keys()
+}
 
 // Drops an edition's messages, and its allowance.
-pub fn Outbox.forget(edit self, edition: Edition) { @kept.retain((other, _) => other != edition) }
+pub fn Outbox.forget(edit self, edition: Edition) {
+  claim @allowance(edition) is none and @differs_only_in(old self, edition)
+
+  @kept.retain((other, _) => other != edition)
+}
+
+spec fn Outbox.messages(self, edition: Edition) -> [Text] {
+  if @kept.get(edition) is some(kept) { kept.messages } else { [] }
+}
+
+spec fn Outbox.differs_only_in(self, before: Outbox, edition: Edition) -> Bool {
+  every other: Edition {
+    other == edition or @kept.get(other) == before.kept.get(other)
+  }
+}

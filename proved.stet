@@ -3,6 +3,7 @@
 import ./columns { Stream, Threshold }
 import ./inbox { Inbox, Pending, Reading }
 import ./message { Edition, Label, max_sections }
+import ./outbox { Outbox }
 import ./plan { Budget, TooLarge }
 import ./sender { Section }
 import ./triage
@@ -195,4 +196,35 @@ pub fn encode_after_refusal(
   }
 
   true
+}
+
+// Returns how many of an edition's messages an outbox gives out, whatever texts reach it. This
+// reads each one, and so doesn't take the answer's word for its edition.
+pub fn answer_all(edit outbox: Outbox, edition: Edition, texts: [Text]) -> Size {
+  claim result <= ((old outbox).allowance(edition) else 0)
+
+  var given = 0
+  for text in texts {
+    invariant given >= 0
+    invariant given + (outbox.allowance(edition) else 0) == ((old outbox).allowance(edition) else 0)
+
+    answer = outbox.answer(text) catch _ { continue }
+    given += answer.messages.count(
+      sent => message.parse(sent) is some(parsed) and parsed.edition == edition
+    )
+  }
+
+  given
+}
+
+// Every text is unreadable to an inbox or to an outbox.
+pub fn send_to_both(edit inbox: Inbox, edit outbox: Outbox, text: Str) -> Bool {
+  claim result
+
+  _ = inbox.receive(text) catch refusal {
+    if refusal is :unreadable { return true }
+  }
+
+  _ = outbox.answer(text) catch refusal { return refusal is :unreadable }
+  false
 }

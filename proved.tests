@@ -74,3 +74,11 @@ test "a report is sent just if its weakest texts fit, whatever its limits" (
     expect encode_beside_weakest(label, sections, Budget { messages, characters })
   }
 }
+
+test "an outbox gives out the whole of an allowance, and no more" {
+  sent = triage.encode(label, sample(), budget)
+  request = Inbox().request(sent.edition) else panic("there's no request")
+  var outbox = Outbox()
+  outbox.keep(sent, 5)
+  expect answer_all(edit outbox, sent.edition, [request, "Call me", request, request]) == 5
+}
