@@ -5,7 +5,8 @@ import ./inbox { Inbox, Pending, Reading }
 import ./message { Edition, Label, max_sections }
 import ./outbox { Outbox }
 import ./plan { Budget, TooLarge }
-import ./sender { Section }
+import ./request
+import ./sender { Encoded, Section }
 import ./triage
 
 // `impostor` means that more texts than a law allows passed for messages of the report, though they
@@ -227,4 +228,104 @@ pub fn send_to_both(edit inbox: Inbox, edit outbox: Outbox, text: Str) -> Bool {
 
   _ = outbox.answer(text) catch refusal { return refusal is :unreadable }
   false
+}
+
+// The rule for topping up, from end to end. `texts` is whatever arrives before the request.
+pub fn top_up(
+  edit inbox: Inbox,
+  edit outbox: Outbox,
+  label: Label,
+  sections: [Section],
+  budget: Budget,
+  texts: [Text],
+  rank: Size,
+  extra: Size,
+) -> Delivery {
+  require rank < sections.size <= max_sections
+
+  claim result != :wrong
+
+  sent = triage.encode(label, sections, budget) catch _ { return :not_sent }
+  outbox.keep(sent, budget.messages) catch _ { return :wrong }
+  inbox.forget(sent.edition)
+  if not receive_all(edit inbox, sent, sections, texts) { return :impostor }
+
+  asked = inbox.request(sent.edition, rank, extra) catch _ { return :wrong }
+  if asked is some(text) {
+    indexes = request.parse(text)?.indexes else return :wrong
+    answer = outbox.answer(text) catch _ { return :wrong }
+    if answer.messages != indexes.map(index => sent.messages[index]) { return :wrong }
+
+    was_early = receive_asked(edit inbox, sent, sections, indexes, rank)
+    if was_early and extra == 0 { return :wrong }
+  }
+
+  reading = inbox.read(sent.edition) catch _ { return :wrong }
+  bytes = reading.sections.get(rank) else return :wrong
+  if bytes == sections[rank].content { :exact } else { :wrong }
+}
+
+// Returns false if a bad text is filed under the edition.
+fn receive_all(edit inbox: Inbox, sent: Encoded, sections: [Section], texts: [Text]) -> Bool {
+  proved require is_encoding(sent, sections) and holds_no_bad_text(inbox, sent.edition, sections)
+
+  claim if result { holds_no_bad_text(inbox, sent.edition, sections) }
+
+  for text in texts {
+    invariant holds_no_bad_text(inbox, sent.edition, sections)
+
+    arrival = inbox.receive(text) catch _ { continue }
+    if sent.messages.find_where(original => original == text.trim()) is some(index) {
+      prove message.parse(text) == message.parse(sent.messages[index])
+    } else if arrival.edition == sent.edition {
+      return false
+    }
+  }
+
+  true
+}
+
+// Receives some messages that aren't held. Returns whether a section could be read before the last.
+fn receive_asked(
+  edit inbox: Inbox,
+  sent: Encoded,
+  sections: [Section],
+  indexes: [u8],
+  rank: Size,
+) -> Bool {
+  proved require is_encoding(sent, sections) and holds_no_bad_text(inbox, sent.edition, sections)
+  proved require rank < sections.size and request.are_ascending(indexes, sent.messages.size)
+  proved require every slice in inbox.slices(sent.edition) { not indexes.has(slice.index) }
+
+  claim holds_no_bad_text(inbox, sent.edition, sections)
+  claim inbox.count(sent.edition) == (old inbox).count(sent.edition) + indexes.size
+  claim if result { inbox.count(sent.edition) > sent.edition.thresholds[rank] }
+
+  var was_early = false
+  for at, index in indexes {
+    invariant holds_no_bad_text(inbox, sent.edition, sections)
+    invariant inbox.count(sent.edition) == (old inbox).count(sent.edition) + at
+    invariant if was_early { inbox.count(sent.edition) > sent.edition.thresholds[rank] }
+    invariant every slice in inbox.slices(sent.edition) { not indexes[at..].has(slice.index) }
+
+    given = (inbox.read(sent.edition).sections) catch corrupt { corrupt.sections }
+    if rank < given.size { was_early = true }
+    _ = inbox.receive(sent.messages[index]) catch _ {}
+  }
+
+  was_early
+}
+
+spec fn is_encoding(sent: Encoded, sections: [Section]) -> Bool {
+  report = sender.report_of(sections, sent.edition)
+  sender.is_edition_of(sent.edition, report) and every index, text in sent.messages {
+    message.parse(text) is some(parsed)
+      and parsed.edition == sent.edition
+      and parsed.slice.index == index
+      and report.has_slice(parsed.slice)
+  }
+}
+
+spec fn holds_no_bad_text(inbox: Inbox, edition: Edition, sections: [Section]) -> Bool {
+  sender.report_of(sections, edition).has_slices(inbox.slices(edition))
 }

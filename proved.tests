@@ -77,8 +77,25 @@ test "a report is sent just if its weakest texts fit, whatever its limits" (
 
 test "an outbox gives out the whole of an allowance, and no more" {
   sent = triage.encode(label, sample(), budget)
-  request = Inbox().request(sent.edition) else panic("there's no request")
+  text = Inbox().request(sent.edition) else panic("there's no request")
   var outbox = Outbox()
   outbox.keep(sent, 5)
-  expect answer_all(edit outbox, sent.edition, [request, "Call me", request, request]) == 5
+  expect answer_all(edit outbox, sent.edition, [text, "Call me", text, text]) == 5
+}
+
+test "topping up after losses, a repeat and a stray text is exact" {
+  sent = triage.encode(label, sample(), budget).messages
+  texts: List<Text> = [sent[3], "Call me", " {sent[3]}\n", sent[1], sent[0]]
+  arrived = texts[..each(0..=texts.size)]
+  var inbox = Inbox(), outbox = Outbox()
+  expect top_up(
+    edit inbox,
+    edit outbox,
+    label,
+    sample(),
+    budget,
+    arrived,
+    each(0, 1),
+    each(0, 1, 9),
+  ) == :exact
 }
