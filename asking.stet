@@ -92,11 +92,10 @@ fn Inbox.missing(self, edition: Edition) -> List<u8> {
   slices = @slices(edition)
   var missing = List<u8>()
   for index in 0..edition.message_count {
-    invariant missing.size + count_below(slices, index) == index
+    invariant missing.size + slices.count(slice => slice.index < index) == index
     invariant request.are_ascending(missing, index)
     invariant every lower in 0..index { missing.has(u8(lower)) != has_index(slices, lower) }
 
-    proof counts_next(slices, index)
     if not slices.any(slice => slice.index == index) { missing.push(u8(index)) }
   }
 

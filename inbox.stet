@@ -1,6 +1,6 @@
 // The receiver's side: texts go in as they arrive, and sections come out.
 
-part asking, spec/asking, proofs/asking
+part asking, spec/asking
 
 import ./armor
 import ./columns { Report, Slice, Threshold, have_distinct_indexes }

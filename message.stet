@@ -103,6 +103,8 @@ pub fn write(edition: Edition, slice: Slice) -> Text {
   claim parse(result) == Message { edition, slice }
 
   bytes = write_bytes(edition, slice)
+
+  // The text has no whitespace of its own for `parse` to trim.
   proof armor.has_no_whitespace(bytes)
   proof armor.survives_gateways(bytes)
   armor.write(bytes)
@@ -141,7 +143,6 @@ pub fn parse_bytes(bytes: [u8]) -> Message? {
 
   claim if bytes.first() == impossible_start { result is none }
 
-  proof start_unpacks(bytes)
   var reader = Reader(bytes)
   (label, message_count) = try read_label_and_count(edit reader)
   thresholds = try read_thresholds(edit reader, message_count)

@@ -34,7 +34,6 @@ pub fn write(request: Request) -> Text {
   claim if request.edition.thresholds.size <= 50 { result.size <= 160 }
 
   bytes = write_bytes(request)
-  proof armor.has_no_whitespace(bytes)
   proof armor.survives_gateways(bytes)
   armor.write(bytes)
 }
@@ -78,7 +77,7 @@ pub fn parse(text: Str) -> Request? {
   bytes = try armor.read(text.trim())
   request = try parse_bytes(bytes)
 
-  // Anything unused that differs is damage, and answering the wrong request would cost money.
+  // Any other padding, index or length is damage, and answering a damaged request would cost money.
   if write_bytes(request) != bytes { return none }
   request
 }
@@ -114,12 +113,7 @@ fn read_indexes(bytes: [u8], message_count: PointCount) -> List<u8>? {
       }
     }
 
-    is_asked = try reader.read_flag()
-    prove every sent: List<u8> {
-      if are_flagged(sent, message_count, bytes) { is_asked == sent.has(u8(index)) }
-    }
-
-    if is_asked { indexes.push(u8(index)) }
+    if try reader.read_flag() { indexes.push(u8(index)) }
   }
 
   indexes

@@ -32,23 +32,12 @@ spec fn is_impossible_from(rest: [Bool], done: Int) -> Bool {
   codes_from(impossible_numbers, done).is_prefix_of(rest)
 }
 
-proof fn start_unpacks(bytes: [u8]) {
-  claim if bytes.first() == impossible_start { is_impossible_from(unpacked(bytes), 0) }
-
-  prove code_of(0) == [true] and code_of(1) == [false, true, false]
-  prove codes_from(impossible_numbers, 0) == [true, true, true, true, false, true, false] by {
-    unfold codes_from(impossible_numbers, 0) 6
-  }
-}
-
 pub proof fn header_is_short(edition: Edition) {
   claim if edition.thresholds.size <= 50 { edition.header_size() <= 81 }
 
   gaps_are_short(edition, edition.thresholds.size)
   numbers = edition.numbers()
-  prove codes_from(numbers, 0).size <= 4 * 65 + codes_from(numbers, 4).size by {
-    unfold codes_from(numbers, 0) 4
-  }
+  prove codes_from(numbers, 0).size <= 4 * 65 + codes_from(numbers, 4).size
 }
 
 // A gap's code has at most two more bits than the gap, and the gaps can't add up to much.
