@@ -5,7 +5,7 @@ totals and more reveal the detail.
 You give it the report's sections, most urgent first, and a budget. It gives each section a
 *threshold*, and puts a slice of every section in every message. Any messages will do to reach a
 threshold, in any order. The receiver gets the sections that it has enough messages for, and a list
-of those still pending.
+of those still pending. It can then ask for just the messages that it lacks.
 
 ## Using it
 In your project, run `stet add DIR health/triage`, where DIR is this folder. Then:
@@ -63,6 +63,68 @@ text. To build it, run `stet build demo/main.stet -o out/demo`.
 - If `read` fails with `Corrupt`, use its `sections`, and doubt any others that it gave earlier.
 - Messages are neither secret nor signed.
 
+## Asking for what's missing
+An inbox writes a *request*, which is one text, and the sender's *outbox* answers it.
+
+```stet
+import health/triage { Budget, Inbox, Label, Outbox, Section }
+
+fn main() {
+  sections = [
+    Section { content: "cholera 3" },
+    Section { content: "ORS 1200, zinc 340, amoxicillin 75" },
+  ]
+
+  // The district sends four messages, and will pay for three more.
+  label = Label { report: 41, revision: 2 }
+  sent = triage.encode(label, sections, Budget { messages: 4, characters: 33 })
+  var outbox = Outbox()
+  outbox.keep(sent, 3)
+
+  // Only one gets through, so the receiver texts back a request.
+  var inbox = Inbox()
+  edition = inbox.receive(sent.messages[1]).edition
+  request = inbox.request(edition) else return
+  Console.print("request: {request}")
+
+  // The district answers it.
+  answer = outbox.answer(request)
+  left = outbox.allowance(answer.edition) else 0
+  Console.print("{answer.messages.size} sent again, {answer.withheld} withheld, {left} left")
+
+  // The receiver now has the whole report.
+  for text in answer.messages { _ = inbox.receive(text) }
+  for section in inbox.read(edition).sections { Console.print(section.utf8_lossy()) }
+  if inbox.request(edition) is none { Console.print("nothing more to ask for") }
+}
+```
+
+```
+request: CcZRkX%9(./E,y'
+2 sent again, 0 withheld, 1 left
+cholera 3
+ORS 1200, zinc 340, amoxicillin 75
+nothing more to ask for
+```
+
+| Call | What it does | How it can fail |
+|-|-|-|
+| `inbox.request(edition, rank, extra)` | Returns a request, or none if `read` gives that section, in the reading or with `Corrupt`. By default the rank is the last, and there are no extras | `:no_such_rank`, or `:all_held` if there's a need but every message is held. Then forget the edition, and ask again |
+| `outbox.keep(sent, allowance)` | Keeps a report, with the number of further messages that you'll pay for. Keeping it again replaces that | `Altered` if its messages have been removed, reordered or mixed with another edition's |
+| `outbox.answer(text)` | Returns the edition, the messages asked for as far as the allowance goes, lowest first, and how many it `withheld` | `:unreadable` if it isn't a request, or `:not_kept(edition)` |
+| `outbox.editions()`, `outbox.allowance(edition)` | Say what's kept, and what's left of an allowance, or none if it isn't kept | |
+| `outbox.forget(edition)` | Drops a report and its allowance | |
+
+- A section's *need* is its threshold less the number held. If `read` fails, or the held messages
+  contradict each other, it's one more than that, and at least 1. So it can exceed `more_needed`.
+- A request asks for the lowest-numbered messages that aren't held: as many as the need and the
+  extras, or all of them if they're fewer.
+- A repeated request is answered and deducted again, since the first answer may have been lost. A
+  failure changes nothing.
+- An outbox lives in memory. After a restart, `:not_kept` says which report to encode again, with
+  the same arguments, and keep. Another revision, draft or budget never stands in for it.
+- Requests aren't signed, so anyone who has seen a message can spend that edition's allowance.
+
 ## Bad texts
 A *bad text* is one that wasn't sent, but that `receive` files under the edition. It could be a
 forgery, damage that the check digits missed, or part of another report with the same label and, by
@@ -77,7 +139,8 @@ a section has *to spare* beyond its threshold. With one bad text held:
   used. The sections come from the other messages, and `read` fails if those are too few for one
   whose threshold has been reached.
 - `Corrupt` carries the leading sections that have two to spare, and on which all the held messages
-  but one at most agree. If that would be a whole report that fails its fingerprint, it carries none.
+  but one at most agree. If that would be a whole report that fails its fingerprint, it carries
+  none.
 
 **The limit is one bad text in an edition.** With more, no repair is promised, and the remedy is to
 forget the edition and have it sent again. While the report is incomplete, and with `Corrupt`, two
@@ -92,8 +155,12 @@ messages, the header and check digits take 14 characters of each. The header is 
 whole byte. Nothing is wasted between sections, and the end of the report is padded by less than a
 byte per message.
 
-The format is described at the top of [columns.stet](columns.stet), [message.stet](message.stet)
-and [armor.stet](armor.stet), and the choice of thresholds in [plan.stet](plan.stet).
+A request has the same characters and check digits. It takes 18 characters for three sections in 14
+messages, and at most 160 for up to 50 sections. With hundreds of sections it can be longer.
+
+The format is described at the top of [columns.stet](columns.stet), [message.stet](message.stet),
+[request.stet](request.stet) and [armor.stet](armor.stet), and the choice of thresholds in
+[plan.stet](plan.stet).
 
 | Report, as timed by [bench/largest.stet](bench/largest.stet) | Encode | Decode | Repair |
 |-|-|-|-|
@@ -106,7 +173,8 @@ A repair isn't remembered, so each `read` makes it again. With one to spare, it 
 part once for each message, which is slow if that's megabytes. These times are from `stet build`.
 `stet run` doesn't optimize, and takes about 15 times as long to repair.
 
-Each `forget` visits all the editions that are held.
+`request` calls `read`, and may decode the sections once more. `keep` checks each message, which
+takes 50 ms for 5 MB. Each `forget` visits all the editions that are held.
 
 ## Settled choices
 - **Two check digits and a 24-bit fingerprint are enough.** Two wrong characters can get past the
@@ -151,12 +219,27 @@ Each `forget` visits all the editions that are held.
   exact. It fails just if a section has reached its threshold with nothing to spare.
 - While sections are pending, one bad text can't make `read` return a wrong section that has a
   message to spare. Nor can two if it has three to spare, and so on. The same goes for the sections
-  that `Corrupt` carries, which all have two to spare.
+  that `Corrupt` carries, which all have two to spare, and are never the whole report.
 - `editions()` lists each edition of which a message is held, once, and no others.
 - A text whose check digits are wrong is refused as unreadable, and a message that contradicts an
   earlier copy as a conflict.
 - A text that arrives again, or is refused, changes nothing.
-- `encode`, `receive` and `read` never panic or loop forever.
+- **Without a bad text, the messages that were asked for give the section exactly. Without extras,
+  it takes every one of them.** This runs from `encode`, through the request and its answer, to
+  `read`, and is `top_up`.
+- **Whatever texts reach an outbox, it gives out no more of an edition's messages than its
+  allowance.** This is `answer_all`.
+- **A request never passes for a message, nor a message for a request.** No text at all can be read
+  as both. This is `send_to_both`.
+- There's no request just if `read` gives the section. A request names its edition exactly, and asks
+  for the lowest-numbered messages that aren't held. Without a bad text, those are as many as the
+  need and the extras, or all of them. It fails with `:no_such_rank` just if the rank doesn't exist,
+  and with `:all_held` only if every message is held.
+- A request fits in 160 characters if the report has up to 50 sections.
+- An outbox returns the kept messages that were asked for, lowest first, as far as the allowance
+  goes. It deducts those, counts the rest as withheld, and leaves other editions alone. A request
+  for an edition that isn't kept fails with that edition, and a failure changes nothing.
+- `encode`, `receive`, `read`, `request`, `keep` and `answer` never panic or loop forever.
 
 **Where the proofs stop:**
 - Exact recovery at the threshold itself isn't promised once a bad text has arrived.
@@ -174,7 +257,11 @@ Each `forget` visits all the editions that are held.
   and that `Corrupt` carries no section which two texts contradict.
 - That repairing 256 messages of 160 characters takes under a second.
 - That the spare room is shared out well, and that the header and the padding are small.
-- That editions are listed in the order of their arrival.
+- That editions are listed in the order that they arrived, or were first kept.
+- That a whole report which fails its fingerprint leaves `Corrupt` with no section at all.
+- How many messages a request asks for while a bad text is held.
+- That a malformed request is refused though its check digits are right, and that a typical request
+  takes 18 characters.
 
 **Checked at run time:** other damage gets past the check digits about once in 6,719 times. Spare
 messages catch it, and so does the fingerprint once the report is complete. Until then, a section
