@@ -1,11 +1,7 @@
 # Notes
 
 ## Open questions
-- **Should a request count a refused copy as a contradiction?** A `:conflict` shows that one of two
-  copies is bad, but the ticket speaks of the held messages, and a refused text changes nothing. So
-  it adds nothing to the need. A receiver that has seen one can ask for an extra.
-
-The questions that the owner has settled are in README.md, under "Settled choices".
+None. The questions that the owner has settled are in README.md, under "Settled choices".
 
 ## Rules that must always hold
 1. Once as many different messages have arrived as a section's threshold, whichever they are and in
@@ -27,6 +23,8 @@ The questions that the owner has settled are in README.md, under "Settled choice
 12. Whatever texts reach the outbox, it never crashes, and never gives out more of an edition's
     messages than I allowed.
 13. A request never passes for a message, nor a message for a request.
+14. With a keyword, every message that's sent, or sent again, begins with that keyword and a space.
+15. An inbox gives the same reading whether its keyword was kept, stripped or changed in case.
 
 ## Other rules
 - The whole budget is used. A short report is still sent in every message that the budget gives, and
@@ -56,4 +54,14 @@ The questions that the owner has settled are in README.md, under "Settled choice
 - An outbox lists its editions in the order that they were first kept. One whose allowance is spent
   stays until it's forgotten, and one that isn't kept has no allowance, which differs from 0.
 - An outbox takes a report as `encode` returned it. Keeping one whose messages were removed,
-  reordered or swapped for another edition's fails with `Altered`, and changes nothing.
+  reordered or swapped for another edition's, or no longer begin with its keyword as it was written,
+  fails with `Altered`, and changes nothing.
+- A keyword and its space count toward the budget's characters (rule 5), and toward the number that
+  `TooLarge` gives. So a keyword can raise a threshold, or put a report over budget.
+- A keyword has 1 to 12 of the 82 characters that messages use (rule 9). So one with `@`, `$`, `_`
+  or an accent is refused.
+- The character right after a keyword has to be a space. Any further whitespace is ignored, as it
+  would be if the keyword and that space had been stripped. Only one keyword is taken off.
+- A keyword isn't part of an edition. If an outbox keeps the same edition again with another
+  keyword, or none, it answers with the messages that were kept last.
+- A request with a keyword in front is unreadable.

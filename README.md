@@ -191,6 +191,8 @@ takes 50 ms for 5 MB. Each `forget` visits all the editions that are held.
   items of equal urgency in one section.
 - **"All but one" means the same one for every section.** If one text is wrong in the first section
   and another in the second, `Corrupt` carries the first alone.
+- **A copy that was refused as a conflict adds nothing to a request's need.** A receiver that has
+  seen one can ask for an extra.
 
 ## What's proved, and what's tested
 **Proved, for every input:**
