@@ -31,6 +31,8 @@ type Remainder = Int where 0 <= it < modulus
 
 const digit_of: [Digit?; 256] = digit_table()
 
+pub fn is_in_alphabet(character: u8) -> Bool { digit_of[character] is not none }
+
 // The number of characters that `write` returns for this many bytes.
 pub fn text_size(byte_count: Int) -> Int {
   require 0 <= byte_count <= 1 << 60

@@ -14,6 +14,7 @@ import ./message
 import ./outbox
 import ./plan
 import ./repair
+import ./routing
 import ./sender
 
 // From 1 to 256. The erasure code works on bytes, and has no room for more.
@@ -26,6 +27,10 @@ pub type Threshold = columns.Threshold
 pub type Label = message.Label
 pub type Edition = message.Edition
 pub type Fingerprint = message.Fingerprint
+
+// The first word of each message, by which a shared short code routes it.
+pub type Keyword = routing.Keyword
+pub type BadKeyword = routing.BadKeyword
 
 // For sending.
 pub type Section = sender.Section
