@@ -53,7 +53,7 @@ pub fn Outbox.keep(edit self, take sent: Encoded, allowance: Size) fails Altered
     identical(self, old self)
   }
 
-  Encoded { edition, messages } = take sent
+  Encoded { edition, messages, keyword: _ } = take sent
   if not are_messages_of(messages, edition) { fail Altered {} }
   @kept[edition] = Kept { messages, allowance }
 }

@@ -24,7 +24,7 @@ TooLarge is Shown {
 }
 
 // What decides a message's size, apart from the thresholds. `ends` is from the report's Stream.
-pub data Job { label: Label, ends: [Size], budget: Budget }
+pub data Job { label: Label, ends: [Size], budget: Budget, prefix_size: Size = 0 }
 
 pub spec fn Job.is_plan(self, thresholds: [Threshold]) -> Bool {
   thresholds.size == @ends.size and are_ranked(thresholds, @budget.messages)
@@ -34,12 +34,12 @@ pub spec fn none_above(thresholds: [Threshold], limits: [Threshold]) -> Bool {
   thresholds.size == limits.size and every rank, limit in limits { thresholds[rank] <= limit }
 }
 
-// Returns the characters in each message.
+// Returns the characters in each message, with any keyword and its space.
 pub fn Job.message_size(self, thresholds: [Threshold]) -> Int {
   proved require @is_plan(thresholds)
 
   header_size = message.header_size(@label, @budget.messages, thresholds)
-  armor.text_size(header_size + columns.count(@ends, thresholds))
+  @prefix_size + armor.text_size(header_size + columns.count(@ends, thresholds))
 }
 
 // Returns a threshold for each section, which is no higher than its limit.

@@ -29,6 +29,25 @@ pub fn Keyword.new(word: Str) -> Keyword fails BadKeyword {
   Keyword { word }
 }
 
+// Returns what goes in front of each message.
+pub fn prefix(keyword: Keyword?) -> Text {
+  if keyword is some(given) { "{given.word} " } else { "" }
+}
+
+// Returns a text without the whitespace around it, and without the keyword if that's its first
+// word, in any case. A keyword could itself be a short message, so one that stands alone is left.
+pub fn strip(keyword: Keyword?, text: Str) -> Str {
+  trimmed = text.trim()
+  expected = keyword else return trimmed
+  (first, some(rest)) = trimmed.cut(' ') else return trimmed
+  if first.equals_no_case_ascii(expected.word) { rest.trim() } else { trimmed }
+}
+
+// Whether a text begins with the keyword, as it was written, and a space.
+internal spec fn Keyword.begins(self, text: [u8]) -> Bool {
+  (@word.bytes + [' ']).is_prefix_of(text)
+}
+
 spec fn is_usable(word: [u8]) -> Bool {
   is_word(word) and word.size <= 12 and armor.is_same_in_gsm(word)
 }

@@ -5,13 +5,14 @@ import ./columns { Report, Stream, Threshold }
 import ./erasure { max_points }
 import ./message { Edition, Fingerprint, Label, fingerprint_bits, max_sections }
 import ./plan { Budget, Job, TooLarge }
+import ./routing { Keyword }
 
 // `max_threshold` insists that this section, and so each more urgent one, needs no more messages
 // than that.
 pub data Section { content: [u8], max_threshold: Threshold = max_points }
 
 // `edition.thresholds` says how many of the messages each section needs.
-pub data Encoded { edition: Edition, messages: List<Text> }
+pub data Encoded { edition: Edition, messages: List<Text>, keyword: Keyword? = none }
 
 pub data NoSections {}
 
@@ -19,7 +20,12 @@ NoSections is Shown {
   fn text(self) -> Text { "a report needs at least one section" }
 }
 
-pub fn encode(label: Label, sections: [Section], budget: Budget) -> Encoded {
+pub fn encode(
+  label: Label,
+  sections: [Section],
+  budget: Budget,
+  keyword: Keyword? = none,
+) -> Encoded {
   require sections.size <= max_sections
 
   claim if succeeds { result.messages.size == budget.messages }
@@ -34,7 +40,7 @@ pub fn encode(label: Label, sections: [Section], budget: Budget) -> Encoded {
 
   claim if succeeds {
     every index, text in result.messages {
-      message.parse(text) is some(parsed)
+      message.parse(routing.strip(keyword, text)) is some(parsed)
         and parsed.edition == result.edition
         and parsed.slice.index == index
         and report_of(sections, result.edition).has_slice(parsed.slice)
@@ -44,12 +50,17 @@ pub fn encode(label: Label, sections: [Section], budget: Budget) -> Encoded {
   if sections.is_empty() { fail NoSections {} }
 
   stream = Stream(sections.map(section => section.content))
-  job = Job { label, ends: stream.ends, budget }
+  prefix = routing.prefix(keyword)
+  job = Job { label, ends: stream.ends, budget, prefix_size: prefix.size }
   thresholds = job.choose(sections.map(section => section.max_threshold))
   slice_size = columns.count(stream.ends, thresholds)
   edition = Edition(label, budget.messages, thresholds, fingerprint(stream), slice_size)
   slices = columns.spread(stream, thresholds, budget.messages)
-  Encoded { edition, messages: slices.map(slice => message.write(edition, slice)) }
+  Encoded {
+    edition,
+    messages: slices.map(slice => prefix + message.write(edition, slice)),
+    keyword,
+  }
 }
 
 // Tells apart two reports that were given the same label by mistake.

@@ -55,9 +55,14 @@ pub type Answer = outbox.Answer
 pub type CannotAnswer = outbox.CannotAnswer
 
 // Returns the messages to send for a report, whose sections are given most urgent first. The same
-// arguments always give the same messages, so a lost one can be made again.
-pub fn encode(label: Label, sections: [Section], budget: Budget) -> Encoded
-    fails NoSections | TooLarge {
+// arguments always give the same messages, so a lost one can be made again. A keyword and its space
+// come out of each message's characters.
+pub fn encode(
+  label: Label,
+  sections: [Section],
+  budget: Budget,
+  keyword: Keyword? = none,
+) -> Encoded fails NoSections | TooLarge {
   require sections.size <= message.max_sections
 
   claim never panics
@@ -80,6 +85,11 @@ pub fn encode(label: Label, sections: [Section], budget: Budget) -> Encoded
       and every text in result.messages { text.size <= budget.characters }
   }
 
+  // Each message begins with the keyword, as it was written, and a space.
+  claim if succeeds and keyword is some(given) {
+    every text in result.messages { given.begins(text.bytes) }
+  }
+
   // A gateway that mistakes ASCII for GSM changes nothing.
   claim if succeeds {
     every text in result.messages { armor.is_same_in_gsm(text.bytes) }
@@ -88,5 +98,5 @@ pub fn encode(label: Label, sections: [Section], budget: Budget) -> Encoded
   // No two messages are the same.
   claim if succeeds { result.messages.all_distinct(text => text) }
 
-  sender.encode(label, sections, budget)
+  sender.encode(label, sections, budget, keyword)
 }
