@@ -7,10 +7,11 @@ import ./columns { Report, Slice, Threshold, have_distinct_indexes }
 import ./message { Edition, Message }
 import ./repair { Corrupt }
 import ./request { Request }
+import ./routing { Keyword }
 import ./sender
 
 // The messages that have arrived from one sender, for any number of reports and revisions.
-pub type Inbox { held: Map<Edition, List<Slice>> }
+pub type Inbox { pub readonly keyword: Keyword?, held: Map<Edition, List<Slice>> }
   claim every edition, slices in @held {
     every slice in slices {
       slice.index < edition.message_count and slice.bytes.size == edition.slice_size
@@ -43,10 +44,12 @@ pub data Reading { sections: List<List<u8>>, pending: List<Pending> }
 // `rank` is the section's position in the report, from 0.
 pub data Pending { rank: Size, threshold: Threshold, more_needed: Int }
 
-pub fn Inbox.new() -> Inbox {
+// Gateways vary, so an inbox with a keyword accepts a message that has it in any case, or has none.
+pub fn Inbox.new(take keyword: Keyword? = none) -> Inbox {
+  claim result.keyword == old keyword
   claim every edition: Edition { result.count(edition) == 0 }
 
-  Inbox { held: Map() }
+  Inbox { keyword, held: Map() }
 }
 
 // Keeps a message, and says which edition it belongs to.
@@ -54,8 +57,10 @@ pub fn Inbox.receive(edit self, text: Str) -> Arrival fails Refusal {
   claim never panics
   claim terminates
   claim if fails { identical(self, old self) }
-  claim if not armor.passes_check(text.trim().bytes) { fails :unreadable }
-  claim if message.parse(text) is some(arrived) {
+
+  spec body = routing.strip(old @keyword, text)
+  claim if not armor.passes_check(body.bytes) { fails :unreadable }
+  claim if message.parse(body) is some(arrived) {
     if (old self).slices(arrived.edition).any(held => held.index == arrived.slice.index) {
       identical(self, old self)
         and succeeds == (old self).slices(arrived.edition).has(arrived.slice)
@@ -81,7 +86,7 @@ pub fn Inbox.receive(edit self, text: Str) -> Arrival fails Refusal {
     }
   }
 
-  Message { edition, slice } = message.parse(text) else fail :unreadable
+  Message { edition, slice } = message.parse(routing.strip(@keyword, text)) else fail :unreadable
   if @slices(edition).first_where(held => held.index == slice.index) is some(earlier) {
     if earlier != slice { fail :conflict }
     return Arrival { edition, is_duplicate: true }

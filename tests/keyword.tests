@@ -1,6 +1,6 @@
 // Sends reports with a keyword, using only what the package's users can see.
 
-import triage { Budget, Encoded, Keyword, Label, MessageCount, Section, TooLarge }
+import triage { Budget, Encoded, Inbox, Keyword, Label, MessageCount, Section, TooLarge }
 
 const label = Label { report: 41, revision: 0 }
 
@@ -47,4 +47,56 @@ test "a refusal names the size of the messages, keyword and all" (
 
   sent = triage.encode(label, sections, budget, keyword)
   expect sent.messages.all(text => text.size == budget.characters)
+}
+
+test "one message gives the urgent section, and three give both" {
+  word = each("HEALTH", "H", "dhis2", "HEALTHREPORT")
+  sent = sample(word)
+  var inbox = Inbox(Keyword(word))
+  _ = inbox.receive(sent.messages[4])
+  expect inbox.read(sent.edition).sections == contents[..1]
+  for index in [0, 2] { _ = inbox.receive(sent.messages[index]) }
+  expect inbox.read(sent.edition).sections == contents
+}
+
+fn stripped(text: Str) -> Str {
+  text.strip_prefix("HEALTH ") else panic("there's no keyword")
+}
+
+test "a gateway may change the keyword's case, add spaces or strip it" {
+  sent = sample()
+  var inbox = Inbox(Keyword("HEALTH"))
+  _ = inbox.receive("health {stripped(sent.messages[0])}")
+  _ = inbox.receive("Health  {stripped(sent.messages[1])}{each("\n", "\r\n", "  \n")}")
+  _ = inbox.receive(stripped(sent.messages[2]))
+  expect inbox.editions() == [sent.edition]
+  expect inbox.read(sent.edition).sections == contents
+  for text in sent.messages[..3] { expect inbox.receive(text).is_duplicate }
+}
+
+test "a text with any other word in front is unreadable, and so is the keyword alone" {
+  sent = sample()
+  var inbox = Inbox(Keyword("HEALTH"))
+  for front in ["WATER ", "HEALTHY ", "HEALT ", "HEALTH", "HEALTH HEALTH ", "MY HEALTH "] {
+    expect inbox.receive(front + stripped(sent.messages[0])) fails :unreadable
+  }
+
+  expect inbox.receive(each("HEALTH", "HEALTH ", "HEALTÉ É", "")) fails :unreadable
+  expect inbox.editions().is_empty()
+}
+
+test "an inbox without a keyword only reads a message once it's stripped" {
+  sent = sample()
+  var inbox = Inbox()
+  expect inbox.receive(sent.messages[0]) fails :unreadable
+  expect inbox.receive(stripped(sent.messages[0])).edition == sent.edition
+}
+
+test "a stripped message is read though it begins with the keyword's letters, or is the keyword" {
+  plain = triage.encode(label, [Section { content: "" }], Budget { messages: 1 })
+  text = plain.messages[0]
+  word = text[..each(1..=text.size)]
+  var inbox = Inbox(Keyword(word))
+  expect inbox.receive(text + each("", " ")).edition == plain.edition
+  expect inbox.receive("{word} {text}").is_duplicate
 }
