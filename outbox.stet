@@ -2,12 +2,13 @@
 
 import ./message { Edition }
 import ./request
+import ./routing { Keyword }
 import ./sender { Encoded }
 
 pub type Outbox { kept: Map<Edition, Kept> }
-  claim every edition, kept in @kept { are_messages_of(kept.messages, edition) }
+  claim every edition, kept in @kept { are_messages_of(kept.messages, edition, kept.keyword) }
 
-type Kept { messages: List<Text>, allowance: Size }
+type Kept { messages: List<Text>, keyword: Keyword?, allowance: Size }
 
 // `withheld` is how many more were asked for than the allowance covered.
 pub data Answer { edition: Edition, messages: List<Text>, withheld: Size }
@@ -26,11 +27,14 @@ CannotAnswer is Shown {
   }
 }
 
-// Messages were removed, reordered or taken from another edition since the report was encoded.
+// Since the report was encoded, messages were removed, reordered or taken from another edition, or
+// their keyword was changed.
 pub data Altered {}
 
 Altered is Shown {
-  fn text(self) -> Text { "these aren't all of the edition's messages, in order" }
+  fn text(self) -> Text {
+    "these aren't all of the edition's messages, in order and as they were sent"
+  }
 }
 
 pub fn Outbox.new() -> Outbox {
@@ -44,24 +48,28 @@ pub fn Outbox.new() -> Outbox {
 pub fn Outbox.keep(edit self, take sent: Encoded, allowance: Size) fails Altered {
   claim never panics
   claim terminates
-  claim succeeds == are_messages_of(old sent.messages, old sent.edition)
+  claim succeeds == are_messages_of(old sent.messages, old sent.edition, old sent.keyword)
   claim if succeeds {
     @allowance(old sent.edition) == allowance
       and @messages(old sent.edition) == old sent.messages
+      and @keyword(old sent.edition) == old sent.keyword
       and @differs_only_in(old self, old sent.edition)
   } else {
     identical(self, old self)
   }
 
-  Encoded { edition, messages, keyword: _ } = take sent
-  if not are_messages_of(messages, edition) { fail Altered {} }
-  @kept[edition] = Kept { messages, allowance }
+  Encoded { edition, messages, keyword } = take sent
+  if not are_messages_of(messages, edition, keyword) { fail Altered {} }
+  @kept[edition] = Kept { messages, keyword, allowance }
 }
 
-// Whether these are all of an edition's messages, in order.
-fn are_messages_of(texts: [Text], edition: Edition) -> Bool {
+// Whether these are all of an edition's messages, in order, each behind the keyword if there is
+// one.
+fn are_messages_of(texts: [Text], edition: Edition, keyword: Keyword?) -> Bool {
+  prefix = routing.prefix(keyword)
   texts.size == edition.message_count and every index, text in texts {
-    message.parse(text) is some(parsed)
+    text.starts_with(prefix)
+      and message.parse(routing.strip(keyword, text)) is some(parsed)
       and parsed.edition == edition
       and parsed.slice.index == index
   }
@@ -92,7 +100,13 @@ pub fn Outbox.answer(edit self, text: Str) -> Answer fails CannotAnswer {
 
   claim if succeeds {
     @messages(result.edition) == (old self).messages(result.edition)
+      and @keyword(result.edition) == (old self).keyword(result.edition)
       and @differs_only_in(old self, result.edition)
+  }
+
+  // Each message that's sent again begins with its report's keyword and a space.
+  claim if succeeds and @keyword(result.edition) is some(keyword) {
+    every given in result.messages { keyword.begins(given.bytes) }
   }
 
   asked = request.parse(text) else fail :unreadable
@@ -128,6 +142,8 @@ pub fn Outbox.forget(edit self, edition: Edition) {
 spec fn Outbox.messages(self, edition: Edition) -> [Text] {
   if @kept.get(edition) is some(kept) { kept.messages } else { [] }
 }
+
+spec fn Outbox.keyword(self, edition: Edition) -> Keyword? { (try @kept.get(edition)).keyword }
 
 spec fn Outbox.differs_only_in(self, before: Outbox, edition: Edition) -> Bool {
   every other: Edition {

@@ -1,6 +1,6 @@
 // Sends reports with a keyword, using only what the package's users can see.
 
-import triage { Budget, Encoded, Inbox, Keyword, Label, MessageCount, Section, TooLarge }
+import triage { Budget, Encoded, Inbox, Keyword, Label, MessageCount, Outbox, Section, TooLarge }
 
 const label = Label { report: 41, revision: 0 }
 
@@ -99,4 +99,43 @@ test "a stripped message is read though it begins with the keyword's letters, or
   var inbox = Inbox(Keyword(word))
   expect inbox.receive(text + each("", " ")).edition == plain.edition
   expect inbox.receive("{word} {text}").is_duplicate
+}
+
+test "a request has no keyword, and its answer does" {
+  sent = sample()
+  var inbox = Inbox(Keyword("HEALTH")), outbox = Outbox()
+  outbox.keep(sent, 5)
+  _ = inbox.receive(sent.messages[1])
+
+  request = inbox.request(sent.edition) else panic("there's no request")
+  expect not request.contains("HEALTH") and not request.has(' ')
+  expect inbox.receive(each(request, "HEALTH {request}")) fails :unreadable
+  expect outbox.answer(each(sent.messages[0], "HEALTH {request}")) fails :unreadable
+
+  answer = outbox.answer(request)
+  expect answer.messages == [sent.messages[0], sent.messages[2]]
+  expect answer.messages.all(text => text.starts_with("HEALTH "))
+  expect outbox.allowance(sent.edition) == 3
+
+  for text in answer.messages { _ = inbox.receive(text) }
+  expect inbox.read(sent.edition).sections == contents
+}
+
+test "a report whose keyword has been changed or stripped isn't kept" {
+  var sent = sample(), outbox = Outbox()
+  front = each("", "health ", "WATER ", " HEALTH ")
+  for edit text in sent.messages[each(0, 4)..] { text = front + stripped(text) }
+  expect outbox.keep(sent, 5) fails triage.Altered {}
+  expect outbox.editions().is_empty()
+}
+
+test "an edition that's kept again with another keyword is answered with that one" {
+  sent = sample("CLINIC")
+  var outbox = Outbox()
+  outbox.keep(sample(), 5)
+  outbox.keep(sent, 5)
+  expect outbox.editions() == [sent.edition]
+
+  request = Inbox().request(sent.edition) else panic("there's no request")
+  expect outbox.answer(request).messages == sent.messages[..3]
 }
