@@ -71,6 +71,7 @@ pub fn write(bytes: [u8]) -> Text {
 // Returns none if the text is damaged, or is something else altogether.
 pub fn read(text: Str) -> List<u8>? {
   claim if result is not none { passes_check(text.bytes) }
+  claim if text.has(' ') { result is none }
   claim every written: List<u8> {
     if text.bytes == text_of(written) { result == some(written) }
   }

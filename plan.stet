@@ -52,6 +52,9 @@ pub fn Job.choose(self, limits: [Threshold]) -> List<Threshold> fails TooLarge {
 
   claim if succeeds { none_above(result, limits) }
   claim fails == (@message_size(highest_allowed(limits, @budget.messages)) > @budget.characters)
+  claim if fails TooLarge { characters_needed: needed, .. } {
+    needed == @message_size(highest_allowed(limits, @budget.messages))
+  }
 
   var thresholds = highest_allowed(limits, @budget.messages)
   characters_needed = @message_size(thresholds)

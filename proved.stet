@@ -1,4 +1,5 @@
 // Laws about several calls. This file is only here for its proofs, and users can't import it.
+// A law that's given an inbox sends its report with that inbox's keyword, if it has one.
 
 import ./columns { Stream, Threshold }
 import ./inbox { Inbox, Pending, Reading }
@@ -6,6 +7,7 @@ import ./message { Edition, Label, max_sections }
 import ./outbox { Outbox }
 import ./plan { Budget, TooLarge }
 import ./request
+import ./routing { Keyword }
 import ./sender { Encoded, Section }
 import ./triage
 
@@ -27,7 +29,7 @@ pub fn deliver(
 
   claim result != :wrong
 
-  sent = triage.encode(label, sections, budget) catch _ { return :not_sent }
+  sent = triage.encode(label, sections, budget, inbox.keyword) catch _ { return :not_sent }
   inbox.forget(sent.edition)
 
   // The positions in `sent.messages` of the different messages that have arrived.
@@ -37,8 +39,9 @@ pub fn deliver(
     invariant arrived.size == inbox.count(sent.edition)
     invariant every at, slice in inbox.slices(sent.edition) { arrived[at] == slice.index }
 
-    if sent.messages.find_where(original => original == text.trim()) is some(index) {
-      prove message.parse(text) == message.parse(sent.messages[index])
+    if find_original(sent, text) is some(index) {
+      prove message.parse(routing.strip(inbox.keyword, text))
+        == message.parse(routing.strip(sent.keyword, sent.messages[index]))
 
       // It's accepted, and is a duplicate just if it has arrived before.
       arrival = inbox.receive(text) catch _ { return :wrong }
@@ -56,6 +59,12 @@ pub fn deliver(
   reading = inbox.read(sent.edition) catch _ { return :wrong }
   if inbox.count(sent.edition) != arrived.size { return :wrong }
   if is_exact(reading, sections, sent.edition.thresholds, arrived.size) { :exact } else { :wrong }
+}
+
+// Returns the index of the message that a text is a copy of, apart from its keyword and whitespace.
+fn find_original(sent: Encoded, text: Str) -> Size? {
+  body = routing.strip(sent.keyword, text)
+  sent.messages.find_where(original => routing.strip(sent.keyword, original) == body)
 }
 
 // Whether a reading has the bytes of each section whose threshold has been reached, lists each of
@@ -86,7 +95,7 @@ pub fn deliver_with_bad_text(
 
   claim result != :wrong
 
-  sent = triage.encode(label, sections, budget) catch _ { return :not_sent }
+  sent = triage.encode(label, sections, budget, inbox.keyword) catch _ { return :not_sent }
   inbox.forget(sent.edition)
 
   var good = 0, bad = 0
@@ -96,8 +105,9 @@ pub fn deliver_with_bad_text(
 
     arrival = inbox.receive(text) catch _ { continue }
     if arrival.edition != sent.edition or arrival.is_duplicate { continue }
-    if sent.messages.find_where(original => original == text.trim()) is some(index) {
-      prove message.parse(text) == message.parse(sent.messages[index])
+    if find_original(sent, text) is some(index) {
+      prove message.parse(routing.strip(inbox.keyword, text))
+        == message.parse(routing.strip(sent.keyword, sent.messages[index]))
       good += 1
     } else {
       bad += 1
@@ -151,7 +161,7 @@ pub fn send_other_revision(
   claim if label != edition.label { result }
   claim if sender.fingerprint_of(columns.joined(contents)) != edition.fingerprint { result }
 
-  sent = triage.encode(label, sections, budget) catch _ { return true }
+  sent = triage.encode(label, sections, budget, inbox.keyword) catch _ { return true }
   before = copy inbox.slices(edition)
   _ = inbox.receive(sent.messages[index]) catch _ {}
   inbox.slices(edition) == before
@@ -159,7 +169,12 @@ pub fn send_other_revision(
 
 // A report is refused just if its texts would really be too long at the highest thresholds allowed.
 // This writes them out, and so doesn't take the planner's word for their size.
-pub fn encode_beside_weakest(label: Label, sections: [Section], budget: Budget) -> Bool {
+pub fn encode_beside_weakest(
+  label: Label,
+  sections: [Section],
+  budget: Budget,
+  keyword: Keyword? = none,
+) -> Bool {
   require 1 <= sections.size <= max_sections
 
   claim result
@@ -168,9 +183,10 @@ pub fn encode_beside_weakest(label: Label, sections: [Section], budget: Budget) 
   stream = Stream(sections.map(section => section.content))
   slice = columns.spread(stream, highest, budget.messages)[0]
   edition = Edition(label, budget.messages, highest, sender.fingerprint(stream), slice.bytes.size)
-  fits = message.write(edition, slice).size <= budget.characters
+  front = if keyword is some(given) { given.word.size + 1 } else { 0 }
+  fits = front + message.write(edition, slice).size <= budget.characters
 
-  _ = triage.encode(label, sections, budget) catch _ { return not fits }
+  _ = triage.encode(label, sections, budget, keyword) catch _ { return not fits }
   fits
 }
 
@@ -181,15 +197,16 @@ pub fn encode_after_refusal(
   sections: [Section],
   budget: Budget,
   characters: Size,
+  keyword: Keyword? = none,
 ) -> Bool {
   require sections.size <= max_sections
 
   claim result
 
-  _ = triage.encode(label, sections, budget) catch refusal {
+  _ = triage.encode(label, sections, budget, keyword) catch refusal {
     TooLarge(too_large) = refusal else return sections.is_empty()
     needed = too_large.characters_needed
-    _ = triage.encode(label, sections, Budget { ..budget, characters }) catch _ {
+    _ = triage.encode(label, sections, Budget { ..budget, characters }, keyword) catch _ {
       return characters < needed
     }
 
@@ -211,11 +228,22 @@ pub fn answer_all(edit outbox: Outbox, edition: Edition, texts: [Text]) -> Size 
 
     answer = outbox.answer(text) catch _ { continue }
     given += answer.messages.count(
-      sent => message.parse(sent) is some(parsed) and parsed.edition == edition
+      sent => message.parse(past_any_keyword(sent)) is some(parsed) and parsed.edition == edition
     )
   }
 
   given
+}
+
+fn past_any_keyword(text: Str) -> Str {
+  claim every keyword: Keyword? {
+    if message.parse(routing.strip(keyword, text)) is not none {
+      result == routing.strip(keyword, text)
+    }
+  }
+
+  (first, rest) = text.trim().cut(' ')
+  if rest is some(body) { body.trim() } else { first }
 }
 
 // Every text is unreadable to an inbox or to an outbox.
@@ -245,7 +273,7 @@ pub fn top_up(
 
   claim result != :wrong
 
-  sent = triage.encode(label, sections, budget) catch _ { return :not_sent }
+  sent = triage.encode(label, sections, budget, inbox.keyword) catch _ { return :not_sent }
   outbox.keep(sent, budget.messages) catch _ { return :wrong }
   inbox.forget(sent.edition)
   if not receive_all(edit inbox, sent, sections, texts) { return :impostor }
@@ -268,6 +296,7 @@ pub fn top_up(
 // Returns false if a bad text is filed under the edition.
 fn receive_all(edit inbox: Inbox, sent: Encoded, sections: [Section], texts: [Text]) -> Bool {
   proved require is_encoding(sent, sections) and holds_no_bad_text(inbox, sent.edition, sections)
+  proved require inbox.keyword == sent.keyword
 
   claim if result { holds_no_bad_text(inbox, sent.edition, sections) }
 
@@ -275,8 +304,9 @@ fn receive_all(edit inbox: Inbox, sent: Encoded, sections: [Section], texts: [Te
     invariant holds_no_bad_text(inbox, sent.edition, sections)
 
     arrival = inbox.receive(text) catch _ { continue }
-    if sent.messages.find_where(original => original == text.trim()) is some(index) {
-      prove message.parse(text) == message.parse(sent.messages[index])
+    if find_original(sent, text) is some(index) {
+      prove message.parse(routing.strip(inbox.keyword, text))
+        == message.parse(routing.strip(sent.keyword, sent.messages[index]))
     } else if arrival.edition == sent.edition {
       return false
     }
@@ -294,6 +324,7 @@ fn receive_asked(
   rank: Size,
 ) -> Bool {
   proved require is_encoding(sent, sections) and holds_no_bad_text(inbox, sent.edition, sections)
+  proved require inbox.keyword == sent.keyword
   proved require rank < sections.size and request.are_ascending(indexes, sent.messages.size)
   proved require every slice in inbox.slices(sent.edition) { not indexes.has(slice.index) }
 
@@ -319,7 +350,7 @@ fn receive_asked(
 spec fn is_encoding(sent: Encoded, sections: [Section]) -> Bool {
   report = sender.report_of(sections, sent.edition)
   sender.is_edition_of(sent.edition, report) and every index, text in sent.messages {
-    message.parse(text) is some(parsed)
+    message.parse(routing.strip(sent.keyword, text)) is some(parsed)
       and parsed.edition == sent.edition
       and parsed.slice.index == index
       and report.has_slice(parsed.slice)

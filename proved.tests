@@ -99,3 +99,17 @@ test "topping up after losses, a repeat and a stray text is exact" {
     each(0, 1, 9),
   ) == :exact
 }
+
+test "a report with a keyword is inside the laws, however the keyword arrives" {
+  keyword = Keyword("Moh")
+  sent = triage.encode(label, sample(), budget, keyword)
+  texts: List<Text> = [sent.messages[3], "mOH  {sent.messages[1][4..]}\n", sent.messages[0][4..]]
+  var inbox = Inbox(keyword), outbox = Outbox()
+  expect deliver(edit inbox, label, sample(), budget, texts) == :exact
+  expect deliver_with_bad_text(edit inbox, label, sample(), budget, texts) == :exact
+  expect top_up(edit inbox, edit outbox, label, sample(), budget, texts, 1, 0) == :exact
+
+  text = Inbox().request(sent.edition) else panic("there's no request")
+  outbox.keep(sent, 5)
+  expect answer_all(edit outbox, sent.edition, [text, text]) == 5
+}

@@ -1,5 +1,7 @@
 // The keyword in front of a message, by which a shared short code routes it.
 
+part spec/routing
+
 import ./armor
 
 const max_keyword_size = 12
@@ -31,27 +33,23 @@ pub fn Keyword.new(word: Str) -> Keyword fails BadKeyword {
 
 // Returns what goes in front of each message.
 pub fn prefix(keyword: Keyword?) -> Text {
+  claim result.size == if keyword is some(given) { given.word.size + 1 } else { 0 }
+
+  // `strip` takes off just this.
+  claim every body: List<u8> {
+    if is_word(body) { body_of(keyword, result.bytes + body) == body }
+  }
+
   if keyword is some(given) { "{given.word} " } else { "" }
 }
 
 // Returns a text without the whitespace around it, and without the keyword if that's its first
 // word, in any case. A keyword could itself be a short message, so one that stands alone is left.
 pub fn strip(keyword: Keyword?, text: Str) -> Str {
+  claim result.bytes == body_of(keyword, text.bytes)
+
   trimmed = text.trim()
   expected = keyword else return trimmed
   (first, some(rest)) = trimmed.cut(' ') else return trimmed
   if first.equals_no_case_ascii(expected.word) { rest.trim() } else { trimmed }
-}
-
-// Whether a text begins with the keyword, as it was written, and a space.
-internal spec fn Keyword.begins(self, text: [u8]) -> Bool {
-  (@word.bytes + [' ']).is_prefix_of(text)
-}
-
-spec fn is_usable(word: [u8]) -> Bool {
-  is_word(word) and word.size <= 12 and armor.is_same_in_gsm(word)
-}
-
-spec fn is_word(text: [u8]) -> Bool {
-  not text.is_empty() and every character in text { not character.is_space() }
 }

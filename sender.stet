@@ -1,9 +1,10 @@
 // The sender's side: a report goes in, and its messages come out.
 
 import sha256
-import ./columns { Report, Stream, Threshold }
+import ./armor
+import ./columns { Report, Slice, Stream, Threshold }
 import ./erasure { max_points }
-import ./message { Edition, Fingerprint, Label, fingerprint_bits, max_sections }
+import ./message { Edition, Fingerprint, Label, Message, fingerprint_bits, max_sections }
 import ./plan { Budget, Job, TooLarge }
 import ./routing { Keyword }
 
@@ -28,7 +29,10 @@ pub fn encode(
 ) -> Encoded {
   require sections.size <= max_sections
 
-  claim if succeeds { result.messages.size == budget.messages }
+  claim if succeeds {
+    result.messages.size == budget.messages and result.keyword == keyword
+  }
+
   claim if succeeds {
     every text in result.messages { text.size <= budget.characters }
   }
@@ -50,17 +54,24 @@ pub fn encode(
   if sections.is_empty() { fail NoSections {} }
 
   stream = Stream(sections.map(section => section.content))
-  prefix = routing.prefix(keyword)
-  job = Job { label, ends: stream.ends, budget, prefix_size: prefix.size }
+  job = Job { label, ends: stream.ends, budget, prefix_size: routing.prefix(keyword).size }
   thresholds = job.choose(sections.map(section => section.max_threshold))
   slice_size = columns.count(stream.ends, thresholds)
   edition = Edition(label, budget.messages, thresholds, fingerprint(stream), slice_size)
   slices = columns.spread(stream, thresholds, budget.messages)
-  Encoded {
-    edition,
-    messages: slices.map(slice => prefix + message.write(edition, slice)),
-    keyword,
-  }
+  Encoded { edition, messages: slices.map(slice => write(keyword, edition, slice)), keyword }
+}
+
+fn write(keyword: Keyword?, edition: Edition, slice: Slice) -> Text {
+  proved require slice.index < edition.message_count and slice.bytes.size == edition.slice_size
+
+  claim armor.is_same_in_gsm(result.bytes)
+  claim if keyword is some(given) { given.begins(result.bytes) }
+  claim message.parse(routing.strip(keyword, result)) == Message { edition, slice }
+
+  body = message.write(edition, slice)
+  prove routing.is_word(body.bytes)
+  routing.prefix(keyword) + body
 }
 
 // Tells apart two reports that were given the same label by mistake.
