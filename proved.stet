@@ -2,7 +2,7 @@
 // A law that's given an inbox sends its report with that inbox's keyword, if it has one.
 
 import ./columns { Stream, Threshold }
-import ./inbox { Inbox, Pending, Reading }
+import ./inbox { Arrival, Inbox, Pending, Reading, Refusal }
 import ./message { Edition, Label, max_sections }
 import ./outbox { Outbox }
 import ./plan { Budget, TooLarge }
@@ -132,6 +132,42 @@ pub fn receive_twice(edit inbox: Inbox, text: Str) -> Bool {
   after_first = copy inbox
   second = inbox.receive(text) catch _ { return false }
   second.is_duplicate and inbox == after_first
+}
+
+// `text` is a word, some spaces and `body`. If the word is the inbox's keyword, in any case, it
+// does just what `body` alone would. Otherwise it's unreadable.
+pub fn receive_behind_word(
+  edit inbox: Inbox,
+  text: Str,
+  word: Str,
+  spaces: Str,
+  body: Str,
+) -> Bool {
+  spec is_in_parts = text.trim().bytes == word.bytes + spaces.bytes + body.bytes
+    and routing.is_word(word.bytes)
+    and routing.is_word(body.bytes)
+    and not spaces.is_empty()
+    and every space in spaces.bytes { space == ' ' }
+
+  claim if is_in_parts { result }
+
+  prove if is_in_parts { text.trim().bytes.find(' ') == word.size }
+  prove if is_in_parts { text.trim().bytes[word.size + 1..].trim() == body.bytes }
+  prove if is_in_parts { routing.strip(inbox.keyword, body) == body }
+
+  is_keyword = inbox.keyword is some(keyword) and word.lower_ascii() == keyword.word.lower_ascii()
+  if not is_keyword { return outcome(edit inbox, text) == :refused(:unreadable) }
+
+  prove if is_in_parts { routing.strip(inbox.keyword, text) == body }
+  var other = copy inbox
+  outcome(edit inbox, text) == outcome(edit other, body) and inbox == other
+}
+
+type Outcome = arrived(Arrival) | refused(Refusal)
+
+fn outcome(edit inbox: Inbox, text: Str) -> Outcome {
+  arrival = inbox.receive(text) catch refusal { return :refused(refusal) }
+  :arrived(arrival)
 }
 
 // A message of one revision makes no difference to what's read of another.

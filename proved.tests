@@ -113,3 +113,11 @@ test "a report with a keyword is inside the laws, however the keyword arrives" {
   outbox.keep(sent, 5)
   expect answer_all(edit outbox, sent.edition, [text, text]) == 5
 }
+
+test "the law for keywords files a message behind the keyword, and not behind another word" {
+  body = triage.encode(label, sample(), budget).messages[0]
+  word = each("mOH", "Water")
+  var inbox = Inbox(Keyword("Moh"))
+  expect receive_behind_word(edit inbox, " {word}  {body}\n", word, "  ", body)
+  expect inbox.editions().is_empty() == (word == "Water")
+}
