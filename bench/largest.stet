@@ -1,21 +1,21 @@
 // Runs the largest reports through the built package, and prints how long each part takes.
 import random
-import triage { Budget, Inbox, Label, Outbox, Section }
+import triage { Budget, Inbox, Keyword, Label, Outbox, Section }
 
 data Mismatch { rank: Size }
 data TooSlow { taken: Duration }
 
-fn round_trip(title: Str, sizes: [Size], budget: Budget) {
+fn round_trip(title: Str, sizes: [Size], budget: Budget, keyword: Keyword? = none) {
   var rng = random.new(1)
   contents = sizes.map(size => rng.bytes(size))
   sections = contents.map(content => Section { content })
 
   start = Clock.monotonic()
-  sent = triage.encode(Label { report: 41, revision: 0 }, sections, budget)
+  sent = triage.encode(Label { report: 41, revision: 0 }, sections, budget, keyword)
   encoded_at = Clock.monotonic()
 
   // The last messages are the ones that take the most decoding.
-  var inbox = Inbox()
+  var inbox = Inbox(sent.keyword)
   for text in reverse sent.messages { _ = inbox.receive(text) }
   reading = inbox.read(sent.edition)
   decoded_at = Clock.monotonic()
@@ -34,7 +34,7 @@ fn round_trip(title: Str, sizes: [Size], budget: Budget) {
 fn read_one_short(sent: triage.Encoded, contents: [List<u8>]) {
   arrived = sent.edition.thresholds[contents.size - 1] - 1
   start = Clock.monotonic()
-  var inbox = Inbox()
+  var inbox = Inbox(sent.keyword)
   for text in sent.messages.last_items(arrived) { _ = inbox.receive(text) }
   reading = inbox.read(sent.edition)
   Console.print("  one short: {reading.sections.size} decoded in {Clock.monotonic() - start}")
@@ -46,7 +46,7 @@ fn read_one_short(sent: triage.Encoded, contents: [List<u8>]) {
 
 // Asking is slowest when one message short, and answering when all the others are extras.
 fn top_up(sent: triage.Encoded, contents: [List<u8>]) {
-  var inbox = Inbox(), outbox = Outbox()
+  var inbox = Inbox(sent.keyword), outbox = Outbox()
   arrived = sent.edition.thresholds[contents.size - 1] - 1
   for text in sent.messages.last_items(arrived) { _ = inbox.receive(text) }
 
@@ -73,10 +73,11 @@ fn repair(sent: triage.Encoded, contents: [List<u8>]) {
   needed = sent.edition.thresholds[contents.size - 1]
   var texts = sent.messages.reversed()
   spare = texts.get(needed) else return
-  texts[needed] = damaged(spare, spare.size - 3 - contents[contents.size - 1].size / needed)
+  texts[needed] =
+    damaged(spare, sent.keyword, spare.size - 3 - contents[contents.size - 1].size / needed)
 
   for held in needed + 1..=min(needed + 2, texts.size) {
-    var inbox = Inbox()
+    var inbox = Inbox(sent.keyword)
     for text in texts[..held] { _ = inbox.receive(text) }
 
     start = Clock.monotonic()
@@ -92,12 +93,12 @@ fn repair(sent: triage.Encoded, contents: [List<u8>]) {
 }
 
 // Changes one character and the check digits at random, until they agree again.
-fn damaged(text: Str, at: Size) -> Text {
+fn damaged(text: Str, keyword: Keyword?, at: Size) -> Text {
   var bytes = copy text.bytes, rng = random.new(2)
   loop {
     for place in [at, text.size - 2, text.size - 1] { bytes[place] = u8(rng.between('!', 'z')) }
     changed = bytes.utf8_lossy()
-    var inbox = Inbox()
+    var inbox = Inbox(keyword)
     _ = inbox.receive(changed) catch _ { continue }
     if changed != text { return changed }
   }
@@ -113,4 +114,8 @@ fn main() {
   // An SMS can be joined from up to 255 parts of 153 characters.
   longest = Budget { messages: 256, characters: 255 * 153 }
   round_trip("5 MB in 256 of the longest texts", List.filled(50, 100_000), longest)
+
+  keyword = Keyword("HEALTHREPORT")
+  round_trip("254 of 256 texts, with a keyword", [254 * 104 - 3], Budget { messages: 256 }, keyword)
+  round_trip("5 MB with a keyword", List.filled(50, 100_000), longest, keyword)
 }
