@@ -32,9 +32,7 @@ CannotAnswer is Shown {
 pub data Altered {}
 
 Altered is Shown {
-  fn text(self) -> Text {
-    "these aren't all of the edition's messages, in order and as they were sent"
-  }
+  fn text(self) -> Text { "these aren't all of the edition's messages, in order" }
 }
 
 pub fn Outbox.new() -> Outbox {
@@ -63,8 +61,7 @@ pub fn Outbox.keep(edit self, take sent: Encoded, allowance: Size) fails Altered
   @kept[edition] = Kept { messages, keyword, allowance }
 }
 
-// Whether these are all of an edition's messages, in order, each behind the keyword if there is
-// one.
+// Whether these are all of an edition's messages, in order, each behind any keyword.
 fn are_messages_of(texts: [Text], edition: Edition, keyword: Keyword?) -> Bool {
   prefix = routing.prefix(keyword)
   texts.size == edition.message_count and every index, text in texts {
