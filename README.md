@@ -47,7 +47,7 @@ text. To build it, run `stet build demo/main.stet -o out/demo`.
 
 | Call | What it does | How it can fail |
 |-|-|-|
-| `encode(label, sections, budget)` | Returns the messages, and their edition | `NoSections`, or `TooLarge`, which says how many characters would do |
+| `encode(label, sections, budget, keyword)` | Returns the messages, their edition and their keyword, which is optional | `NoSections`, or `TooLarge`, which says how many characters would do |
 | `inbox.receive(text)` | Keeps a message, and gives its edition and whether it's a duplicate | `:unreadable` if it's damaged or unrelated, or `:conflict` if it contradicts an earlier copy |
 | `inbox.read(edition)` | Returns the recovered sections and the pending ones | `Corrupt` if the messages don't add up. Its `sections` are those that can still be trusted |
 | `inbox.editions()`, `inbox.count(edition)` | Say what has arrived | |
@@ -62,6 +62,40 @@ text. To build it, run `stet build demo/main.stet -o out/demo`.
   receive them again.
 - If `read` fails with `Corrupt`, use its `sections`, and doubt any others that it gave earlier.
 - Messages are neither secret nor signed.
+
+## Beginning with a keyword
+A shared short code routes each text by its first word. Give that *keyword* to `encode` and to the
+inbox.
+
+```stet
+import health/triage { Budget, Inbox, Keyword, Label, Section }
+
+fn main() {
+  keyword = Keyword("HEALTH")
+  label = Label { report: 41, revision: 2 }
+  sent = triage.encode(label, [Section { content: "cholera 3" }], Budget { messages: 2 }, keyword)
+  Console.print(sent.messages[1])
+
+  var inbox = Inbox(keyword)
+  edition = inbox.receive(sent.messages[1]).edition
+  Console.print(inbox.read(edition).sections[0].utf8_lossy())
+}
+```
+
+```
+HEALTH 0)TC?"BM1&0NuW1Zh1tgBn;
+cholera 3
+```
+
+- `Keyword(word)` fails with `BadKeyword` unless the word has 1 to 12 of the characters that
+  messages use: ASCII letters, digits and `!"#%&'()*+,-./:;<=>?`.
+- The keyword and its space count toward the budget's characters, and toward those that `TooLarge`
+  asks for. So `HEALTH` leaves 153 of 160, and may raise a threshold. If you've been lowering the
+  budget to leave room for it, you no longer need to.
+- The inbox accepts its keyword in any case, followed by one or more spaces, and a message whose
+  keyword has been stripped. A text with any other word in front is `:unreadable`. To an inbox
+  without a keyword, so is one with any word in front.
+- An outbox answers with the messages as they were sent, keyword and all. A request has no keyword.
 
 ## Asking for what's missing
 An inbox writes a *request*, which is one text, and the sender's *outbox* answers it.
@@ -110,7 +144,7 @@ nothing more to ask for
 | Call | What it does | How it can fail |
 |-|-|-|
 | `inbox.request(edition, rank, extra)` | Returns a request, or none if `read` gives that section, in the reading or with `Corrupt`. By default the rank is the last, and there are no extras | `:no_such_rank`, or `:all_held` if there's a need but every message is held. Then forget the edition, and ask again |
-| `outbox.keep(sent, allowance)` | Keeps a report, with the number of further messages that you'll pay for. Keeping it again replaces that | `Altered` if its messages have been removed, reordered or mixed with another edition's |
+| `outbox.keep(sent, allowance)` | Keeps a report, with the number of further messages that you'll pay for. Keeping it again replaces that | `Altered` if its messages have been removed, reordered or mixed with another edition's, or their keyword has been changed or stripped |
 | `outbox.answer(text)` | Returns the edition, the messages asked for as far as the allowance goes, lowest first, and how many it `withheld` | `:unreadable` if it isn't a request, or `:not_kept(edition)` |
 | `outbox.editions()`, `outbox.allowance(edition)` | Say what's kept, and what's left of an allowance, or none if it isn't kept | |
 | `outbox.forget(edition)` | Drops a report and its allowance | |
@@ -241,10 +275,17 @@ takes 50 ms for 5 MB. Each `forget` visits all the editions that are held.
 - An outbox returns the kept messages that were asked for, lowest first, as far as the allowance
   goes. It deducts those, counts the rest as withheld, and leaves other editions alone. A request
   for an edition that isn't kept fails with that edition, and a failure changes nothing.
-- `encode`, `receive`, `read`, `request`, `keep` and `answer` never panic or loop forever.
+- **With a keyword, every message that `encode` or an outbox returns begins with it and a space.**
+  The rules on length and characters cover the keyword too.
+- **A message has the same effect on an inbox whether its keyword was kept, stripped or changed in
+  case.** Behind any other word, it's unreadable. This is `receive_behind_word`.
+- A keyword is accepted just if it's one word of 1 to 12 characters that are the same in ASCII and
+  GSM.
+- `Keyword`, `encode`, `receive`, `read`, `request`, `keep` and `answer` never panic or loop forever.
 
 **Where the proofs stop:**
 - Exact recovery at the threshold itself isn't promised once a bad text has arrived.
+- Those that run from `encode` to an inbox have the same keyword at both ends, or none at either.
 - They set no limit on time or memory. An inbox grows until its editions are forgotten.
 - They rely on the claims of Stet's own libraries, such as those for SHA-256 and varints.
 
@@ -261,6 +302,8 @@ takes 50 ms for 5 MB. Each `forget` visits all the editions that are held.
 - That the spare room is shared out well, and that the header and the padding are small.
 - That editions are listed in the order that they arrived, or were first kept.
 - That a whole report which fails its fingerprint leaves `Corrupt` with no section at all.
+- That an inbox without a keyword reads a message whose keyword has been stripped, and that a
+  message has only one space after its keyword.
 - How many messages a request asks for while a bad text is held.
 - That a malformed request is refused though its check digits are right, and that a typical request
   takes 18 characters.
