@@ -229,63 +229,79 @@ takes 50 ms for 5 MB. Each `forget` visits all the editions that are held.
   seen one can ask for an extra.
 
 ## What's proved, and what's tested
-**Proved, for every input:**
-- **Each section comes back exactly, from any messages that reach its threshold.** The proof runs
-  from `encode`, through the texts, to `read`. The messages may arrive in any order, any number of
-  times, with whitespace around them, and among any other texts. They are all different, each is
-  accepted and counts once, and the report is never called corrupt. This is `deliver` in
-  [proved.stet](proved.stet), and it has one exception, which is described below.
-- A more urgent section never has a higher threshold than a less urgent one, and no threshold is
-  above its section's `max_threshold` or the number of messages.
-- A message that was sent with another report number, revision or fingerprint makes no difference to
-  what's read of an edition. The fingerprint is the first 24 bits of the SHA-256 of all the sections
-  and their sizes.
-- A report is sent in just as many messages as its budget gives, and none is longer than it allows.
-  It's refused just if it has no sections, or its texts would be too long at the highest thresholds
-  allowed. `TooLarge` gives the fewest characters that `encode` would accept.
+The rules in the next five lists are **proved, for every input**. A name in parentheses is the
+rule's proof in [proved.stet](proved.stet). [Bad texts](#bad-texts) explains *bad text* and *to
+spare*.
+
+**Sending**
+- A more urgent section never has a higher threshold than a less urgent one. No threshold is above
+  its section's `max_threshold`, or the number of messages.
+- A report is sent in exactly as many messages as its budget gives. They're all different, and none
+  is longer than the budget allows, counting any keyword.
+- A report is refused if it has no sections, or if its messages would be too long at the highest
+  thresholds allowed, and never otherwise. `TooLarge` gives the fewest characters that would do.
 - Every character that's sent has the same code in ASCII and in GSM 03.38.
-- A reading has just the sections whose thresholds have been reached, and lists each of the others
-  with the number of messages that it still needs. One with none pending matches its fingerprint,
-  whatever was lost or damaged.
-- **One bad text never costs a section of which one more good message is held than its threshold.**
-  This runs from `encode` to `read` too, and is `deliver_with_bad_text`.
-- With one bad text, a complete report with one to spare is read exactly, unless repair has found
-  two different reports with the fingerprint, and then it fails.
-- With one bad text that a section with two to spare shows up, an incomplete report's reading is
-  exact. It fails just if a section has reached its threshold with nothing to spare.
-- While sections are pending, one bad text can't make `read` return a wrong section that has a
-  message to spare. Nor can two if it has three to spare, and so on. The same goes for the sections
-  that `Corrupt` carries, which all have two to spare, and are never the whole report.
+- A keyword is accepted if it's one word of 1 to 12 such characters, and never otherwise.
+- **With a keyword, every message that `encode` or an outbox returns begins with it and a space.**
+
+**Receiving**
+- **Without a bad text, each section comes back exactly, from any messages that reach its
+  threshold** (`deliver`). They may arrive in any order, any number of times, with whitespace around
+  them, and among other texts. Each is accepted and counts once, and `read` never fails.
+- A reading has the sections whose thresholds have been reached, and lists all the others as
+  pending, each with its threshold less the number of messages held.
+- A reading with none pending matches its fingerprint, which is the first 24 bits of the SHA-256 of
+  all the sections and their sizes.
+- A message of another report number, revision or fingerprint makes no difference to what's read of
+  an edition.
+- **To an inbox with a keyword, a message is the same whether that keyword was kept, stripped or
+  changed in case** (`receive_behind_word`). Behind any other word, it's unreadable.
+- A text with wrong check digits is refused as unreadable, and a message that contradicts an earlier
+  copy as a conflict. A text that's refused, or that arrives again, changes nothing.
 - `editions()` lists each edition of which a message is held, once, and no others.
-- A text whose check digits are wrong is refused as unreadable, and a message that contradicts an
-  earlier copy as a conflict.
-- A text that arrives again, or is refused, changes nothing.
-- **Without a bad text, the messages that were asked for give the section exactly. Without extras,
-  it takes every one of them.** This runs from `encode`, through the request and its answer, to
-  `read`, and is `top_up`.
-- **Whatever texts reach an outbox, it gives out no more of an edition's messages than its
-  allowance.** This is `answer_all`.
-- **A request never passes for a message, nor a message for a request.** No text at all can be read
-  as both. This is `send_to_both`.
-- There's no request just if `read` gives the section. A request names its edition exactly, and asks
-  for the lowest-numbered messages that aren't held. Without a bad text, those are as many as the
-  need and the extras, or all of them. It fails with `:no_such_rank` just if the rank doesn't exist,
-  and with `:all_held` only if every message is held.
+
+**With one bad text held**
+- **A section comes back exactly if the inbox holds one more good message than its threshold**
+  (`deliver_with_bad_text`). It comes either in the reading or with `Corrupt`.
+- A complete report with one to spare is read exactly, unless repair finds two different reports
+  that match the fingerprint. Then `read` fails.
+- While sections are pending, a reading never has a wrong section that has a message to spare. With
+  two bad texts that takes three to spare, with three it takes five, and so on.
+- The same goes for the sections that `Corrupt` carries. They all have two to spare, and are never
+  the whole report.
+- If the damage is in a section with two to spare, an incomplete report's reading is exact. `read`
+  then fails if another section is at its threshold with nothing to spare, and never otherwise.
+
+**Asking and answering**
+- **Without a bad text, once the messages that were asked for have all arrived, the section comes
+  back exactly. Without extras, it takes every one of them** (`top_up`).
+- `request` returns none if `read` gives the section, and only then. It fails with `:no_such_rank`
+  if the rank doesn't exist, and only then. It fails with `:all_held` only if every message is held.
+- A request names its edition exactly, and asks for the lowest-numbered messages that aren't held.
+  Without a bad text, it asks for the need and the extras, or for all that are missing if that's
+  fewer.
 - A request fits in 160 characters if the report has up to 50 sections.
 - An outbox returns the kept messages that were asked for, lowest first, as far as the allowance
   goes. It deducts those, counts the rest as withheld, and leaves other editions alone. A request
   for an edition that isn't kept fails with that edition, and a failure changes nothing.
-- **With a keyword, every message that `encode` or an outbox returns begins with it and a space.**
-  The rules on length and characters cover the keyword too.
-- **A message has the same effect on an inbox whether its keyword was kept, stripped or changed in
-  case.** Behind any other word, it's unreadable. This is `receive_behind_word`.
-- A keyword is accepted just if it's one word of 1 to 12 characters that are the same in ASCII and
-  GSM.
-- `Keyword`, `encode`, `receive`, `read`, `request`, `keep` and `answer` never panic or loop forever.
+- **Whatever texts reach an outbox, it gives out no more of an edition's messages than its
+  allowance** (`answer_all`). That's counted from the last `keep`, which replaces the allowance.
+- **A request never passes for a message, nor a message for a request** (`send_to_both`).
+
+**Crashes**
+- `Keyword`, `encode`, `receive`, `read`, `request`, `keep` and `answer` never panic or loop
+  forever. But a number that's out of range, such as a budget of 300 messages, panics in your own
+  code, so check any that you read from input.
 
 **Where the proofs stop:**
-- Exact recovery at the threshold itself isn't promised once a bad text has arrived.
-- Those that run from `encode` to an inbox have the same keyword at both ends, or none at either.
+- With a bad text held, a section that has nothing to spare can be wrong, with no warning while the
+  report is incomplete. The bad text can also make `read` fail.
+- A good message isn't held if a bad text took its number first. It's refused as a conflict, and
+  doesn't count toward any rule above.
+- A forger can match the fingerprint in seconds, so a complete reading isn't proof against forgery.
+  One forged text can change a section with one to spare, if the last section has nothing to spare.
+  Two that arrive first can change a complete report, however many messages it has to spare.
+- The proofs that run from `encode` to an inbox have the same keyword at both ends, or none.
 - They set no limit on time or memory. An inbox grows until its editions are forgotten.
 - They rely on the claims of Stet's own libraries, such as those for SHA-256 and varints.
 
@@ -308,10 +324,9 @@ takes 50 ms for 5 MB. Each `forget` visits all the editions that are held.
 - That a malformed request is refused though its check digits are right, and that a typical request
   takes 18 characters.
 
-**Checked at run time:** other damage gets past the check digits about once in 6,719 times. Spare
-messages catch it, and so does the fingerprint once the report is complete. Until then, a section
-that has only just reached its threshold has neither check, and could be wrong. A forger can match
-the fingerprint, so if the last section has nothing to spare, only those with two are safe from one.
+**Checked at run time:** each text's check digits, which miss accidental damage to several
+characters about once in 6,719 times. The result can be a bad text. Spare messages catch that, and
+so does the fingerprint once the report is complete.
 
 The terms that the claims use are mostly defined in [spec/](spec), and the lemmas are in
 [proofs/](proofs).
