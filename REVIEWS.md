@@ -48,3 +48,82 @@ is number 41, revision 0, in messages of 160 characters unless it says otherwise
    characters, one section of 5 MB took 12 s, and one of 7.7 MB took 32 s. Each `read` and `request`
    repeats that. README.md's table gives 1.7 s for 5 MB, but as 50 sections. With 160 characters it
    took under 0.2 s.
+
+## 2027-01-08, again, at 97040dc
+**Two bugs found.** Reports are number 41, revision 0, with a budget of 160 characters and no
+keyword, unless it says otherwise.
+
+### Bugs
+1. **Two messages run together are accepted as a new edition, which can give a wrong total.** That's
+   one text with a message pasted twice, or two messages joined with nothing between them.
+   - **Input:** Send these two sections in 2 messages. They have 154 characters each, and the
+     thresholds are 1 and 2. With `m = sent.messages[0]`, receive `m` and then `m + m`, and read the
+     second arrival's edition.
+     ```
+     visits 1204, malaria 311, pneumonia 87, diarrhea 142, births 36, deaths 4, dysentery 12, TB 20, cholera 3
+     ORS 1200 left
+     ```
+   - **Right answer:** `m + m` is `:unreadable`, and changes nothing. README.md says that of a
+     damaged text, and that the check digits miss accidental damage about once in 6,719 times.
+   - **What it did:** It accepted the text, not as a duplicate, and listed a second edition with the
+     same label. `read` succeeded, and the totals ended in `cholera\x03M`, not `cholera 3`.
+   - **How often:** Every time, if the messages have 28, 42, 56 … or 154 characters, and up to half
+     the time at some other lengths. Of 12,000 random reports in two messages, 1,247 were accepted
+     when joined. So were all 49 pairs of the demo's seven messages. There the false edition stays
+     pending after all seven have arrived, and its request gets `:not_kept` even once the report has
+     been encoded and kept again. A message joined to that of the next revision was accepted too, and
+     the correction was lost.
+2. **An outbox answers a request that no inbox would write.** I found no harm in this one.
+   - **Input:** Send report 489, with `cholera 3` and 260 `x`s, in 5 messages, and keep it with an
+     allowance of 5. With message 1 held, the inbox writes `c/!At4o4CDadhE00`. Give the outbox
+     `c/!At4o4CDadhE?;`.
+   - **Right answer:** `:unreadable`. NOTES.md says that a request is well formed only if it's
+     written just as an inbox would write it.
+   - **What it did:** It answered, and left 3 of the allowance. Of 9,000 requests, 8 had such a twin.
+
+### What else I tried
+None of this found a bug.
+- About 68,000 reports with one to five bad texts, read and asked for after each arrival. I checked
+  what `Corrupt` carries, when spares overrule bad texts, and each request's need against a model.
+- 13,000 of those in JavaScript and Wasm builds too, which gave just what the native build did.
+- 600 top-ups of 41 to 256 messages, with the largest extras and allowances, and 1,500 forged
+  editions with empty slices, endless sizes and up to 255 sections.
+- Every change of two characters in two messages, and 200,000 truncations.
+- How thresholds move with one more message, a keyword or a `max_threshold`, in 9,000 reports, and
+  whether one could be lower at no cost, in 15,000.
+- The demo, and `stet release` of the package.
+
+### For the owner to decide
+I saw each of these. *The long report* has sections of 39, 73 and 1,065 bytes, and thresholds of 3,
+6 and 12 in either 12 or 14 messages.
+
+1. **A stranger can get an allowance refilled, with no restart.** `1M-:is"dh60Id` asks for a made-up
+   edition of report 41, revision 0, and always fails with `:not_kept`. A district that answers that
+   by encoding and keeping the report with that label, and doesn't compare the editions, replaces the
+   true one's allowance. Alternating it with a true request drew 400 messages from an allowance of 5.
+   Should README.md's advice on `:not_kept` warn of that?
+2. **Nothing but the check digits protects a label or a length.** I relabeled a message of revision 0
+   as revision 2, with new check digits, and it was read as a complete revision 2. And 5 of the
+   truncations were accepted, each as a second edition with the true one's label.
+3. **The check digits are weak against two wrong characters with one between them.** About 1 in 480
+   such changes of a message was accepted. Over all pairs of places, 1 in 7,200 passed the check.
+4. **Forgetting a finished report can have it sent twice.** Read the long report at 12 of 14 messages,
+   and forget it. The last two then arrive as new, and the default request pays for 10 more.
+5. **With two bad texts, requests pay for messages that can't help.** Send the long report in 30
+   messages, with the first two to arrive wrong in the first section. From 15 held, there were 15
+   requests for one message each, then `:all_held`. With 28 good messages, `Corrupt` had no section.
+6. **The order of arrival can cost a whole report.** Send the long report in 12 messages, with one
+   byte of one wrong in the first section. If that text comes fourth or later, the report is read. If
+   it's among the first three, the same 12 texts give `Corrupt` and `:all_held`.
+7. **A message that never gets through is asked for until the allowance is gone.** Of the long
+   report's 14, lose 1, 8 and 13, and have a gateway always drop 1. Twenty default requests spent an
+   allowance of 20 on message 1, though either of the others would have done.
+8. **Thresholds can be far from the best, and paying more can raise the urgent one.**
+   - Sections of 28 and 614 bytes get 1 and 7 in 7 messages, but 2 and 7 in 8.
+   - Sections of 3, 10, 1,112, 1,921 and 3,219 bytes in 55 messages get 25, 55, 55, 55 and 55. The
+     second fits at 25 with no other raised. About 1 report in 350 had some such slack.
+9. **A program with `must not panic` can't be released with this package.** `stet release` rejects
+   its calls of `encode`, `receive`, `request`, `keep` and `answer` for an unproved guard, though
+   README.md says that they're proved never to panic. I made none of them panic.
+10. **Two things are slow.** Forgetting each of 30,000 editions took 6 s, and of 100,000 took 71 s.
+    Repairing 255 of 256 messages took 8 s in a JavaScript build, against 0.5 s in Wasm.
