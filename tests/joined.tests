@@ -1,0 +1,34 @@
+// Runs texts together, as a paste or a gateway might, using only what the package's users can see.
+
+import triage { Budget, Inbox, Label, Outbox, Section }
+
+const label = Label { report: 41, revision: 0 }
+
+test "a message that's pasted twice doesn't give a second total" {
+  totals = "visits 1204, malaria 311, pneumonia 87, diarrhea 142, births 36, deaths 4, "
+    + "dysentery 12, TB 20, cholera 3"
+  sections = [Section { content: totals }, Section { content: "ORS 1200 left" }]
+  sent = triage.encode(label, sections, Budget { messages: 2 })
+  expect sent.messages.all(text => text.size <= 154) and sent.edition.thresholds == [1, 2]
+
+  var inbox = Inbox()
+  _ = inbox.receive(sent.messages[0])
+  expect inbox.receive(sent.messages[0].repeat(2)) fails :unreadable
+  expect inbox.editions() == [sent.edition]
+  expect inbox.read(sent.edition).sections[0] == totals.bytes
+}
+
+test "a message is unreadable with itself, its sibling, a revision or a request behind it" {
+  content = "x".repeat(each(1..=100))
+  budget = Budget { messages: 2 }
+  sent = triage.encode(label, [Section { content }], budget)
+  revised = triage.encode(Label { ..label, revision: 1 }, [Section { content }], budget)
+
+  var inbox = Inbox()
+  request = inbox.request(sent.edition) else panic("there's no request")
+  for second in [sent.messages[0], sent.messages[1], revised.messages[0], request] {
+    expect inbox.receive(sent.messages[0] + second) fails :unreadable
+  }
+
+  expect inbox.editions().is_empty()
+}
