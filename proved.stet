@@ -1,6 +1,7 @@
 // Laws about several calls. This file is only here for its proofs, and users can't import it.
 // A law that's given an inbox sends its report with that inbox's keyword, if it has one.
 
+import ./armor
 import ./columns { Stream, Threshold }
 import ./inbox { Arrival, Inbox, Pending, Reading, Refusal }
 import ./message { Edition, Label, max_sections }
@@ -292,6 +293,51 @@ pub fn send_to_both(edit inbox: Inbox, edit outbox: Outbox, text: Str) -> Bool {
 
   _ = outbox.answer(text) catch refusal { return refusal is :unreadable }
   false
+}
+
+// Two texts with nothing between them are unreadable to an inbox and to an outbox. Each may be any
+// request or message, with the inbox's keyword or without.
+pub fn send_joined(
+  edit inbox: Inbox,
+  edit outbox: Outbox,
+  text: Str,
+  first: Str,
+  second: Str,
+) -> Bool {
+  spec keyword = old inbox.keyword
+  spec is_joined = text.trim().bytes == first.bytes + second.bytes
+    and is_one_text(keyword, first)
+    and is_one_text(keyword, second)
+
+  claim if is_joined { result }
+
+  spec body = routing.strip(keyword, text)
+  prove if is_joined { body.has(' ') or not armor.passes_check(body.bytes) } by {
+    has_checked_body(keyword, first)
+    has_checked_body(keyword, second)
+    routing.bodies_join(keyword, first.bytes, second.bytes)
+    armor.joined_texts_fail(
+      routing.body_of(keyword, first.bytes),
+      routing.body_of(keyword, second.bytes),
+    )
+  }
+
+  if outcome(edit inbox, text) != :refused(:unreadable) { return false }
+  _ = outbox.answer(text) catch refusal { return refusal is :unreadable }
+  false
+}
+
+spec fn is_one_text(keyword: Keyword?, text: Str) -> Bool {
+  not text.is_empty()
+    and text.trim() == text
+    and (message.parse(routing.strip(keyword, text)) is not none or request.parse(text) is not none)
+}
+
+proof fn has_checked_body(keyword: Keyword?, text: Str) {
+  require is_one_text(keyword, text)
+
+  spec body = routing.strip(keyword, text)
+  claim armor.passes_check(body.bytes) and not body.has(' ')
 }
 
 // The rule for topping up, from end to end. `texts` is whatever arrives before the request.

@@ -1,4 +1,4 @@
-// Lemmas for the proof that `read` undoes `write`.
+// Lemmas for the proofs that `read` undoes `write`, and refuses texts that have been joined.
 
 part of armor
 
@@ -86,4 +86,10 @@ proof fn group_reads_back(bytes: [u8], at: Int) {
   group_lies(bytes, (bytes.size + 10) / 11, at)
   group_fits(group)
   numeral_reads_back(big_endian(group), digits_for(group.size))
+}
+
+pub proof fn joined_texts_fail(first: [u8], second: [u8]) {
+  require passes_check(first) and passes_check(second)
+
+  claim not passes_check(first + second)
 }

@@ -1,6 +1,7 @@
 // Runs texts together, as a paste or a gateway might, using only what the package's users can see.
 
-import triage { Budget, Inbox, Label, Outbox, Section }
+import random
+import triage { Budget, Inbox, Keyword, Label, Outbox, Section }
 
 const label = Label { report: 41, revision: 0 }
 
@@ -31,4 +32,29 @@ test "a message is unreadable with itself, its sibling, a revision or a request 
   }
 
   expect inbox.editions().is_empty()
+}
+
+// A message, with its keyword or stripped of it, or a request, for a report of any label and size.
+fn any_text(keyword: Keyword, edit rng: random.Rng) -> Text {
+  drawn = Label { report: u32(rng.below(1 << rng.below(33))), revision: u32(rng.below(4)) }
+  content = rng.bytes(rng.below(200))
+  budget = Budget { messages: rng.between(1, 6), characters: 300 }
+  sent = triage.encode(drawn, [Section { content }], budget, keyword)
+  text = sent.messages[rng.below(budget.messages)]
+  match rng.below(4) {
+    0 => text
+    1 => Inbox().request(sent.edition) else panic("there's no request")
+    else => text[keyword.word.size + 1..]
+  }
+}
+
+test "two or three texts of any kind are unreadable at both ends" (seed: Int) {
+  keyword = Keyword("HEALTH")
+  var rng = random.new(seed), inbox = Inbox(keyword), outbox = Outbox()
+  var joined = any_text(keyword, edit rng)
+  for _ in 0..2 {
+    joined += any_text(keyword, edit rng)
+    expect inbox.receive(joined) fails :unreadable
+    expect outbox.answer(joined) fails :unreadable
+  }
 }
