@@ -25,6 +25,7 @@ None. The questions that the owner has settled are in README.md, under "Settled 
 13. A request never passes for a message, nor a message for a request.
 14. With a keyword, every message that's sent, or sent again, begins with that keyword and a space.
 15. An inbox gives the same reading whether its keyword was kept, stripped or changed in case.
+16. Two texts run together never pass for one.
 
 ## Other rules
 - The whole budget is used. A short report is still sent in every message that the budget gives, and

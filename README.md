@@ -83,7 +83,7 @@ fn main() {
 ```
 
 ```
-HEALTH 0)TC?"BM1&0NuW1Zh1tgBn;
+HEALTH 0)TC?"BM1&0NuW1Zh1tgBjI
 cholera 3
 ```
 
@@ -134,7 +134,7 @@ fn main() {
 ```
 
 ```
-request: CcZRkX%9(./E,y'
+request: CcZRkX%9(./E,N)
 2 sent again, 0 withheld, 1 left
 cholera 3
 ORS 1200, zinc 340, amoxicillin 75
@@ -184,10 +184,13 @@ on. With fewer to spare they can. A complete reading always matches its fingerpr
 ## What it costs
 The code is Reed-Solomon. Messages use the 82 visible characters that have the same code in ASCII
 and in GSM 03.38, so each costs one in an SMS, and 160 of them hold 124 bytes. A text with `@`, `$`
-or `_` is unreadable, and the earlier format that used those isn't read. For four sections in twelve
-messages, the header and check digits take 14 characters of each. The header is rounded up to a
-whole byte. Nothing is wasted between sections, and the end of the report is padded by less than a
-byte per message.
+or `_` is unreadable. For four sections in twelve messages, the header and check digits take 14
+characters of each. The header is rounded up to a whole byte. Nothing is wasted between sections,
+and the end of the report is padded by less than a byte per message.
+
+**Texts in earlier formats aren't read, so upgrade both ends together,** and read any texts that
+you've saved first. One format used `@`, `$` and `_`. The next, written until January 2027, had other
+check digits.
 
 A request has the same characters and check digits. It takes 18 characters for three sections in 14
 messages, and at most 160 for up to 50 sections. With hundreds of sections it can be longer.
@@ -287,6 +290,8 @@ spare*.
 - **Whatever texts reach an outbox, it gives out no more of an edition's messages than its
   allowance** (`answer_all`). That's counted from the last `keep`, which replaces the allowance.
 - **A request never passes for a message, nor a message for a request** (`send_to_both`).
+- **Any two messages or requests that are run together are unreadable, to an inbox and to an
+  outbox** (`send_joined`). Each message may have the inbox's keyword, or none.
 
 **Crashes**
 - `Keyword`, `encode`, `receive`, `read`, `request`, `keep` and `answer` never panic or loop
@@ -312,6 +317,8 @@ spare*.
 - That a text with the right check digits is refused if its header or its digits are impossible.
 - That a text with `@`, `$` or `_` is refused, and that 160 characters hold 124 bytes.
 - That the check digits catch any one wrong character, and any swap of two neighbors.
+- That three texts run together are unreadable too, and so is any text with the earlier check
+  digits. Four or more are left to the check digits, like other damage.
 - That several bad texts which arrive as spares can be overruled, as [NOTES.md](NOTES.md) describes,
   and that `Corrupt` carries no section which two texts contradict.
 - That repairing 256 messages of 160 characters takes under a second.

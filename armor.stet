@@ -2,8 +2,8 @@
 //
 // The bytes are taken 11 at a time, and each group is written as a big-endian number in base 82,
 // with 14 digits. A shorter group at the end has as few digits as could hold any of its size. Two
-// check digits follow, as in an IBAN: with a 1 in front, all the digits make a number that leaves 1
-// when it's divided by 6719.
+// check digits follow, as in an IBAN: with a 2 in front, all the digits make a number that leaves
+// 12 when it's divided by 6719.
 
 part spec/armor, proofs/armor
 
@@ -25,6 +25,12 @@ const half_limit = base.pow(half_size)
 
 // The largest prime that has two digits.
 const modulus = 6719
+
+// The remainder before a text's first digit, and after its last. They differ so that a text fails
+// the check when it starts where another has ended. Neither is 0, or a zero could be lost or gained
+// at that end. An earlier format had 1 for both, and its texts never pass with these.
+const first_remainder = 2
+const last_remainder = 12
 
 type Digit = u8 where it < base
 type Remainder = Int where 0 <= it < modulus
@@ -63,7 +69,8 @@ pub fn write(bytes: [u8]) -> Text {
     append_group(edit digits, number, digit_count(group.size))
   }
 
-  append_digits(edit digits, (1 - remainder(digits) * base * base).floor_mod(modulus), check_size)
+  check = (last_remainder - remainder(digits) * base * base).floor_mod(modulus)
+  append_digits(edit digits, check, check_size)
   prove digits == digits_of(bytes)
   digits.map(digit => alphabet[digit]).into_text() else panic("the alphabet is ASCII")
 }
@@ -91,7 +98,7 @@ pub fn read(text: Str) -> List<u8>? {
     digits.push(try digit_of[character])
   }
 
-  if digits.size < check_size or remainder(digits) != 1 { return none }
+  if digits.size < check_size or remainder(digits) != last_remainder { return none }
   read_groups(digits[..digits.size - check_size])
 }
 
@@ -178,12 +185,11 @@ fn append_digits(edit digits: List<Digit>, number: Size, count: Size) {
   digits.extend(group[..count])
 }
 
-// Starting from 1 means that a leading zero can't be lost or gained unnoticed.
 fn remainder(digits: [Digit]) -> Remainder {
   claim result == remainder_of(digits)
 
   // Dividing is slow, so it's put off until the number is about to overflow.
-  var rest = 1
+  var rest = first_remainder
   for at, digit in digits {
     // The remainder is the same as if it had divided at every step.
     invariant 0 <= rest < 1 << 56 and rest % modulus == remainder_of(digits[..at])

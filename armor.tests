@@ -1,12 +1,12 @@
 import random
 
 test "the format, worked out separately" {
-  expect write([]) == "?-"
-  expect write([86]) == "14:X"
-  expect write([0, 0, 1, 0, 7]) == "00009zPn1"
-  expect write([255, 255, 255, 255]) == "1C?r';8T"
-  expect write([255; 11]) == `e(tm/LqSBv8x)9V"`
-  expect write([1, 2, 3, 4, 5, 6, 7, 8, 9, 10, 11, 12]) == "0DF4Q2'U;L=cv90Cc*"
+  expect write([]) == "02"
+  expect write([86]) == "14:J"
+  expect write([0, 0, 1, 0, 7]) == "00009zP=s"
+  expect write([255, 255, 255, 255]) == "1C?r';0+"
+  expect write([255; 11]) == "e(tm/LqSBv8x)9Kr"
+  expect write([1, 2, 3, 4, 5, 6, 7, 8, 9, 10, 11, 12]) == "0DF4Q2'U;L=cv90C#r"
 }
 
 test "reading undoes writing" (bytes: List<u8>) {
@@ -25,14 +25,30 @@ test "the alphabet is the visible ASCII that costs one character in an SMS, less
 }
 
 test "a group that stands for no bytes is refused, though its check digits are right" {
-  too_large = ["e(tm/LqSBv8x)AVw", "1C?r'<8O", "3A&3"]
-  impossible_size = ["0:<", "00000c-", "0000000000tN"]
+  too_large = ["e(tm/LqSBv8x)AKm", "1C?r'<0&", "3A%+"]
+  impossible_size = ["0,7", "00000;.", "0000000000Sz"]
   for text in too_large { expect read(text) is none }
   for text in impossible_size { expect read(text) is none }
 }
 
 test "other text is refused" {
-  expect read(each("", "0", "Thanks", "Call me back", "14:X ", "1é:X")) is none
+  expect read(each("", "0", "Thanks", "Call me back", "14:J ", "1é:J")) is none
+}
+
+// Each digit multiplies the difference between two remainders by the base.
+test "whatever their lengths, three joined texts fail the check, and so does the earlier format" {
+  var power = 1
+  for _ in 0..modulus {
+    // Three would pass if the middle one's length made this -1.
+    expect power != modulus - 1
+
+    // A text of this length that takes a remainder of 1 back to 1.
+    expect ((first_remainder - 1) * power + 1) % modulus != last_remainder
+    power = power * base % modulus
+  }
+
+  expect power == base
+  expect read(each("?-", "14:X", "00009zPn1")) is none
 }
 
 fn sample() -> List<u8> {

@@ -130,7 +130,7 @@ fn long_sample() -> Encoded {
 }
 
 // The first message, with `8FQ` damaged to `9FL`. Its check digits hold, and it says "cholera 9".
-const misleading: Text = `0)irRx5yBBf1Kk9FL7nE(h2Vb0,-1DG4r/6&Q`
+const misleading: Text = `0)irRx5yBBf1Kk9FL7nE(h2Vb0,-1DG4r/66K`
 
 test "totals that the spare messages contradict aren't returned" {
   sent = long_sample()

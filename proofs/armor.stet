@@ -32,7 +32,7 @@ pub proof fn survives_gateways(bytes: [u8]) { claim is_same_in_gsm(text_of(bytes
 spec fn is_checked(bytes: [u8]) -> Bool {
   digits = digits_of(bytes)
   digits.size >= check_size
-    and remainder_of(digits) == 1
+    and remainder_of(digits) == last_remainder
     and digits[..digits.size - check_size] == body_of(bytes)
 }
 
@@ -92,4 +92,19 @@ pub proof fn joined_texts_fail(first: [u8], second: [u8]) {
   require passes_check(first) and passes_check(second)
 
   claim not passes_check(first + second)
+
+  front = first.map(character => digit_of[character] else 0)
+  back = second.map(character => digit_of[character] else 0)
+  prove (first + second).map(character => digit_of[character] else 0) == front + back
+  remainders_stay_apart(front, back)
+}
+
+// The base has no factor in common with the modulus, so no digit brings two remainders together.
+proof fn remainders_stay_apart(front: [Digit], back: [Digit]) {
+  require remainder_of(front) != first_remainder
+  decreases back.size
+
+  claim remainder_of(front + back) != remainder_of(back)
+
+  if not back.is_empty() { remainders_stay_apart(front, back[..back.size - 1]) }
 }

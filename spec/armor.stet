@@ -17,13 +17,13 @@ pub spec fn is_same_in_gsm(text: [u8]) -> Bool {
 // Whether each character is a digit, and together they leave the right remainder.
 pub spec fn passes_check(text: [u8]) -> Bool {
   text.all(character => digit_of[character] is not none)
-    and remainder_of(text.map(character => digit_of[character] else 0)) == 1
+    and remainder_of(text.map(character => digit_of[character] else 0)) == last_remainder
 }
 
 spec fn digits_of(bytes: [u8]) -> [Digit] {
   opaque
   body = body_of(bytes)
-  body + numeral((1 - remainder_of(body) * base * base).floor_mod(modulus), check_size)
+  body + numeral((last_remainder - remainder_of(body) * base * base).floor_mod(modulus), check_size)
 }
 
 // All the digits but the check digits.
@@ -65,6 +65,6 @@ spec fn numeral(number: Int, count: Int) -> [Digit] {
 spec fn remainder_of(digits: [Digit]) -> Int {
   claim 0 <= result < modulus
 
-  last = digits.last() else return 1
+  last = digits.last() else return first_remainder
   (remainder_of(digits[..digits.size - 1]) * base + last) % modulus
 }
