@@ -78,6 +78,7 @@ pub fn write(bytes: [u8]) -> Text {
 // Returns none if the text is damaged, or is something else altogether.
 pub fn read(text: Str) -> List<u8>? {
   claim if result is not none { passes_check(text.bytes) }
+  claim if result is some(bytes) { text.bytes == text_of(bytes) }
   claim if text.has(' ') { result is none }
   claim every written: List<u8> {
     if text.bytes == text_of(written) { result == some(written) }
@@ -99,16 +100,22 @@ pub fn read(text: Str) -> List<u8>? {
   }
 
   if digits.size < check_size or remainder(digits) != last_remainder { return none }
-  read_groups(digits[..digits.size - check_size])
+  bytes = try read_groups(digits[..digits.size - check_size])
+  proof is_only_spelling(text.bytes, digits, bytes)
+  bytes
 }
 
 fn read_groups(digits: [Digit]) -> List<u8>? {
+  claim if result is some(bytes) { digits == body_of(bytes) }
   claim every written: List<u8> {
     if digits == body_of(written) { result == some(written) }
   }
 
   var bytes = List<u8>()
   for done in 0..digits.size.ceil_div(digits_per_group) {
+    invariant digits[..min(digits_per_group * done, digits.size)] == group_digits(bytes, done)
+    invariant bytes.size
+      == min(bytes_per_group * done, digits.size * bytes_per_group / digits_per_group)
     invariant every written: List<u8> {
       if digits == body_of(written) {
         bytes == written[..min(bytes_per_group * done, written.size)]
@@ -130,7 +137,9 @@ fn read_groups(digits: [Digit]) -> List<u8>? {
       return none
     }
 
+    spec before = bytes
     append_bytes(edit bytes, number, byte_count)
+    proof group_writes_back(before, bytes, done, group)
   }
 
   bytes
@@ -139,12 +148,14 @@ fn read_groups(digits: [Digit]) -> List<u8>? {
 fn append_bytes(edit bytes: List<u8>, number: i128, count: Size) {
   require number >= 0, count <= bytes_per_group
 
+  claim bytes == old bytes + bytes_of(number, count)
   claim every written: List<u8> {
     if written.size == count and big_endian(written) == number { bytes == old bytes + written }
   }
 
   var group = [u8(0); bytes_per_group], rest = number
   for at in reverse 0..count {
+    invariant rest >= 0 and bytes_of(rest, at) + group[at..count] == bytes_of(number, count)
     invariant every written: List<u8> {
       if written.size == count and big_endian(written) == number {
         rest == big_endian(written[..at]) and group[at..count] == written[at..]

@@ -141,6 +141,7 @@ pub fn parse_bytes(bytes: [u8]) -> Message? {
     if sent.is_written_as(bytes) { result == sent }
   }
 
+  claim if result is some(parsed) { parsed.is_written_as(bytes) }
   claim if bytes.first() == impossible_start { result is none }
 
   var reader = Reader(bytes)
@@ -148,10 +149,9 @@ pub fn parse_bytes(bytes: [u8]) -> Message? {
   thresholds = try read_thresholds(edit reader, message_count)
   (index, fingerprint) = try read_index_and_fingerprint(edit reader, message_count)
   slice = Slice { index, bytes: copy bytes[reader.position / 8..] }
-  Message {
-    edition: Edition(label, message_count, thresholds, fingerprint, slice.bytes.size),
-    slice,
-  }
+  edition = Edition(label, message_count, thresholds, fingerprint, slice.bytes.size)
+  proof fields_make_message(Message { edition, slice }, bytes, reader.position)
+  Message { edition, slice }
 }
 
 fn read_label_and_count(edit reader: Reader) -> (Label, PointCount)? {
@@ -161,6 +161,10 @@ fn read_label_and_count(edit reader: Reader) -> (Label, PointCount)? {
       result == (sent.edition.label, sent.edition.message_count)
         and reader.rest() == sent.bits_from(3)
     }
+  }
+
+  claim if result is some((label, count)) {
+    (old reader).rest() == label_codes(label, count) + reader.rest()
   }
 
   claim if is_impossible_from((old reader).rest(), 0) {
@@ -183,6 +187,10 @@ fn read_thresholds(edit reader: Reader, message_count: PointCount) -> List<Thres
     }
   }
 
+  claim if result is some(thresholds) {
+    (old reader).rest() == threshold_codes(thresholds, message_count) + reader.rest()
+  }
+
   var thresholds = List<Threshold>(), threshold: Threshold = message_count
   section_count = Int(try read_number(edit reader, proof_only(3))) + 1
   for done in 0..section_count {
@@ -202,6 +210,9 @@ fn read_thresholds(edit reader: Reader, message_count: PointCount) -> List<Thres
       }
     }
 
+    invariant threshold == (thresholds.last() else message_count)
+    invariant (old reader).rest()
+      == code_of(u32(section_count - 1)) + gap_codes(thresholds, message_count) + reader.rest()
     invariant if is_impossible_from((old reader).rest(), 3) and message_count == 1 {
       done == 0 and is_impossible_from(reader.rest(), leading_count)
     }
@@ -231,6 +242,12 @@ fn read_index_and_fingerprint(
     }
   }
 
+  claim if result is some((index, fingerprint)) {
+    reader.position % 8 == 0
+      and (old reader).rest()
+        == fixed_fields(index, fingerprint, message_count, old reader.position) + reader.rest()
+  }
+
   index = Int(try reader.read(index_bits(message_count)))
   fingerprint = Int(try reader.read(fingerprint_bits))
   padding = try reader.read((-reader.position).floor_mod(8))
@@ -247,6 +264,7 @@ fn read_number(edit reader: Reader, at: ProofOnly<Int>) -> u32? {
     }
   }
 
+  claim if result is some(number) { (old reader).rest() == code_of(number) + reader.rest() }
   claim if is_impossible_from((old reader).rest(), at) and 0 <= at <= leading_count {
     result == impossible_numbers[at] and is_impossible_from(reader.rest(), at + 1)
   }

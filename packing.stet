@@ -106,6 +106,7 @@ pub fn Reader.new(bytes: [u8]) -> Reader { Reader { bytes, position: 0 } }
 pub fn Reader.read(edit self, width: Width) -> u64? {
   claim @bytes == old @bytes
   claim if result is some(value) { value >> width == 0 and @position == old @position + width }
+  claim if result is some(value) { (old self).rest() == bits_of(value, width) + @rest() }
   claim every value: u64 {
     if value >> width == 0 and bits_of(value, width).is_prefix_of((old self).rest()) {
       result == value
@@ -140,6 +141,7 @@ pub fn Reader.read_flag(edit self) -> Bool? {
 // Returns none if the bytes end inside the code, or its number is too large.
 pub fn Reader.read_code(edit self) -> u32? {
   claim @bytes == old @bytes
+  claim if result is some(number) { (old self).rest() == code_of(number) + @rest() }
   claim every number: u32 {
     if code_of(number).is_prefix_of((old self).rest()) {
       result == number and (old self).rest() == code_of(number) + @rest()
@@ -155,6 +157,9 @@ pub fn Reader.read_code(edit self) -> u32? {
   }
 
   if zeros >= max_width { return none }
-  _ = try @read(zeros)
-  u32.of(Int(try @read(zeros + 1)) - 1)
+  spec start = @position
+  front = try @read(zeros)
+  back = try @read(zeros + 1)
+  proof halves_make_code(word, @bytes, start, front, back)
+  u32.of(Int(back) - 1)
 }

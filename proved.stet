@@ -340,6 +340,24 @@ proof fn has_checked_body(keyword: Keyword?, text: Str) {
   claim armor.passes_check(body.bytes) and not body.has(' ')
 }
 
+// Texts that are read as the same message differ only in their keyword and whitespace.
+pub proof fn message_has_one_spelling(keyword: Keyword?, first: Str, second: Str) {
+  spec one = routing.strip(keyword, first)
+  spec other = routing.strip(keyword, second)
+  claim if message.parse(one) is some(parsed) and message.parse(other) == parsed { one == other }
+
+  if armor.read(one.trim()) is some(bytes) and message.parse_bytes(bytes) is some(parsed) {
+    message.has_one_writing(parsed, bytes)
+  }
+}
+
+// Texts that are read as the same request differ only in the whitespace around them.
+pub proof fn request_has_one_spelling(first: Str, second: Str) {
+  claim if request.parse(first) is some(asked) and request.parse(second) == asked {
+    first.trim() == second.trim()
+  }
+}
+
 // The rule for topping up, from end to end. `texts` is whatever arrives before the request.
 pub fn top_up(
   edit inbox: Inbox,

@@ -1,4 +1,4 @@
-// Lemmas for the proofs that `read` undoes `write`, and refuses texts that have been joined.
+// Lemmas for the proofs that `read` undoes `write`, and refuses any other text.
 
 part of armor
 
@@ -86,6 +86,89 @@ proof fn group_reads_back(bytes: [u8], at: Int) {
   group_lies(bytes, (bytes.size + 10) / 11, at)
   group_fits(group)
   numeral_reads_back(big_endian(group), digits_for(group.size))
+}
+
+// A number's lowest `count` bytes.
+spec fn bytes_of(number: Int, count: Int) -> [u8] {
+  require number >= 0, count >= 0
+  decreases count
+  claim result.size == count
+
+  if count == 0 { [] } else { bytes_of(number / 256, count - 1) + [u8(number % 256)] }
+}
+
+proof fn bytes_read_back(number: Int, count: Int) {
+  require count >= 0, 0 <= number < 256.power(count)
+  decreases count
+
+  claim big_endian(bytes_of(number, count)) == number
+
+  if count > 0 { bytes_read_back(number / 256, count - 1) }
+}
+
+proof fn numeral_writes_back(digits: [Digit]) {
+  decreases digits.size
+
+  claim value_of(digits) >= 0 and numeral(value_of(digits), digits.size) == digits
+
+  if not digits.is_empty() { numeral_writes_back(digits[..digits.size - 1]) }
+}
+
+proof fn earlier_groups_stay(before: [u8], bytes: [u8], count: Int) {
+  require before.is_prefix_of(bytes), 0 <= 11 * count <= before.size
+  decreases count
+
+  claim group_digits(bytes, count) == group_digits(before, count)
+
+  if count > 0 { earlier_groups_stay(before, bytes, count - 1) }
+}
+
+proof fn group_writes_back(before: [u8], bytes: [u8], done: Int, group: [Digit]) {
+  spec count = bytes.size - before.size
+
+  require before.size == 11 * done, 1 <= count <= 11, group.size == digits_for(count)
+  require 0 <= value_of(group) < 1 << (8 * count)
+  require bytes == before + bytes_of(value_of(group), count)
+
+  claim group_digits(bytes, done + 1) == group_digits(before, done) + group
+
+  prove 256.power(count) == 1 << (8 * count) by { cases count }
+  bytes_read_back(value_of(group), count)
+  numeral_writes_back(group)
+  earlier_groups_stay(before, bytes, done)
+}
+
+// The build works this out too.
+const digits_write_back: Bool = every character, digit in digit_of {
+  if digit is some(found) { alphabet[found] == character } else { true }
+}
+
+proof fn digit_writes_back(character: u8, digit: Digit) {
+  require digit_of[character] == digit
+
+  claim alphabet[digit] == character
+
+  prove digits_write_back
+}
+
+proof fn is_only_spelling(text: [u8], digits: [Digit], bytes: [u8]) {
+  require spells(text, digits), digits.size >= check_size, remainder_of(digits) == last_remainder
+  require digits[..digits.size - check_size] == body_of(bytes)
+  require value_of(digits[digits.size - check_size..]) < modulus
+
+  claim text == text_of(bytes)
+
+  body = body_of(bytes)
+  check = digits[digits.size - check_size..]
+  prove value_of(check) == check[0] * base + check[1]
+  prove remainder_of(digits[..digits.size - 1]) == (remainder_of(body) * base + check[0]) % modulus
+  prove remainder_of(digits) == (remainder_of(body) * base * base + value_of(check)) % modulus
+  prove value_of(check) == (last_remainder - remainder_of(body) * base * base).floor_mod(modulus)
+  numeral_writes_back(check)
+  prove digits == digits_of(bytes)
+  prove every at, character in text { alphabet[digits[at]] == character } by {
+    digit_writes_back(character, digits[at])
+  }
 }
 
 pub proof fn joined_texts_fail(first: [u8], second: [u8]) {

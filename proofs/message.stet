@@ -1,4 +1,4 @@
-// Lemmas for the proofs that `parse` undoes `write` and refuses a request, and on a header's size.
+// Lemmas for the proofs that `parse` undoes `write` and refuses all else, and on a header's size.
 
 part of message
 
@@ -21,6 +21,91 @@ proof fn header_and_slice(message: Message, header: [u8]) {
   claim message.is_written_as(header + message.slice.bytes)
 
   packing.unpacks_in_parts(header, message.slice.bytes)
+}
+
+// The bits that each of the header's three readers passes over.
+spec fn label_codes(label: Label, message_count: PointCount) -> [Bool] {
+  opaque
+  code_of(label.report) + code_of(label.revision) + code_of(u32(message_count - 1))
+}
+
+spec fn threshold_codes(thresholds: [Threshold], message_count: PointCount) -> [Bool] {
+  opaque
+  code_of(u32.of(thresholds.size - 1) else 0) + gap_codes(thresholds.reversed(), message_count)
+}
+
+spec fn fixed_fields(
+  index: u8,
+  fingerprint: Fingerprint,
+  message_count: PointCount,
+  start: Int,
+) -> [Bool] {
+  opaque
+  bits_of(index, index_bits(message_count))
+    + bits_of(u64(fingerprint), fingerprint_bits)
+    + bits_of(0, (-start - index_bits(message_count) - fingerprint_bits).floor_mod(8))
+}
+
+// `falling` has the last section's threshold first.
+spec fn gap_codes(falling: [Threshold], message_count: PointCount) -> [Bool] {
+  decreases falling.size
+
+  lowest = falling.last() else return []
+  higher = falling[..falling.size - 1]
+  gap_codes(higher, message_count)
+    + code_of(u32(max((higher.last() else message_count) - lowest, 0)))
+}
+
+proof fn gaps_are_numbers(edition: Edition, done: Int) {
+  require 0 <= done <= edition.thresholds.size
+  decreases done
+
+  claim codes_from(edition.numbers(), leading_count)
+    == gap_codes(edition.thresholds.reversed()[..done], edition.message_count)
+      + codes_from(edition.numbers(), leading_count + done)
+
+  if done > 0 { gaps_are_numbers(edition, done - 1) }
+}
+
+proof fn codes_are_numbers(edition: Edition) {
+  claim codes_from(edition.numbers(), 0)
+    == label_codes(edition.label, edition.message_count)
+      + threshold_codes(edition.thresholds, edition.message_count)
+
+  gaps_are_numbers(edition, edition.thresholds.size)
+}
+
+// `end` is where the header ends, in bits.
+proof fn fields_make_message(message: Message, bytes: [u8], end: Int) {
+  spec edition = message.edition
+  spec codes = label_codes(edition.label, edition.message_count)
+    + threshold_codes(edition.thresholds, edition.message_count)
+
+  require 0 <= end <= 8 * bytes.size, end % 8 == 0, message.slice.bytes == bytes[end / 8..]
+  require unpacked(bytes)
+    == codes
+      + fixed_fields(message.slice.index, edition.fingerprint, edition.message_count, codes.size)
+      + unpacked(bytes)[end..]
+
+  claim message.is_written_as(bytes)
+
+  codes_are_numbers(edition)
+  packing.unpacks_in_parts(bytes[..end / 8], bytes[end / 8..])
+  prove unpacked(bytes)[end..] == unpacked(message.slice.bytes)
+}
+
+pub proof fn has_one_writing(message: Message, bytes: [u8]) {
+  require message.is_written_as(bytes)
+
+  claim every other: List<u8> {
+    if message.is_written_as(other) { other == bytes }
+  }
+
+  prove every other: List<u8> {
+    if message.is_written_as(other) { other == bytes }
+  } by {
+    packing.same_bits_are_same_bytes(other, bytes)
+  }
 }
 
 // The numbers whose codes are in `impossible_start`.

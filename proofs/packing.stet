@@ -85,3 +85,44 @@ proof fn first_bit_is_found(word: u64, zeros: Int) {
 
   claim word.leading_zeros() == zeros by bits
 }
+
+proof fn halves_make_code(word: u64, bytes: [u8], position: Int, front: u64, back: u64) {
+  spec zeros = word.leading_zeros()
+
+  require 0 <= position <= 8 * bytes.size, bits.word_matches(word, bytes, position, max_width)
+  require zeros < max_width, back >> (zeros + 1) == 0
+  require (bits_of(front, zeros) + bits_of(back, zeros + 1)).is_prefix_of(
+    unpacked(bytes)[position..]
+  )
+
+  claim bits_of(front, zeros) == bits_of(0, zeros) and back.bit_width() == zeros + 1
+
+  first_bit_is_set(word)
+  prove every at in 0..=zeros { unpacked(bytes)[position + at] == (at == zeros) }
+  prove bits_of(back, zeros + 1)[0] and has_bit(back, zeros)
+}
+
+proof fn first_bit_is_set(word: u64) {
+  spec zeros = word.leading_zeros()
+  claim every at in 0..33 {
+    if at <= zeros { has_bit(word, 63 - at) == (at == zeros) }
+  } by bits
+}
+
+pub proof fn same_bits_are_same_bytes(first: [u8], second: [u8]) {
+  require unpacked(first) == unpacked(second)
+
+  claim first == second
+
+  prove every at in 0..first.size { first[at] == second[at] } by {
+    byte_lies(first, at)
+    byte_lies(second, at)
+    same_bits_are_equal(first[at], second[at], 8)
+  }
+}
+
+proof fn byte_lies(bytes: [u8], at: Int) {
+  require 0 <= at < bytes.size
+
+  claim unpacked(bytes)[8 * at..8 * at + 8] == bits_of(bytes[at], 8)
+}
