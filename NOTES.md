@@ -25,7 +25,8 @@ None. The questions that the owner has settled are in README.md, under "Settled 
 13. A request never passes for a message, nor a message for a request.
 14. With a keyword, every message that's sent, or sent again, begins with that keyword and a space.
 15. An inbox gives the same reading whether its keyword was kept, stripped or changed in case.
-16. Two texts run together never pass for one.
+16. Two texts run together never pass for one, and no message or request has a second spelling,
+    apart from its keyword and whitespace.
 
 ## Other rules
 - The whole budget is used. A short report is still sent in every message that the budget gives, and
@@ -50,8 +51,7 @@ None. The questions that the owner has settled are in README.md, under "Settled 
 - When two copies of a message disagree, the first is kept, even if it's known to be the bad one.
 - Held messages contradict each other if they don't all agree on the sections whose thresholds they
   have reached. Damage to a later section can't be seen yet, so it may take a second request.
-- A request is well formed only if it's written just as an inbox would write it, and asks for at
-  least one message.
+- A request is well formed only if it asks for at least one message.
 - An outbox lists its editions in the order that they were first kept. One whose allowance is spent
   stays until it's forgotten, and one that isn't kept has no allowance, which differs from 0.
 - An outbox takes a report as `encode` returned it. Keeping one whose messages were removed,

@@ -292,6 +292,8 @@ spare*.
 - **A request never passes for a message, nor a message for a request** (`send_to_both`).
 - **Any two messages or requests that are run together are unreadable, to an inbox and to an
   outbox** (`send_joined`). Each message may have the inbox's keyword, or none.
+- **Each message and request has one spelling,** apart from a message's keyword and the whitespace
+  around either (`message_has_one_spelling`, `request_has_one_spelling`).
 
 **Crashes**
 - `Keyword`, `encode`, `receive`, `read`, `request`, `keep` and `answer` never panic or loop

@@ -3,7 +3,7 @@
 // The bytes are taken 11 at a time, and each group is written as a big-endian number in base 82,
 // with 14 digits. A shorter group at the end has as few digits as could hold any of its size. Two
 // check digits follow, as in an IBAN: with a 2 in front, all the digits make a number that leaves
-// 12 when it's divided by 6719.
+// 12 when it's divided by 6719. The check digits themselves are a number below 6719.
 
 part spec/armor, proofs/armor
 
@@ -100,6 +100,10 @@ pub fn read(text: Str) -> List<u8>? {
   }
 
   if digits.size < check_size or remainder(digits) != last_remainder { return none }
+
+  // Two digits go a little past the modulus, which would give the lowest checks a second spelling.
+  if Int(digits[digits.size - 2]) * base + digits[digits.size - 1] >= modulus { return none }
+
   bytes = try read_groups(digits[..digits.size - check_size])
   proof is_only_spelling(text.bytes, digits, bytes)
   bytes
