@@ -171,6 +171,27 @@ fn outcome(edit inbox: Inbox, text: Str) -> Outcome {
   :arrived(arrival)
 }
 
+// Once I'm done with an edition, no text brings it back, and the inbox never asks for it.
+pub fn receive_late(
+  edit inbox: Inbox,
+  edition: Edition,
+  texts: [Text],
+  rank: Int?,
+  extra: Size,
+) -> Bool {
+  claim result
+
+  inbox.forget(edition)
+  for text in texts {
+    arrival = inbox.receive(text) catch _ { continue }
+    if arrival.edition == edition { return false }
+  }
+
+  if inbox.count(edition) > 0 or inbox.editions().has(edition) { return false }
+  _ = inbox.request(edition, rank, extra) catch _ { return true }
+  false
+}
+
 // A message of one revision makes no difference to what's read of another.
 pub fn read_around_other_revision(edit inbox: Inbox, edition: Edition, text: Str) -> Bool {
   claim result
