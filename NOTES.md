@@ -5,7 +5,8 @@ None. The questions that the owner has settled are in README.md, under "Settled 
 
 ## Rules that must always hold
 1. Once as many different messages have arrived as a section's threshold, whichever they are and in
-   whatever order, I get that section back exactly, unless a bad text has passed for one of them.
+   whatever order, I get that section back exactly, unless a bad text has passed for one of them,
+   or I've finished or forgotten the edition.
 2. A more urgent section never needs more messages than a less urgent one.
 3. A message that arrives twice counts once.
 4. Messages of different revisions are never combined.
@@ -27,6 +28,8 @@ None. The questions that the owner has settled are in README.md, under "Settled 
 15. An inbox gives the same reading whether its keyword was kept, stripped or changed in case.
 16. Two texts run together never pass for one, and no message or request has a second spelling,
     apart from its keyword and whitespace.
+17. Once I've finished an edition, and until I forget it, no text brings it back, and the inbox never
+    asks for it.
 
 ## Other rules
 - The whole budget is used. A short report is still sent in every message that the budget gives, and
@@ -37,7 +40,9 @@ None. The questions that the owner has settled are in README.md, under "Settled 
   fewer messages.
 - The same report sent with another budget may be another edition, whose messages don't add to the
   first one's. Encoding again with the same arguments gives the same messages.
-- A newer revision doesn't displace an older one. Both are kept until the receiver forgets one.
+- A newer revision doesn't displace an older one. Both are kept until the receiver finishes or
+  forgets one.
+- A request for a rank that doesn't exist fails with `:no_such_rank`, even if the edition is finished.
 - Whitespace around a text is ignored.
 - A complete report with nothing to spare isn't repaired. Each section is decoded from the first
   messages to arrive, and the report is read if that matches the fingerprint and the leading

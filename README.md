@@ -48,18 +48,25 @@ text. To build it, run `stet build demo/main.stet -o out/demo`.
 | Call | What it does | How it can fail |
 |-|-|-|
 | `encode(label, sections, budget, keyword)` | Returns the messages, their edition and their keyword, which is optional | `NoSections`, or `TooLarge`, which says how many characters would do |
-| `inbox.receive(text)` | Keeps a message, and gives its edition and whether it's a duplicate | `:unreadable` if it's damaged or unrelated, or `:conflict` if it contradicts an earlier copy |
+| `inbox.receive(text)` | Keeps a message, and gives its edition and whether it's a duplicate | `:unreadable` if it's damaged or unrelated, `:conflict` if it contradicts an earlier copy, or `:finished` if you've finished its edition |
 | `inbox.read(edition)` | Returns the recovered sections and the pending ones | `Corrupt` if the messages don't add up. Its `sections` are those that can still be trusted |
 | `inbox.editions()`, `inbox.count(edition)` | Say what has arrived | |
-| `inbox.forget(edition)` | Drops an edition's messages | |
+| `inbox.finish(edition)` | Drops an edition's messages, and refuses any more of them | |
+| `inbox.forget(edition)` | Drops an edition's messages, and undoes finishing it | |
 
 - A section is any bytes. To insist on a strength, give it a `max_threshold`.
 - A budget is 1 to 256 messages, of 160 characters unless you say otherwise.
 - An *edition* is one encoding of a report: its label, thresholds, sizes and a 24-bit fingerprint of
   its content. Only messages of the same edition are combined. Give each correction a new revision
   number, since the fingerprint alone misses one change in 16 million.
+- **Finish an edition when you're done with it,** as when you've stored the report. It's no longer
+  listed, and reads as if nothing had arrived, so its late messages can't start a request that you'd
+  pay for. Other editions are unaffected, even with the same label.
+- **Forget an edition to receive it afresh,** as after `:all_held`. Also forget a finished one once
+  no more of its messages can be on their way, since the inbox remembers it until then.
 - Keep an inbox for each sender. It lives in memory, so to survive a restart, save the texts and
-  receive them again.
+  receive them again. **A restart loses what was finished,** so keep one text of each finished
+  edition too, and then receive it and finish its edition again.
 - If `read` fails with `Corrupt`, use its `sections`, and doubt any others that it gave earlier.
 - Messages are neither secret nor signed.
 
@@ -143,7 +150,7 @@ nothing more to ask for
 
 | Call | What it does | How it can fail |
 |-|-|-|
-| `inbox.request(edition, rank, extra)` | Returns a request, or none if `read` gives that section, in the reading or with `Corrupt`. By default the rank is the last, and there are no extras | `:no_such_rank`, or `:all_held` if there's a need but every message is held. Then forget the edition, and ask again |
+| `inbox.request(edition, rank, extra)` | Returns a request, or none if `read` gives that section, in the reading or with `Corrupt`. By default the rank is the last, and there are no extras | `:no_such_rank`, `:finished` if you've finished the edition, or `:all_held` if there's a need but every message is held. Then forget the edition, and ask again |
 | `outbox.keep(sent, allowance)` | Keeps a report, with the number of further messages that you'll pay for. Keeping it again replaces that | `Altered` if its messages have been removed, reordered or mixed with another edition's, or their keyword has been changed or stripped |
 | `outbox.answer(text)` | Returns the edition, the messages asked for as far as the allowance goes, lowest first, and how many it `withheld` | `:unreadable` if it isn't a request, or `:not_kept(edition)` |
 | `outbox.editions()`, `outbox.allowance(edition)` | Say what's kept, and what's left of an allowance, or none if it isn't kept | |
@@ -211,7 +218,7 @@ part once for each message, which is slow if that's megabytes. These times are f
 `stet run` doesn't optimize, and takes about 15 times as long to repair.
 
 `request` calls `read`, and may decode the sections once more. `keep` checks each message, which
-takes 50 ms for 5 MB. Each `forget` visits all the editions that are held.
+takes 50 ms for 5 MB. Each `finish` or `forget` visits all the editions that are held.
 
 ## Settled choices
 - **Two check digits and a 24-bit fingerprint are enough.** Two wrong characters can get past the
@@ -262,6 +269,10 @@ spare*.
 - A text with wrong check digits is refused as unreadable, and a message that contradicts an earlier
   copy as a conflict. A text that's refused, or that arrives again, changes nothing.
 - `editions()` lists each edition of which a message is held, once, and no others.
+- **Once an edition is finished, and until it's forgotten, no text brings it back, and the inbox
+  never asks for it** (`receive_late`). Its messages, and requests for its sections, fail with
+  `:finished`, and nothing else does. Finishing or forgetting it leaves other editions alone. The
+  other rules on accepting and asking are for editions that aren't finished.
 
 **With one bad text held**
 - **A section comes back exactly if the inbox holds one more good message than its threshold**
@@ -309,7 +320,8 @@ spare*.
   One forged text can change a section with one to spare, if the last section has nothing to spare.
   Two that arrive first can change a complete report, however many messages it has to spare.
 - The proofs that run from `encode` to an inbox have the same keyword at both ends, or none.
-- They set no limit on time or memory. An inbox grows until its editions are forgotten.
+- They set no limit on time or memory. An inbox grows until its editions are forgotten, even
+  finished ones.
 - They rely on the claims of Stet's own libraries, such as those for SHA-256 and varints.
 
 **Only tested:**

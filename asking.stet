@@ -3,13 +3,14 @@
 part of inbox
 
 // After `all_held`, the remedy is to forget the edition and ask again.
-pub type CannotAsk = no_such_rank | all_held
+pub type CannotAsk = no_such_rank | all_held | finished
 
 CannotAsk is Shown {
   fn text(self) -> Text {
     match self {
       :no_such_rank => "the report has no section of that rank"
       :all_held => "every message is held, and they don't yield the section"
+      :finished => "the edition is finished"
     }
   }
 }
@@ -24,10 +25,11 @@ pub fn Inbox.request(self, edition: Edition, rank: Int? = none, extra: Size = 0)
 
   spec section = rank else (edition.thresholds.size - 1)
   claim (fails :no_such_rank) == (edition.thresholds.get(section) is none)
+  claim (fails :finished) == (@is_finished(edition) and edition.thresholds.get(section) is not none)
   claim if fails :all_held { @count(edition) == edition.message_count }
 
   // Whatever is held, there's no request just if `read` gives the section.
-  claim if 0 <= section < edition.thresholds.size {
+  claim if 0 <= section < edition.thresholds.size and not @is_finished(edition) {
     (succeeds and result is none) == (section < @given(edition))
   }
 
@@ -43,7 +45,9 @@ pub fn Inbox.request(self, edition: Edition, rank: Int? = none, extra: Size = 0)
   }
 
   // Without a bad text, it asks for just enough to reach the threshold, and the extras.
-  claim if @is_undamaged(edition) and edition.thresholds.get(section) is some(threshold) {
+  claim if @is_undamaged(edition)
+      and not @is_finished(edition)
+      and edition.thresholds.get(section) is some(threshold) {
     succeeds
       and if result is some(text) {
         @count(edition) < threshold
@@ -56,6 +60,7 @@ pub fn Inbox.request(self, edition: Edition, rank: Int? = none, extra: Size = 0)
 
   wanted = rank else (edition.thresholds.size - 1)
   if not (0 <= wanted < edition.thresholds.size) { fail :no_such_rank }
+  if @finished.has(edition) { fail :finished }
 
   need = @need(edition, wanted)
   if need == 0 { return none }

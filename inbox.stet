@@ -11,7 +11,11 @@ import ./routing { Keyword }
 import ./sender
 
 // The messages that have arrived from one sender, for any number of reports and revisions.
-pub type Inbox { pub readonly keyword: Keyword?, held: Map<Edition, List<Slice>> }
+pub type Inbox {
+  pub readonly keyword: Keyword?,
+  held: Map<Edition, List<Slice>>,
+  finished: Set<Edition>,
+}
   claim every edition, slices in @held {
     every slice in slices {
       slice.index < edition.message_count and slice.bytes.size == edition.slice_size
@@ -24,16 +28,21 @@ pub type Inbox { pub readonly keyword: Keyword?, held: Map<Edition, List<Slice>>
   // No message is held twice.
   claim every _, slices in @held { have_distinct_indexes(slices) }
 
+  // Nothing is held of a finished edition, and only forgetting undoes finishing.
+  claim every edition, _ in @held { not @finished.has(edition) }
+  claim every method except [finish, forget] { identical(@finished, old @finished) }
+
 pub data Arrival { edition: Edition, is_duplicate: Bool }
 
 // A conflict is a message with the same edition and index as an earlier one, and other content.
-pub type Refusal = unreadable | conflict
+pub type Refusal = unreadable | conflict | finished
 
 Refusal is Shown {
   fn text(self) -> Text {
     match self {
       :unreadable => "the text is damaged, or isn't part of a report"
       :conflict => "the message contradicts an earlier copy of it"
+      :finished => "the message is part of an edition that's finished"
     }
   }
 }
@@ -47,9 +56,11 @@ pub data Pending { rank: Size, threshold: Threshold, more_needed: Int }
 // Gateways vary, so an inbox with a keyword accepts a message that has it in any case, or has none.
 pub fn Inbox.new(take keyword: Keyword? = none) -> Inbox {
   claim result.keyword == old keyword
-  claim every edition: Edition { result.count(edition) == 0 }
+  claim every edition: Edition {
+    result.count(edition) == 0 and not result.is_finished(edition)
+  }
 
-  Inbox { keyword, held: Map() }
+  Inbox { keyword, held: Map(), finished: Set() }
 }
 
 // Keeps a message, and says which edition it belongs to.
@@ -61,7 +72,9 @@ pub fn Inbox.receive(edit self, text: Str) -> Arrival fails Refusal {
   spec body = routing.strip(old @keyword, text)
   claim if not armor.passes_check(body.bytes) { fails :unreadable }
   claim if message.parse(body) is some(arrived) {
-    if (old self).slices(arrived.edition).any(held => held.index == arrived.slice.index) {
+    if (old self).is_finished(arrived.edition) {
+      fails :finished
+    } else if (old self).slices(arrived.edition).any(held => held.index == arrived.slice.index) {
       identical(self, old self)
         and succeeds == (old self).slices(arrived.edition).has(arrived.slice)
         and if succeeds {
@@ -87,6 +100,7 @@ pub fn Inbox.receive(edit self, text: Str) -> Arrival fails Refusal {
   }
 
   Message { edition, slice } = message.parse(routing.strip(@keyword, text)) else fail :unreadable
+  if @finished.has(edition) { fail :finished }
   if @slices(edition).first_where(held => held.index == slice.index) is some(earlier) {
     if earlier != slice { fail :conflict }
     return Arrival { edition, is_duplicate: true }
@@ -225,14 +239,31 @@ pub fn Inbox.editions(self) -> List<Edition> {
   @held.keys()
 }
 
-// Drops an edition's messages. Any that arrive later are counted afresh.
+// Drops an edition's messages for good. Until it's forgotten, any that arrive later are refused,
+// and none is asked for.
+pub fn Inbox.finish(edit self, edition: Edition) {
+  claim @count(edition) == 0 and @is_finished(edition) and @differs_only_in(old self, edition)
+
+  @forget(edition)
+  @finished.add(edition)
+}
+
+// Drops an edition's messages, and undoes finishing it. Any that arrive later are counted afresh.
 pub fn Inbox.forget(edit self, edition: Edition) {
-  claim @count(edition) == 0
-  claim every other: Edition {
-    other == edition or @slices(other) == (old self).slices(other)
-  }
+  claim @count(edition) == 0 and not @is_finished(edition) and @differs_only_in(old self, edition)
 
   @held.retain((other, _) => other != edition)
+  @finished.swap_remove(edition)
+}
+
+internal spec fn Inbox.is_finished(self, edition: Edition) -> Bool { @finished.has(edition) }
+
+spec fn Inbox.differs_only_in(self, before: Inbox, edition: Edition) -> Bool {
+  every other: Edition {
+    other == edition
+      or (@slices(other) == before.slices(other)
+        and @is_finished(other) == before.is_finished(other))
+  }
 }
 
 internal fn Inbox.slices(self, edition: Edition) -> [Slice] {

@@ -213,6 +213,13 @@ test "an edition can be forgotten, and received again" {
   expect not inbox.receive(sent.messages[0]).is_duplicate
 }
 
+test "a finished edition's message is refused as finished, even if it would conflict" {
+  sent = sample()
+  var inbox = inbox_of(sent.messages)
+  inbox.finish(sent.edition)
+  expect inbox.receive(forged(sent.messages[0], 3)) fails :finished
+}
+
 // Well-formed messages of one edition, whose slices are random.
 fn nonsense(thresholds: [Threshold], size: Size, seed: Int) -> (Edition, List<Text>) {
   edition = Edition(label, thresholds[1], thresholds, 0, size)

@@ -37,7 +37,7 @@ pub fn deliver(
   var arrived = List<Size>()
   for text in texts {
     invariant sender.report_of(sections, sent.edition).has_slices(inbox.slices(sent.edition))
-    invariant arrived.size == inbox.count(sent.edition)
+    invariant arrived.size == inbox.count(sent.edition) and not inbox.is_finished(sent.edition)
     invariant every at, slice in inbox.slices(sent.edition) { arrived[at] == slice.index }
 
     if find_original(sent, text) is some(index) {
@@ -171,7 +171,7 @@ fn outcome(edit inbox: Inbox, text: Str) -> Outcome {
   :arrived(arrival)
 }
 
-// Once I'm done with an edition, no text brings it back, and the inbox never asks for it.
+// Once I've finished an edition, no text brings it back, and the inbox never asks for it.
 pub fn receive_late(
   edit inbox: Inbox,
   edition: Edition,
@@ -181,8 +181,10 @@ pub fn receive_late(
 ) -> Bool {
   claim result
 
-  inbox.forget(edition)
+  inbox.finish(edition)
   for text in texts {
+    invariant inbox.is_finished(edition)
+
     arrival = inbox.receive(text) catch _ { continue }
     if arrival.edition == edition { return false }
   }
@@ -420,6 +422,7 @@ fn receive_all(edit inbox: Inbox, sent: Encoded, sections: [Section], texts: [Te
   proved require inbox.keyword == sent.keyword
 
   claim if result { holds_no_bad_text(inbox, sent.edition, sections) }
+  claim inbox.is_finished(sent.edition) == (old inbox).is_finished(sent.edition)
 
   for text in texts {
     invariant holds_no_bad_text(inbox, sent.edition, sections)
@@ -445,7 +448,7 @@ fn receive_asked(
   rank: Size,
 ) -> Bool {
   proved require is_encoding(sent, sections) and holds_no_bad_text(inbox, sent.edition, sections)
-  proved require inbox.keyword == sent.keyword
+  proved require inbox.keyword == sent.keyword and not inbox.is_finished(sent.edition)
   proved require rank < sections.size and request.are_ascending(indexes, sent.messages.size)
   proved require every slice in inbox.slices(sent.edition) { not indexes.has(slice.index) }
 

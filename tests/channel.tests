@@ -89,7 +89,7 @@ test "an edition of any size is listed from its first message, in order of arriv
 // The sender forgot to give the last one a new revision number.
 type Version = original | corrected | relabeled | unlabeled
 type Index = Int where 0 <= it < 6
-type Step = deliver(Version, Index) | garble(Version, Index, u8) | forget(Version)
+type Step = deliver(Version, Index) | garble(Version, Index, u8) | forget(Version) | finish(Version)
 
 test "revisions that arrive jumbled are never mixed" (steps: List<Step>) {
   var rng = random.new(2)
@@ -98,9 +98,12 @@ test "revisions that arrive jumbled are never mixed" (steps: List<Step>) {
   reports = [(0, contents[0]), (1, contents[1]), (2, contents[1]), (2, contents[2])]
   sent = reports.map(((revision, sections)) => encoded(u32(revision), sections, 6, 15))
 
-  var inbox = Inbox(), model = Set<(Version, Int)>()
+  var inbox = Inbox(), model = Set<(Version, Int)>(), finished = Set<Version>()
   for step in steps {
     match step {
+      :deliver(version, index) if finished.has(version) => {
+        expect inbox.receive(sent[Int(version)].messages[index]) fails :finished
+      }
       :deliver(version, index) => {
         arrival = inbox.receive(sent[Int(version)].messages[index])
         expect arrival.edition == sent[Int(version)].edition
@@ -116,12 +119,19 @@ test "revisions that arrive jumbled are never mixed" (steps: List<Step>) {
       :forget(version) => {
         inbox.forget(sent[Int(version)].edition)
         model.retain(key => key.0 != version)
+        finished.swap_remove(version)
+      }
+      :finish(version) => {
+        inbox.finish(sent[Int(version)].edition)
+        model.retain(key => key.0 != version)
+        finished.add(version)
       }
     }
 
     for version in Version.all {
       arrived = model.count(key => key.0 == version)
       expect_reading(inbox, sent[Int(version)], reports[Int(version)].1, arrived)
+      expect (inbox.request(sent[Int(version)].edition) fails :finished) == finished.has(version)
     }
   }
 }
