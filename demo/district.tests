@@ -1,0 +1,46 @@
+fn short_report(totals: Str = "cholera 3", messages: triage.MessageCount = 5) -> Saved {
+  Saved {
+    label: Label { report: 41, revision: 0 },
+    contents: [totals, "x".repeat(260)],
+    budget: Budget { messages },
+    keyword: none,
+    allowance: 5,
+  }
+}
+
+// Asks for the three messages that the report needs, and some extras.
+fn request_for(report: Saved, extra: Size = 2) -> Text {
+  Inbox().request(report.encode().edition, extra: extra) else panic("there's no request")
+}
+
+fn keeping(reports: [Saved]) -> District {
+  var district = District { saved: copy reports }
+  for report in reports { district.outbox.keep(report.encode(), 5) }
+  district
+}
+
+fn District.restart(edit self) { @outbox = Outbox() }
+
+test "a request for a draft with the same label doesn't refill the allowance" {
+  report = short_report()
+  var district = keeping([report]), given = 0
+  for _ in 0..10 {
+    given += district.answer(request_for(report)).messages.size
+    expect district.answer(request_for(short_report("cholera 2"))) fails :not_kept(_)
+  }
+
+  expect given == 5
+  expect district.outbox.editions() == [report.encode().edition]
+}
+
+test "nor does a restart" {
+  report = short_report()
+  var district = keeping([report])
+  expect district.answer(request_for(report, extra: 0)).messages.size == 3
+  district.restart()
+
+  sent = report.encode()
+  answer = district.answer(request_for(report))
+  expect answer.messages == sent.messages[..2] and answer.withheld == 3
+  expect district.outbox.allowance(sent.edition) == 0
+}
