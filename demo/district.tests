@@ -44,3 +44,29 @@ test "nor does a restart" {
   expect answer.messages == sent.messages[..2] and answer.withheld == 3
   expect district.outbox.allowance(sent.edition) == 0
 }
+
+// All three have the same label. The district has sent the first two, and never the draft.
+type Version = original | longer | draft
+type Few = Int where 0 <= it < 4
+type Step = ask(Version, Few) | restart
+
+test "each report's allowance is given out once, whatever is asked or lost" (steps: List<Step>) {
+  reports = [short_report(), short_report(messages: 6), short_report("cholera 2")]
+  var district = keeping(reports[..2]), given = [0, 0]
+  for step in steps {
+    match step {
+      :ask(:draft, extra) => {
+        before = copy district
+        expect district.answer(request_for(reports[2], extra)) fails :not_kept(_)
+        expect district == before
+      }
+      :ask(version, extra) => {
+        answer = district.answer(request_for(reports[Int(version)], extra))
+        given[Int(version)] += answer.messages.size
+        expect given[Int(version)] <= 5
+        expect answer.withheld == 0 or given[Int(version)] == 5
+      }
+      :restart => district.restart()
+    }
+  }
+}
