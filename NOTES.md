@@ -28,8 +28,8 @@ None. The questions that the owner has settled are in README.md, under "Settled 
 15. An inbox gives the same reading whether its keyword was kept, stripped or changed in case.
 16. Two texts run together never pass for one, and no message or request has a second spelling,
     apart from its keyword and whitespace.
-17. Once I've finished an edition, and until I forget it, no text brings it back, and the inbox never
-    asks for it.
+17. Once I've finished an edition, and until I forget it, no text brings it back, and the inbox
+    never asks for it.
 
 ## Other rules
 - The whole budget is used. A short report is still sent in every message that the budget gives, and
@@ -42,7 +42,8 @@ None. The questions that the owner has settled are in README.md, under "Settled 
   first one's. Encoding again with the same arguments gives the same messages.
 - A newer revision doesn't displace an older one. Both are kept until the receiver finishes or
   forgets one.
-- A request for a rank that doesn't exist fails with `:no_such_rank`, even if the edition is finished.
+- A request for a rank that doesn't exist fails with `:no_such_rank`, even if the edition is
+  finished.
 - Whitespace around a text is ignored.
 - A complete report with nothing to spare isn't repaired. Each section is decoded from the first
   messages to arrive, and the report is read if that matches the fingerprint and the leading

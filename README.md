@@ -162,9 +162,82 @@ nothing more to ask for
   extras, or all of them if they're fewer.
 - A repeated request is answered and deducted again, since the first answer may have been lost. A
   failure changes nothing.
-- An outbox lives in memory. After a restart, `:not_kept` says which report to encode again, with
-  the same arguments, and keep. Another revision, draft or budget never stands in for it.
+- Another revision, draft or budget never stands in for the edition that was asked for.
 - Requests aren't signed, so anyone who has seen a message can spend that edition's allowance.
+
+## Answering after a restart
+An outbox lives in memory, so after a restart, a request fails with `:not_kept(edition)`. But so
+does one that a stranger has made up, and each `keep` replaces the allowance. So **keep a report
+again only if it encodes to the very edition that was asked for, and only with what was left of its
+allowance.** Save that after each answer, beside the arguments that you gave `encode`.
+
+```stet
+import health/triage { Answer, Budget, Edition, Encoded, Inbox, Keyword, Label, Outbox, Section }
+
+// What it takes to encode a report again, and what's left of its allowance.
+data Saved { label: Label, contents: List<Text>, budget: Budget, keyword: Keyword?, left: Size }
+
+fn Saved.encode(self) -> Encoded {
+  triage.encode(@label, @contents.map(content => Section { content }), @budget, @keyword)
+}
+
+// Anyone can make up an edition with your label, so the label alone isn't enough.
+fn Saved.encodes_to(self, edition: Edition) -> Bool {
+  @label == edition.label and @encode().edition == edition
+}
+
+// `saved` stands for the district's disk. The outbox is lost in a restart.
+data District { saved: List<Saved>, outbox: Outbox = Outbox() }
+
+fn District.answer(edit self, request: Str) -> Answer {
+  answer = @outbox.answer(request) catch :not_kept(asked) {
+    report = @saved.first_where(report => report.encodes_to(asked))
+      else fail triage.CannotAnswer.not_kept(asked)
+    @outbox.keep(report.encode(), report.left)
+    @outbox.answer(request)
+  }
+
+  // Save this before you send the messages, or a crash could give them out again.
+  if edit @saved.first_where(report => report.encodes_to(answer.edition)) is some(report) {
+    report.left -= answer.messages.size
+  }
+
+  answer
+}
+
+fn main() {
+  report = Saved {
+    label: Label { report: 41, revision: 0 },
+    contents: ["cholera 3", "x".repeat(260)],
+    budget: Budget { messages: 5 },
+    keyword: none,
+    left: 5,
+  }
+
+  draft = Saved { ..report, contents: ["cholera 2", "x".repeat(260)] }
+  request = Inbox().request(report.encode().edition) else return
+  made_up = Inbox().request(draft.encode().edition) else return
+
+  var district = District { saved: [report] }
+  for text in [request, made_up, request, made_up, request] {
+    district.outbox = Outbox()  // Even a restart before each request refills nothing.
+    answer = district.answer(text) catch refusal {
+      Console.print("{refusal}")
+      continue
+    }
+
+    Console.print("{answer.messages.size} sent again, {answer.withheld} withheld")
+  }
+}
+```
+
+```
+3 sent again, 0 withheld
+that edition of report 41, revision 0, isn't kept
+2 sent again, 1 withheld
+that edition of report 41, revision 0, isn't kept
+0 sent again, 3 withheld
+```
 
 ## Bad texts
 A *bad text* is one that wasn't sent, but that `receive` files under the edition. It could be a
@@ -196,8 +269,8 @@ characters of each. The header is rounded up to a whole byte. Nothing is wasted 
 and the end of the report is padded by less than a byte per message.
 
 **Texts in earlier formats aren't read, so upgrade both ends together,** and read any texts that
-you've saved first. One format used `@`, `$` and `_`. The next, written until January 2027, had other
-check digits.
+you've saved first. One format used `@`, `$` and `_`. The next, written until January 2027, had
+other check digits.
 
 A request has the same characters and check digits. It takes 18 characters for three sections in 14
 messages, and at most 160 for up to 50 sections. With hundreds of sections it can be longer.
@@ -344,6 +417,8 @@ spare*.
 - How many messages a request asks for while a bad text is held.
 - That a malformed request is refused though its check digits are right, and that a typical request
   takes 18 characters.
+- That the examples here run as shown, and that a district which does as the one in [Answering after
+  a restart](#answering-after-a-restart) does gives out each allowance only once.
 
 **Checked at run time:** each text's check digits, which miss accidental damage to several
 characters about once in 6,719 times. The result can be a bad text. Spare messages catch that, and

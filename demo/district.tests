@@ -4,7 +4,7 @@ fn short_report(totals: Str = "cholera 3", messages: triage.MessageCount = 5) ->
     contents: [totals, "x".repeat(260)],
     budget: Budget { messages },
     keyword: none,
-    allowance: 5,
+    left: 5,
   }
 }
 
