@@ -144,6 +144,7 @@ pub fn parse_bytes(bytes: [u8]) -> Message? {
   claim if result is some(parsed) { parsed.is_written_as(bytes) }
   claim if bytes.first() == impossible_start { result is none }
 
+  proof starts_impossibly(bytes)
   var reader = Reader(bytes)
   (label, message_count) = try read_label_and_count(edit reader)
   thresholds = try read_thresholds(edit reader, message_count)

@@ -117,6 +117,13 @@ spec fn is_impossible_from(rest: [Bool], done: Int) -> Bool {
   codes_from(impossible_numbers, done).is_prefix_of(rest)
 }
 
+proof fn starts_impossibly(bytes: [u8]) {
+  claim if bytes.first() == impossible_start { is_impossible_from(unpacked(bytes), 0) }
+
+  prove code_of(0) == [true] and code_of(1) == [false, true, false]
+  prove codes_from(impossible_numbers, 0) == [true, true, true, true, false, true, false]
+}
+
 pub proof fn header_is_short(edition: Edition) {
   claim if edition.thresholds.size <= 50 { edition.header_size() <= 81 }
 
