@@ -3,8 +3,9 @@
 
 pub module
 
-// Anyone can text the receiver, so every index and sum in the package has to be proved safe.
-must only panic explicitly
+// Anyone can text the receiver, and its program may have this line too. So every guard that the
+// package reaches has to be proved, even one in std.
+must not panic
 
 import ./armor
 import ./columns
