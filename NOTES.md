@@ -36,6 +36,7 @@ None. The questions that the owner has settled are in README.md, under "Settled 
   the spare characters buy lower thresholds.
 - A section's `max_threshold` also holds for all the more urgent sections.
 - A report is over budget if it doesn't fit with each threshold as high as it's allowed to be.
+  So is one with more than 2^32 sections, and `TooLarge` then gives the largest Int.
 - A section is released at its threshold and no sooner, even if its bytes could be worked out from
   fewer messages.
 - The same report sent with another budget may be another edition, whose messages don't add to the

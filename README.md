@@ -321,8 +321,9 @@ spare*.
   its section's `max_threshold`, or the number of messages.
 - A report is sent in exactly as many messages as its budget gives. They're all different, and none
   is longer than the budget allows, counting any keyword.
-- A report is refused if it has no sections, or if its messages would be too long at the highest
-  thresholds allowed, and never otherwise. `TooLarge` gives the fewest characters that would do.
+- A report of up to 2^32 sections is refused if it has none, or if its messages would be too long at
+  the highest thresholds allowed, and never otherwise. `TooLarge` gives the fewest characters that
+  would do.
 - Every character that's sent has the same code in ASCII and in GSM 03.38.
 - A keyword is accepted if it's one word of 1 to 12 such characters, and never otherwise.
 - **With a keyword, every message that `encode` or an outbox returns begins with it and a space.**
@@ -380,9 +381,9 @@ spare*.
   around either (`message_has_one_spelling`, `request_has_one_spelling`).
 
 **Crashes**
-- `Keyword`, `encode`, `receive`, `read`, `request`, `keep` and `answer` never panic or loop
-  forever. But a number that's out of range, such as a budget of 300 messages, panics in your own
-  code, so check any that you read from input.
+- None of the package's calls panics, and `Keyword`, `encode`, `receive`, `read`, `request`, `keep`
+  and `answer` never loop forever. But a number that's out of range, such as a budget of 300
+  messages, panics in your own code, so check any that you read from input.
 
 **Where the proofs stop:**
 - With a bad text held, a section that has nothing to spare can be wrong, with no warning while the
@@ -419,6 +420,7 @@ spare*.
   takes 18 characters.
 - That the examples here run as shown, and that a district which does as the one in [Answering after
   a restart](#answering-after-a-restart) does gives out each allowance only once.
+- That a separate program which is marked `must not panic`, and makes each of the calls, releases.
 
 **Checked at run time:** each text's check digits, which miss accidental damage to several
 characters about once in 6,719 times. The result can be a bad text. Spare messages catch that, and

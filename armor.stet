@@ -19,6 +19,10 @@ const check_size = 2
 const bytes_per_group = 11
 const digits_per_group = 14
 
+// The first number that's too large for a group's bytes. In a `require`, this shift would keep a
+// guard, which a program that must not panic rejects.
+const group_limit = i128(1) << (8 * bytes_per_group)
+
 // Half of a group's digits, and the first number that's too large for them.
 const half_size = digits_per_group / 2
 const half_limit = base.pow(half_size)
@@ -175,7 +179,7 @@ fn append_bytes(edit bytes: List<u8>, number: i128, count: Size) {
 
 // Dividing an i128 is slow, so a long group is written in two halves that each fit in an Int.
 fn append_group(edit digits: List<Digit>, number: i128, count: Size) {
-  require 0 <= number < i128(1) << (8 * bytes_per_group), count <= digits_per_group
+  require 0 <= number < group_limit, count <= digits_per_group
 
   claim digits == old digits + numeral(number, count)
 

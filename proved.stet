@@ -26,8 +26,6 @@ pub fn deliver(
   budget: Budget,
   texts: [Text],
 ) -> Delivery {
-  require sections.size <= max_sections
-
   claim result != :wrong
 
   sent = triage.encode(label, sections, budget, inbox.keyword) catch _ { return :not_sent }
@@ -92,8 +90,6 @@ pub fn deliver_with_bad_text(
   budget: Budget,
   texts: [Text],
 ) -> Delivery {
-  require sections.size <= max_sections
-
   claim result != :wrong
 
   sent = triage.encode(label, sections, budget, inbox.keyword) catch _ { return :not_sent }
@@ -215,7 +211,7 @@ pub fn send_other_revision(
   budget: Budget,
   index: Size,
 ) -> Bool {
-  require sections.size <= max_sections, index < budget.messages
+  require index < budget.messages
 
   spec contents = sections.map(section => section.content)
   claim if label != edition.label { result }
@@ -259,8 +255,6 @@ pub fn encode_after_refusal(
   characters: Size,
   keyword: Keyword? = none,
 ) -> Bool {
-  require sections.size <= max_sections
-
   claim result
 
   _ = triage.encode(label, sections, budget, keyword) catch refusal {
@@ -392,7 +386,7 @@ pub fn top_up(
   rank: Size,
   extra: Size,
 ) -> Delivery {
-  require rank < sections.size <= max_sections
+  require rank < sections.size
 
   claim result != :wrong
 

@@ -27,8 +27,6 @@ pub fn encode(
   budget: Budget,
   keyword: Keyword? = none,
 ) -> Encoded {
-  require sections.size <= max_sections
-
   claim if succeeds {
     result.messages.size == budget.messages and result.keyword == keyword
   }
@@ -52,6 +50,11 @@ pub fn encode(
   }
 
   if sections.is_empty() { fail NoSections {} }
+
+  // A header can't count this many, so no number of characters would do.
+  if sections.size > max_sections {
+    fail TooLarge { messages: budget.messages, characters_needed: Int.max_value() }
+  }
 
   stream = Stream(sections.map(section => section.content))
   job = Job { label, ends: stream.ends, budget, prefix_size: routing.prefix(keyword).size }

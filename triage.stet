@@ -64,8 +64,6 @@ pub fn encode(
   budget: Budget,
   keyword: Keyword? = none,
 ) -> Encoded fails NoSections | TooLarge {
-  require sections.size <= message.max_sections
-
   claim never panics
   claim terminates
   claim if succeeds {
