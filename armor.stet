@@ -122,8 +122,6 @@ fn read_groups(digits: [Digit]) -> List<u8>? {
   var bytes = List<u8>()
   for done in 0..digits.size.ceil_div(digits_per_group) {
     invariant digits[..min(digits_per_group * done, digits.size)] == group_digits(bytes, done)
-    invariant bytes.size
-      == min(bytes_per_group * done, digits.size * bytes_per_group / digits_per_group)
     invariant every written: List<u8> {
       if digits == body_of(written) {
         bytes == written[..min(bytes_per_group * done, written.size)]

@@ -144,7 +144,9 @@ pub fn parse_bytes(bytes: [u8]) -> Message? {
   claim if result is some(parsed) { parsed.is_written_as(bytes) }
   claim if bytes.first() == impossible_start { result is none }
 
+  // The prover may find this by itself, but doesn't always in a program that adds the package.
   proof starts_impossibly(bytes)
+
   var reader = Reader(bytes)
   (label, message_count) = try read_label_and_count(edit reader)
   thresholds = try read_thresholds(edit reader, message_count)

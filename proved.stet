@@ -179,6 +179,7 @@ pub fn receive_late(
 
   inbox.finish(edition)
   for text in texts {
+    // No text undoes finishing.
     invariant inbox.is_finished(edition)
 
     arrival = inbox.receive(text) catch _ { continue }

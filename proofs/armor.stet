@@ -132,7 +132,6 @@ proof fn group_writes_back(before: [u8], bytes: [u8], done: Int, group: [Digit])
 
   claim group_digits(bytes, done + 1) == group_digits(before, done) + group
 
-  prove 256.power(count) == 1 << (8 * count) by { cases count }
   bytes_read_back(value_of(group), count)
   numeral_writes_back(group)
   earlier_groups_stay(before, bytes, done)
@@ -162,10 +161,7 @@ proof fn is_only_spelling(text: [u8], digits: [Digit], bytes: [u8]) {
   check = digits[digits.size - check_size..]
   prove value_of(check) == check[0] * base + check[1]
   prove remainder_of(digits[..digits.size - 1]) == (remainder_of(body) * base + check[0]) % modulus
-  prove remainder_of(digits) == (remainder_of(body) * base * base + value_of(check)) % modulus
   prove value_of(check) == (last_remainder - remainder_of(body) * base * base).floor_mod(modulus)
-  numeral_writes_back(check)
-  prove digits == digits_of(bytes)
   prove every at, character in text { alphabet[digits[at]] == character } by {
     digit_writes_back(character, digits[at])
   }
@@ -178,7 +174,6 @@ pub proof fn joined_texts_fail(first: [u8], second: [u8]) {
 
   front = first.map(character => digit_of[character] else 0)
   back = second.map(character => digit_of[character] else 0)
-  prove (first + second).map(character => digit_of[character] else 0) == front + back
   remainders_stay_apart(front, back)
 }
 

@@ -91,7 +91,6 @@ proof fn fields_make_message(message: Message, bytes: [u8], end: Int) {
 
   codes_are_numbers(edition)
   packing.unpacks_in_parts(bytes[..end / 8], bytes[end / 8..])
-  prove unpacked(bytes)[end..] == unpacked(message.slice.bytes)
 }
 
 pub proof fn has_one_writing(message: Message, bytes: [u8]) {
@@ -120,6 +119,7 @@ spec fn is_impossible_from(rest: [Bool], done: Int) -> Bool {
 proof fn starts_impossibly(bytes: [u8]) {
   claim if bytes.first() == impossible_start { is_impossible_from(unpacked(bytes), 0) }
 
+  // These are the byte's first seven bits.
   prove code_of(0) == [true] and code_of(1) == [false, true, false]
   prove codes_from(impossible_numbers, 0) == [true, true, true, true, false, true, false]
 }

@@ -97,16 +97,8 @@ proof fn halves_make_code(word: u64, bytes: [u8], position: Int, front: u64, bac
 
   claim bits_of(front, zeros) == bits_of(0, zeros) and back.bit_width() == zeros + 1
 
-  first_bit_is_set(word)
   prove every at in 0..=zeros { unpacked(bytes)[position + at] == (at == zeros) }
   prove bits_of(back, zeros + 1)[0] and has_bit(back, zeros)
-}
-
-proof fn first_bit_is_set(word: u64) {
-  spec zeros = word.leading_zeros()
-  claim every at in 0..33 {
-    if at <= zeros { has_bit(word, 63 - at) == (at == zeros) }
-  } by bits
 }
 
 pub proof fn same_bits_are_same_bytes(first: [u8], second: [u8]) {
