@@ -3,6 +3,7 @@ import random
 import triage { Budget, Inbox, Keyword, Label, Outbox, Section }
 
 data Mismatch { rank: Size }
+data CameBack {}
 data TooSlow { taken: Duration }
 
 fn round_trip(title: Str, sizes: [Size], budget: Budget, keyword: Keyword? = none) {
@@ -28,6 +29,19 @@ fn round_trip(title: Str, sizes: [Size], budget: Budget, keyword: Keyword? = non
   read_one_short(sent, contents)
   top_up(sent, contents)
   repair(sent, contents)
+  finish(edit inbox, sent)
+}
+
+// Every message arrives again after the edition is finished.
+fn finish(edit inbox: Inbox, sent: triage.Encoded) {
+  start = Clock.monotonic()
+  inbox.finish(sent.edition)
+  for text in sent.messages {
+    _ = inbox.receive(text) catch :finished { continue }
+    fail CameBack {}
+  }
+
+  Console.print("  finished, and each message refused, in {Clock.monotonic() - start}")
 }
 
 // One message short of the whole report, there are the most spares to check.
