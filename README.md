@@ -375,10 +375,11 @@ spare*.
 - **Whatever texts reach an outbox, it gives out no more of an edition's messages than its
   allowance** (`answer_all`). That's counted from the last `keep`, which replaces the allowance.
 - **A request never passes for a message, nor a message for a request** (`send_to_both`).
-- **Any two messages or requests that are run together are unreadable, to an inbox and to an
+- **Any two messages or requests with nothing between them are unreadable, to an inbox and to an
   outbox** (`send_joined`). Each message may have the inbox's keyword, or none.
 - **Each message and request has one spelling,** apart from a message's keyword and the whitespace
-  around either (`message_has_one_spelling`, `request_has_one_spelling`).
+  around either (`message_has_one_spelling`, `request_has_one_spelling`). So a malformed text is
+  refused though its check digits are right.
 
 **Crashes**
 - None of the package's calls panics, and `Keyword`, `encode`, `receive`, `read`, `request`, `keep`
@@ -402,7 +403,6 @@ spare*.
 - That the format is the one that's described, and so can be read by other versions. The proofs show
   that this sender and this receiver agree. The tests compare the arithmetic with a plain version,
   and a whole report with messages that a separate program worked out.
-- That a text with the right check digits is refused if its header or its digits are impossible.
 - That a text with `@`, `$` or `_` is refused, and that 160 characters hold 124 bytes.
 - That the check digits catch any one wrong character, and any swap of two neighbors.
 - That three texts run together are unreadable too, and so is any text with the earlier check
@@ -416,11 +416,11 @@ spare*.
 - That an inbox without a keyword reads a message whose keyword has been stripped, and that a
   message has only one space after its keyword.
 - How many messages a request asks for while a bad text is held.
-- That a malformed request is refused though its check digits are right, and that a typical request
-  takes 18 characters.
+- That a typical request takes 18 characters.
 - That the examples here run as shown, and that a district which does as the one in [Answering after
   a restart](#answering-after-a-restart) does gives out each allowance only once.
 - That a separate program which is marked `must not panic`, and makes each of the calls, releases.
+  That takes over a minute, so run [slow/release.sh](slow/release.sh) by hand.
 
 **Checked at run time:** each text's check digits, which miss accidental damage to several
 characters about once in 6,719 times. The result can be a bad text. Spare messages catch that, and

@@ -13,8 +13,7 @@ import ./sender { Encoded, Section }
 import ./triage
 
 // `impostor` means that more texts than a law allows passed for messages of the report, though they
-// weren't sent. That takes the right check digits. A well-formed message also needs the edition's
-// whole header and size, but it's only tested that a malformed one is refused.
+// weren't sent. That takes the right check digits, and the edition's whole header and size.
 pub type Delivery = exact | wrong | not_sent | impostor
 
 // The spec's main rule, from end to end. `texts` is whatever arrives: any of the report's messages,

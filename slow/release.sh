@@ -1,6 +1,6 @@
 #!/bin/sh
 # Releases a separate program that makes each of the package's calls under `must not panic`. That
-# proves the package's claims again, which takes minutes. Run it from the top of the project.
+# proves the package's claims again, and takes over a minute. Run it from the top of the project.
 set -e
 package=$PWD
 user=$(mktemp -d)
