@@ -1,14 +1,7 @@
 import ./inbox { Inbox }
-import ./samples { contents, damaged, encoded, holding, in_first, in_third, sample, up_to }
-
-fn keeping(sent: Encoded, allowance: Size = 20) -> Outbox {
-  var outbox = Outbox()
-  outbox.keep(sent, allowance)
-  outbox
-}
-
-fn ask(inbox: Inbox, sent: Encoded, rank: Int? = none, extra: Size = 0) -> Text {
-  inbox.request(sent.edition, rank, extra) else panic("there's no request")
+import ./plan { Budget }
+import ./samples {
+  ask, damaged, encoded, holding, in_first, in_third, keeping, long_contents, long_report, up_to,
 }
 
 fn answer_of(sent: Encoded, indexes: [Int], withheld: Size = 0) -> Answer {
@@ -18,7 +11,7 @@ fn answer_of(sent: Encoded, indexes: [Int], withheld: Size = 0) -> Answer {
 fn after_four_losses(sent: Encoded) -> Inbox { holding(sent, up_to(13, lost: [1, 4, 8, 13])) }
 
 test "two messages top up a report that lost four" {
-  sent = sample()
+  sent = long_report()
   var inbox = after_four_losses(sent), outbox = keeping(sent)
   expect ask(inbox, sent).size <= 24
 
@@ -29,12 +22,12 @@ test "two messages top up a report that lost four" {
   expect outbox.answer(ask(inbox, sent, extra: 5)) == answer_of(sent, [1, 4, 8, 13])
 
   for text in answer.messages { _ = inbox.receive(text) }
-  expect inbox.read(sent.edition).sections == contents
+  expect inbox.read(sent.edition).sections == long_contents
   expect inbox.request(sent.edition) is none
 }
 
 test "an urgent section can be topped up by itself, or from nothing" {
-  sent = sample()
+  sent = long_report()
   var inbox = holding(sent, [2, 9, 11, 13]), outbox = keeping(sent)
   expect outbox.answer(ask(inbox, sent, 1)) == answer_of(sent, [0, 1])
   inbox.forget(sent.edition)
@@ -42,7 +35,7 @@ test "an urgent section can be topped up by itself, or from nothing" {
 }
 
 test "a repeated request is answered until the allowance is spent" {
-  sent = sample()
+  sent = long_report()
   text = ask(after_four_losses(sent), sent)
   var outbox = keeping(sent, 3)
   expect outbox.answer(text) == answer_of(sent, [1, 4])
@@ -55,7 +48,7 @@ test "a repeated request is answered until the allowance is spent" {
 }
 
 test "keeping a report again replaces its allowance, and leaves its place in the list" {
-  sent = [0, 1, 2].map(revision => encoded(contents, u32(revision)))
+  sent = [0, 1, 2].map(revision => long_report(revision: u32(revision)))
   var outbox = Outbox()
   for report in sent { outbox.keep(report, 20) }
   outbox.keep(sent[1], 5)
@@ -65,19 +58,22 @@ test "keeping a report again replaces its allowance, and leaves its place in the
 }
 
 test "another revision, draft or budget never stands in" {
-  sent = sample()
+  sent = long_report()
   text = ask(after_four_losses(sent), sent)
-  var draft = copy contents, outbox = Outbox()
+  var draft = copy long_contents, outbox = Outbox()
   draft[2][500] ^= 1
-  for other in [encoded(contents, revision: 1), encoded(draft), encoded(contents, messages: 16)] {
-    outbox.keep(other, 20)
-  }
+  others = [
+    long_report(revision: 1),
+    encoded(draft, Budget { messages: 14 }),
+    encoded(long_contents, Budget { messages: 16 }),
+  ]
+  for other in others { outbox.keep(other, 20) }
 
   before = copy outbox
   expect outbox.answer(text) fails :not_kept(edition) and edition == sent.edition
   expect outbox == before
 
-  outbox.keep(sample(), 20)
+  outbox.keep(long_report(), 20)
   expect outbox.answer(text) == answer_of(sent, [1, 4])
 
   outbox.forget(sent.edition)
@@ -86,7 +82,7 @@ test "another revision, draft or budget never stands in" {
 }
 
 test "a request isn't a message, and nothing else is a request" {
-  sent = sample()
+  sent = long_report()
   var inbox = after_four_losses(sent), outbox = keeping(sent)
   text = ask(inbox, sent)
   expect inbox.receive(text) fails :unreadable
@@ -103,7 +99,7 @@ test "a request isn't a message, and nothing else is a request" {
 }
 
 test "a bad text is made up for" {
-  sent = sample()
+  sent = long_report()
   bad = damaged(sent, 0, in_first)
   var outbox = keeping(sent)
   expect outbox.answer(ask(holding(bad, up_to(3)), sent, 0)) == answer_of(sent, [4])
@@ -115,11 +111,11 @@ test "a bad text is made up for" {
   answer = outbox.answer(ask(inbox, sent))
   expect answer == answer_of(sent, [7, 8, 9, 10, 11, 12])
   for text in answer.messages { _ = inbox.receive(text) }
-  expect inbox.read(sent.edition).sections == contents
+  expect inbox.read(sent.edition).sections == long_contents
 }
 
 test "when every message is held and one is bad, the edition has to be forgotten" {
-  sent = sample(12)
+  sent = long_report(12)
   var inbox = holding(damaged(sent, 0, in_third), up_to(11)), outbox = keeping(sent)
   expect inbox.request(sent.edition, 1) is none
   expect inbox.request(sent.edition) fails :all_held
@@ -128,9 +124,10 @@ test "when every message is held and one is bad, the edition has to be forgotten
 }
 
 test "a report that has been rearranged isn't kept" {
-  sent = sample()
+  sent = long_report()
   var outbox = keeping(sent)
-  for texts in [copy sent.messages[..13], sent.messages.reversed(), encoded(contents, 1).messages] {
+  revised = long_report(revision: 1)
+  for texts in [copy sent.messages[..13], sent.messages.reversed(), revised.messages] {
     expect outbox.keep(Encoded { ..sent, messages: texts }, 5) fails Altered {}
   }
 

@@ -1,42 +1,72 @@
-// A report for the tests of topping up. Its thresholds are 3, 6 and 12.
+// The reports and helpers that the tests share.
 
 import ./message
-import ./triage { Budget, Encoded, Inbox, Label, MessageCount, Section }
+import ./triage { Budget, Encoded, Inbox, Keyword, Label, MessageCount, Outbox, Section }
 
-pub const contents =
+pub const label = Label { report: 41, revision: 0 }
+
+pub fn sections_of(contents: [List<u8>]) -> List<Section> {
+  contents.map(content => Section { content })
+}
+
+pub fn encoded(
+  contents: [List<u8>],
+  budget: Budget,
+  report: u32 = label.report,
+  revision: u32 = label.revision,
+  keyword: Keyword? = none,
+) -> Encoded {
+  triage.encode(Label { report, revision }, sections_of(contents), budget, keyword)
+}
+
+pub const long_contents =
   [39, 73, 1065].map(size => List.filled_by(size, at => u8.wrap(at * at / 7 + size)))
 
-// A column in the middle of each section.
+// A column near the middle of each of those sections, at any thresholds that a test gives them.
 pub const in_first = 7
 pub const in_second = 20
 pub const in_third = 70
 
-pub fn encoded(sections: [List<u8>], revision: u32 = 0, messages: MessageCount = 14) -> Encoded {
-  label = Label { report: 41, revision }
-  triage.encode(label, sections.map(content => Section { content }), Budget { messages })
-}
-
-pub fn sample(messages: MessageCount = 14) -> Encoded {
-  sent = encoded(contents, messages: messages)
+pub fn long_report(messages: MessageCount = 14, revision: u32 = 0) -> Encoded {
+  sent = encoded(long_contents, Budget { messages }, revision: revision)
   expect sent.edition.thresholds == [3, 6, 12]
   sent
 }
 
-// Changes a byte of a message's slice, and makes its check digits right again.
-pub fn damaged(take sent: Encoded, index: Size, column: Size) -> Encoded {
+// Puts a bad text in place of a message. It flips some bits of the slice, from one column on, and
+// makes the check digits right again.
+pub fn damaged(take sent: Encoded, index: Size, column: Size, flips: [u8] = [0x40]) -> Encoded {
   var bad = message.parse(sent.messages[index]) else panic("not a message")
-  bad.slice.bytes[column] ^= 0x40
+  for at, bits in flips { bad.slice.bytes[column + at] ^= bits }
   sent.messages[index] = message.write(bad.edition, bad.slice)
   sent
 }
 
-pub fn holding(sent: Encoded, indexes: [Int]) -> Inbox {
+pub fn inbox_of(texts: [Text]) -> Inbox {
   var inbox = Inbox()
-  for index in indexes { _ = inbox.receive(sent.messages[index]) }
+  for text in texts {
+    _ = inbox.receive(text) catch _ { panic("a text was refused") }
+  }
+
   inbox
+}
+
+pub fn holding(sent: Encoded, indexes: [Int]) -> Inbox {
+  inbox_of(indexes.map(index => sent.messages[index]))
 }
 
 // The indexes from 0 to `last`, less those that are lost.
 pub fn up_to(last: Size, lost: [Int] = []) -> List<Int> {
   List.filled_by(last + 1, index => Int(index)).filter(index => not lost.has(index))
+}
+
+pub fn keeping(sent: Encoded, allowance: Size = 20) -> Outbox {
+  var outbox = Outbox()
+  outbox.keep(sent, allowance)
+  outbox
+}
+
+// Returns the request of an inbox that's known to lack the section.
+pub fn ask(inbox: Inbox, sent: Encoded, rank: Int? = none, extra: Size = 0) -> Text {
+  inbox.request(sent.edition, rank, extra) else panic("there's no request")
 }

@@ -2,41 +2,18 @@
 // right check digits, and arrives in place of that message.
 
 import random
-import ./columns { Stream, Threshold }
-import ./sender
-import ./triage { Budget, Encoded, Inbox, Label, Pending, Reading, Section }
-import ./message { Edition }
+import ./samples {
+  damaged, encoded, in_first, in_second, in_third, inbox_of, label, long_contents, long_report,
+}
+import ./triage { Budget, Encoded, Pending, Reading }
 
-const contents = [39, 73, 1065].map(size => List.filled_by(size, at => u8.wrap(at * at / 7 + size)))
-
-// A column in the middle of each section.
-const in_first = 7
-const in_second = 21
-const in_third = 73
-
-fn sample() -> Encoded {
-  sections = contents.map(content => Section { content })
-  budget = Budget { messages: 14, characters: 163 }
-  sent = triage.encode(Label { report: 41, revision: 0 }, sections, budget)
+// The long report with three more characters, which bring its second threshold down to 5. Five
+// messages then leave the totals two to spare, and the second section none. The forgeries below
+// were found for this layout.
+fn wide_report() -> Encoded {
+  sent = encoded(long_contents, Budget { messages: 14, characters: 163 })
   expect sent.edition.thresholds == [3, 5, 12]
   sent
-}
-
-// Flips some bits of a message's slice, from one column on.
-fn damaged(take sent: Encoded, index: Size, column: Size, flips: [u8] = [0x40]) -> Encoded {
-  var bad = message.parse(sent.messages[index]) else panic("not a message")
-  for at, bits in flips { bad.slice.bytes[column + at] ^= bits }
-  sent.messages[index] = message.write(bad.edition, bad.slice)
-  sent
-}
-
-fn inbox_of(texts: [Text]) -> Inbox {
-  var inbox = Inbox()
-  for text in texts {
-    _ = inbox.receive(text) catch _ { panic("a text was refused") }
-  }
-
-  inbox
 }
 
 fn read(sent: Encoded, held: Size) -> Reading { inbox_of(sent.messages[..held]).read(sent.edition) }
@@ -47,35 +24,38 @@ fn salvaged(sent: Encoded, held: Size) -> List<List<u8>>? {
   none
 }
 
-fn first(count: Size) -> List<List<u8>>? { copy contents[..count] }
+fn first(count: Size) -> List<List<u8>>? { copy long_contents[..count] }
 
 fn two_sections(more_needed: Int) -> Reading {
-  Reading { sections: contents[..2], pending: [Pending { rank: 2, threshold: 12, more_needed }] }
+  Reading {
+    sections: long_contents[..2],
+    pending: [Pending { rank: 2, threshold: 12, more_needed }],
+  }
 }
 
-const whole = Reading { sections: contents, pending: [] }
+const whole = Reading { sections: long_contents, pending: [] }
 
 test "a wrong byte in the first text's totals is repaired" {
-  sent = damaged(sample(), 0, in_first)
+  sent = damaged(wide_report(), 0, in_first)
   expect read(sent, 7) == two_sections(5)
   expect read(sent, each(13, 14)) == whole
 }
 
 test "a wrong byte in the last section is repaired once there's a message to spare" {
-  sent = damaged(sample(), 0, in_third)
+  sent = damaged(wide_report(), 0, in_third)
   expect read(sent, 11) == two_sections(1)
   expect salvaged(sent, 12) == first(2)
   expect read(sent, 13) == whole
 }
 
 test "a text that the totals show to be bad isn't used for the next section" {
-  sent = damaged(damaged(sample(), 4, in_first), 4, in_second)
+  sent = damaged(damaged(wide_report(), 4, in_first), 4, in_second)
   expect salvaged(sent, 5) == first(1)
   expect read(sent, 6) == two_sections(6)
 }
 
 test "a slice that's wrong in every byte is left out, wherever it comes" {
-  good = sample()
+  good = wide_report()
   index = each(0..14)
   var sent = damaged(good, index, 0, List.filled(good.edition.slice_size, u8(0xa5)))
   sent.messages.swap(index, each(0..14))
@@ -83,11 +63,11 @@ test "a slice that's wrong in every byte is left out, wherever it comes" {
 }
 
 test "one spare doesn't show which text is bad" {
-  expect salvaged(damaged(sample(), 0, in_first), 4) == first(0)
+  expect salvaged(damaged(wide_report(), 0, in_first), 4) == first(0)
 }
 
 test "the good copy of a bad text is still a conflict" {
-  sent = sample()
+  sent = wide_report()
   var inbox = inbox_of(damaged(sent, 0, in_first).messages)
   expect inbox.receive(sent.messages[0]) fails :conflict
   expect inbox.count(sent.edition) == 14
@@ -96,8 +76,8 @@ test "the good copy of a bad text is still a conflict" {
 
 test "totals that were forged to match the fingerprint are overruled" {
   // A search found these changes.
-  sent = damaged(sample(), 0, 1, [1, 239, 68, 195])
-  var forged = copy contents
+  sent = damaged(wide_report(), 0, 1, [1, 239, 68, 195])
+  var forged = copy long_contents
   for at, bits in [1, 239, 68, 195] { forged[0][2 + 3 * at] ^= u8(bits) }
   expect sender.fingerprint(Stream(forged.map(section => section[..]))) == sent.edition.fingerprint
 
@@ -107,7 +87,7 @@ test "totals that were forged to match the fingerprint are overruled" {
 
 test "repair doesn't choose between two reports that match the fingerprint" {
   // A search found these changes too.
-  var sent = damaged(sample(), 0, 60, [0, 204, 6, 48])
+  var sent = damaged(wide_report(), 0, 60, [0, 204, 6, 48])
   expect read(sent, 12) != whole
 
   sent.messages.swap(0, each(0..13))
@@ -116,26 +96,23 @@ test "repair doesn't choose between two reports that match the fingerprint" {
 }
 
 test "repairs that differ only in their padding are the same report" {
-  sent = sample()
+  sent = wide_report()
   expect read(damaged(sent, each(0..13), sent.edition.slice_size - 1), 13) == whole
 }
 
 test "Corrupt carries no section that two texts have wrong" {
   (column, trusted) = each((in_first, 0), (in_second, 1), (in_third, 2))
-  sent = damaged(damaged(sample(), 0, column), 1, column + 1)
+  sent = damaged(damaged(wide_report(), 0, column), 1, column + 1)
   expect salvaged(sent, 14) == first(trusted)
 }
 
 test "Corrupt stops at the section where a second bad text shows" {
-  expect salvaged(damaged(damaged(sample(), 0, in_first), 1, in_second), 14) == first(1)
+  expect salvaged(damaged(damaged(wide_report(), 0, in_first), 1, in_second), 14) == first(1)
 }
 
 test "Corrupt carries no section of a whole report that fails its fingerprint" {
-  sections = contents.map(content => Section { content })
-  sent = triage.encode(Label { report: 41, revision: 0 }, sections, Budget { messages: 14 })
+  sent = long_report()
   right = sent.edition
-  expect right.thresholds == [3, 6, 12]
-
   edition = Edition(right.label, 14, right.thresholds, right.fingerprint ^ 1, right.slice_size)
   messages = sent.messages
     .filter_map(text => message.parse(text))
@@ -147,7 +124,7 @@ test "Corrupt carries no section of a whole report that fails its fingerprint" {
 }
 
 test "nor does it when two bad spares put the blame on a good text" {
-  var sent = sample(), draft = copy contents
+  var sent = wide_report(), draft = copy long_contents
   draft[2][500] ^= 1
   slices = columns.spread(Stream(draft.map(section => section[..])), sent.edition.thresholds, 14)
   for index in 12..14 {
@@ -158,7 +135,7 @@ test "nor does it when two bad spares put the blame on a good text" {
 }
 
 test "the fingerprint overrules any number of bad spares" {
-  var sent = sample(), rng = random.new(each(0..20))
+  var sent = wide_report(), rng = random.new(each(0..20))
   for index in 12..14 {
     sent = damaged(sent, index, 0, rng.bytes(sent.edition.slice_size))
   }
@@ -169,13 +146,13 @@ test "the fingerprint overrules any number of bad spares" {
 
 test "two overruled texts aren't used for a section that has nothing to spare" {
   var rng = random.new(1)
-  var sent = shuffled(contents, [3, 7, 12], edit rng)
+  var sent = shuffled(long_contents, [3, 7, 12], edit rng)
   for index in 5..7 {
     sent = damaged(damaged(sent, index, in_first), index, in_second)
   }
 
   expect salvaged(sent, 7) == first(0)
-  expect read(sent, 6).sections == contents[..1]
+  expect read(sent, 6).sections == long_contents[..1]
 }
 
 type Few = Int where 1 <= it <= 6
@@ -184,7 +161,6 @@ type Few = Int where 1 <= it <= 6
 fn shuffled(sections: [List<u8>], thresholds: [Threshold], edit rng: random.Rng) -> Encoded {
   stream = Stream(sections.map(section => section[..]))
   slices = rng.sample(columns.spread(stream, thresholds, 256), thresholds[sections.size - 1] + 3)
-  label = Label { report: 41, revision: 0 }
   edition = Edition(label, 256, thresholds, sender.fingerprint(stream), slices[0].bytes.size)
   Encoded { edition, messages: slices.map(slice => message.write(edition, slice)) }
 }
