@@ -3,9 +3,81 @@
 
 import random
 import ./samples {
-  damaged, encoded, in_first, in_second, in_third, inbox_of, label, long_contents, long_report,
+  contents_of, damaged, encoded, holding, in_first, in_second, in_third, inbox_of, label,
+  long_contents, long_report, read_as_text, stock, tiny_report, totals, up_to,
 }
 import ./triage { Budget, Encoded, Pending, Reading }
+
+test "damage that gets past the check digits is repaired if the whole report has a spare" {
+  sent = tiny_report()
+  inbox = inbox_of(damaged(sent, 0, each(0..sent.edition.slice_size)).messages)
+  expect read_as_text(inbox, sent) == [totals, stock]
+}
+
+test "that damage is caught though a message was lost" {
+  sent = tiny_report()
+  arrived = up_to(3, lost: [each(0..4)])
+  bad_at = each(0..3)
+
+  // The last column ends in padding, which the next test covers.
+  column = each(0..sent.edition.slice_size - 1)
+  inbox = holding(damaged(sent, arrived[bad_at], column), arrived)
+
+  // The totals take five columns, which are decoded from just the first two messages to arrive.
+  if column < 5 and bad_at == 2 {
+    expect read_as_text(inbox, sent) == [totals, stock]
+  } else {
+    expect inbox.read(sent.edition) fails Corrupt { sections: [] }
+  }
+}
+
+test "damage to the last column is caught, unless it only changes the padding" {
+  sent = tiny_report()
+  lost = each(0..4)
+  bad = (lost + each(1..4)) % 4
+  inbox = holding(damaged(sent, bad, sent.edition.slice_size - 1), up_to(3, lost: [lost]))
+
+  // Messages 0 and 1 have the report's last two bytes as they are, and message 2 has the padding.
+  if lost >= 2 and bad >= 2 {
+    expect read_as_text(inbox, sent) == [totals, stock]
+  } else {
+    expect inbox.read(sent.edition) fails Corrupt { sections: [] }
+  }
+}
+
+// Its thresholds are 3 and 7, so the totals can have spare messages while the stock is pending.
+fn misled_report() -> Encoded {
+  encoded(contents_of([totals, "ORS 1200, ".repeat(10)]), Budget { messages: 8, characters: 37 })
+}
+
+// Its first message, with `8FQ` damaged to `9FL`. Its check digits hold, and it says "cholera 9".
+const misleading: Text = `0)irRx5yBBf1Kk9FL7nE(h2Vb0,-1DG4r/66K`
+
+test "totals that the spare messages contradict aren't returned" {
+  sent = misled_report()
+  var inbox = inbox_of([misleading] + sent.messages[1..4])
+  expect read_as_text(inbox, sent) fails Corrupt { sections: [] }
+  for text in sent.messages[4..6] {
+    _ = inbox.receive(text)
+    expect read_as_text(inbox, sent) == [totals]
+  }
+}
+
+test "a bad message that arrives late is overruled once there's another spare" {
+  sent = misled_report()
+  var inbox = inbox_of(sent.messages[1..4] + [misleading])
+  expect inbox.read(sent.edition) fails Corrupt { sections: [] }
+  for text in sent.messages[4..6] {
+    _ = inbox.receive(text)
+    expect read_as_text(inbox, sent) == [totals]
+  }
+}
+
+test "a report is read whether its one bad message came first or last" {
+  sent = misled_report()
+  inbox = inbox_of(each([misleading] + sent.messages[1..], sent.messages[1..] + [misleading]))
+  expect read_as_text(inbox, sent) == [totals, "ORS 1200, ".repeat(10)]
+}
 
 // The long report with three more characters, which bring its second threshold down to 5. Five
 // messages then leave the totals two to spare, and the second section none. The forgeries below
@@ -144,9 +216,22 @@ test "the fingerprint overrules any number of bad spares" {
   expect read(sent, 14) == whole
 }
 
+// Spreads sections over 256 messages at any thresholds, and returns `count` of them, in any order.
+fn shuffled(
+  sections: [List<u8>],
+  thresholds: [Threshold],
+  count: Size,
+  edit rng: random.Rng,
+) -> Encoded {
+  stream = Stream(sections.map(section => section[..]))
+  slices = rng.sample(columns.spread(stream, thresholds, 256), count)
+  edition = Edition(label, 256, thresholds, sender.fingerprint(stream), slices[0].bytes.size)
+  Encoded { edition, messages: slices.map(slice => message.write(edition, slice)) }
+}
+
 test "two overruled texts aren't used for a section that has nothing to spare" {
   var rng = random.new(1)
-  var sent = shuffled(long_contents, [3, 7, 12], edit rng)
+  var sent = shuffled(long_contents, [3, 7, 12], 15, edit rng)
   for index in 5..7 {
     sent = damaged(damaged(sent, index, in_first), index, in_second)
   }
@@ -157,19 +242,11 @@ test "two overruled texts aren't used for a section that has nothing to spare" {
 
 type Few = Int where 1 <= it <= 6
 
-// Sends sections at any thresholds, in messages of any indexes and in any order.
-fn shuffled(sections: [List<u8>], thresholds: [Threshold], edit rng: random.Rng) -> Encoded {
-  stream = Stream(sections.map(section => section[..]))
-  slices = rng.sample(columns.spread(stream, thresholds, 256), thresholds[sections.size - 1] + 3)
-  edition = Edition(label, 256, thresholds, sender.fingerprint(stream), slices[0].bytes.size)
-  Encoded { edition, messages: slices.map(slice => message.write(edition, slice)) }
-}
-
 test "any one bad text is survived, at every arrival" (count: Few, faults: Few, seed: Int) {
   var rng = random.new(seed)
   sections = List.filled_by(count, _ => rng.bytes(rng.below(1 << rng.below(9))))
   thresholds = List.filled_by(count, _ => Threshold(rng.between(1, 9))).sorted()
-  var sent = shuffled(sections, thresholds, edit rng)
+  var sent = shuffled(sections, thresholds, thresholds[count - 1] + 3, edit rng)
   bad = rng.below(sent.messages.size)
   wrong = Set.of(List.filled_by(faults, _ => rng.below(sent.edition.slice_size))).keys().sorted()
   for column in wrong { sent = damaged(sent, bad, column, [u8(rng.between(1, 255))]) }
@@ -198,4 +275,83 @@ test "any one bad text is survived, at every arrival" (count: Few, faults: Few, 
       expect read(sent, held).sections[..vouched] == sections[..vouched]
     }
   }
+}
+
+// Sends four sections at random thresholds. The third gets this many spares, and the last is
+// pending.
+fn with_spares(contents: [List<u8>], spares: Size, edit rng: random.Rng) -> Encoded {
+  thresholds = List.filled_by(3, _ => Threshold(rng.between(1, 40))).sorted() + [256]
+  shuffled(contents, thresholds, thresholds[2] + spares, edit rng)
+}
+
+test "no few bad texts pass off a wrong section that has spares" (bad_count: Few, seed: Int) {
+  var rng = random.new(seed)
+  contents = List.filled_by(4, _ => rng.bytes(rng.below(150)))
+  var sent = with_spares(contents, 2 * bad_count - 1, edit rng)
+  for _ in 0..bad_count {
+    bad = rng.below(sent.messages.size)
+    column = rng.below(sent.edition.slice_size)
+    sent = damaged(sent, bad, column, [u8(rng.between(1, 255))])
+  }
+
+  reading = inbox_of(sent.messages).read(sent.edition) catch corrupt {
+    expect corrupt.sections == contents[..corrupt.sections.size]
+    return
+  }
+
+  expect reading.sections == contents[..3]
+}
+
+test "bad spares can't take a section away from as many good ones" (bad_count: Few, seed: Int) {
+  var rng = random.new(seed)
+  contents = List.filled_by(4, _ => rng.bytes(rng.below(150)))
+  var sent = with_spares(contents, 2 * bad_count, edit rng)
+  spares = up_to(sent.messages.size - 1).last_items(2 * bad_count)
+  for bad in rng.sample(spares, bad_count) {
+    flips = rng.bytes(sent.edition.slice_size)
+    sent = damaged(sent, bad, 0, flips)
+  }
+
+  expect inbox_of(sent.messages).read(sent.edition).sections == contents[..3]
+}
+
+// Well-formed messages of one edition, whose slices are random.
+fn nonsense(thresholds: [Threshold], size: Size, seed: Int) -> (Edition, List<Text>) {
+  edition = Edition(label, thresholds[1], thresholds, 0, size)
+  var rng = random.new(seed)
+  texts = List.filled_by(edition.message_count, index => {
+    message.write(edition, Slice { index: u8(index), bytes: rng.bytes(size) })
+  })
+
+  (edition, texts)
+}
+
+test "well-formed messages with any slices can be read without a panic" (
+  low: Threshold,
+  high: Threshold,
+  size: u8,
+  seed: Int,
+) {
+  (edition, texts) = nonsense([low, high].sorted(), size, seed)
+  inbox = inbox_of(texts)
+  expect inbox.read(edition) fails Corrupt { .. }
+  _ = inbox.read(edition) catch corrupt {
+    expect corrupt.sections.size <= Int((high - low).abs() >= 2)
+  }
+}
+
+test "with many bad texts, all but one can agree on a section by chance, and it's carried" {
+  (edition, texts) = nonsense([254, 256], 1, 2)
+  inbox = inbox_of(texts)
+  carried = (inbox.read(edition).sections) catch corrupt { corrupt.sections }
+  expect carried.size == 1
+
+  var agreements = 0
+  for at in 0..texts.size {
+    reading = inbox_of(texts[..at] + texts[at + 1..]).read(edition) catch _ { continue }
+    expect reading.sections == carried
+    agreements += 1
+  }
+
+  expect agreements == 1
 }

@@ -19,6 +19,22 @@ pub fn encoded(
   triage.encode(Label { report, revision }, sections_of(contents), budget, keyword)
 }
 
+pub fn contents_of(texts: [Str]) -> List<List<u8>> { texts.map(text => copy text.bytes) }
+
+pub const totals = "cholera 3"
+pub const stock = "ORS 1200, zinc 340, amoxicillin 75"
+
+// The tiny report has so few messages and columns that a test can try them all.
+pub const tiny_contents = contents_of([totals, stock])
+pub const tiny_budget = Budget { messages: 4, characters: 33 }
+
+pub fn tiny_report(revision: u32 = 0) -> Encoded {
+  sent = encoded(tiny_contents, tiny_budget, revision: revision)
+  expect sent.edition.thresholds == [2, 3]
+  sent
+}
+
+// The long report has three sections, and by default two messages more than the last one needs.
 pub const long_contents =
   [39, 73, 1065].map(size => List.filled_by(size, at => u8.wrap(at * at / 7 + size)))
 
@@ -58,6 +74,10 @@ pub fn holding(sent: Encoded, indexes: [Int]) -> Inbox {
 // The indexes from 0 to `last`, less those that are lost.
 pub fn up_to(last: Size, lost: [Int] = []) -> List<Int> {
   List.filled_by(last + 1, index => Int(index)).filter(index => not lost.has(index))
+}
+
+pub fn read_as_text(inbox: Inbox, sent: Encoded) -> List<Text> {
+  inbox.read(sent.edition).sections.map(section => section.utf8_lossy())
 }
 
 pub fn keeping(sent: Encoded, allowance: Size = 20) -> Outbox {
