@@ -34,6 +34,21 @@ pub fn tiny_report(revision: u32 = 0) -> Encoded {
   sent
 }
 
+// The short report's totals come with any one of its five messages.
+pub const detail = "x".repeat(260)
+pub const short_contents = contents_of([totals, detail])
+pub const short_budget = Budget { messages: 5 }
+
+pub fn short_report(
+  contents: [List<u8>] = short_contents,
+  revision: u32 = 0,
+  keyword: Keyword? = none,
+) -> Encoded {
+  sent = encoded(contents, short_budget, revision: revision, keyword: keyword)
+  expect sent.edition.thresholds == [1, 3]
+  sent
+}
+
 // The long report has three sections, and by default two messages more than the last one needs.
 pub const long_contents =
   [39, 73, 1065].map(size => List.filled_by(size, at => u8.wrap(at * at / 7 + size)))

@@ -1,19 +1,16 @@
-fn short_report(totals: Str = "cholera 3", messages: triage.MessageCount = 5) -> Saved {
-  Saved {
-    label: Label { report: 41, revision: 0 },
-    contents: [totals, "x".repeat(260)],
-    budget: Budget { messages },
-    keyword: none,
-    left: 5,
-  }
+import ../samples { ask, detail, label }
+
+// The short report, as a district saves it.
+fn saved_report(totals: Str = samples.totals, messages: triage.MessageCount = 5) -> Saved {
+  Saved { label, contents: [totals, detail], budget: Budget { messages }, keyword: none, left: 5 }
 }
 
 // Asks for the three messages that the report needs, and some extras.
 fn request_for(report: Saved, extra: Size = 2) -> Text {
-  Inbox().request(report.encode().edition, extra: extra) else panic("there's no request")
+  ask(Inbox(), report.encode(), extra: extra)
 }
 
-fn keeping(reports: [Saved]) -> District {
+fn district_of(reports: [Saved]) -> District {
   var district = District { saved: copy reports }
   for report in reports { district.outbox.keep(report.encode(), 5) }
   district
@@ -22,11 +19,11 @@ fn keeping(reports: [Saved]) -> District {
 fn District.restart(edit self) { @outbox = Outbox() }
 
 test "a request for a draft with the same label doesn't refill the allowance" {
-  report = short_report()
-  var district = keeping([report]), given = 0
+  report = saved_report()
+  var district = district_of([report]), given = 0
   for _ in 0..10 {
     given += district.answer(request_for(report)).messages.size
-    expect district.answer(request_for(short_report("cholera 2"))) fails :not_kept(_)
+    expect district.answer(request_for(saved_report("cholera 2"))) fails :not_kept(_)
   }
 
   expect given == 5
@@ -34,8 +31,8 @@ test "a request for a draft with the same label doesn't refill the allowance" {
 }
 
 test "nor does a restart" {
-  report = short_report()
-  var district = keeping([report])
+  report = saved_report()
+  var district = district_of([report])
   expect district.answer(request_for(report, extra: 0)).messages.size == 3
   district.restart()
 
@@ -51,8 +48,8 @@ type Few = Int where 0 <= it < 4
 type Step = ask(Version, Few) | restart
 
 test "each report's allowance is given out once, whatever is asked or lost" (steps: List<Step>) {
-  reports = [short_report(), short_report(messages: 6), short_report("cholera 2")]
-  var district = keeping(reports[..2]), given = [0, 0]
+  reports = [saved_report(), saved_report(messages: 6), saved_report("cholera 2")]
+  var district = district_of(reports[..2]), given = [0, 0]
   for step in steps {
     match step {
       :ask(:draft, extra) => {

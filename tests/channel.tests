@@ -2,18 +2,17 @@
 // package's users can see. The model just remembers which messages got through.
 
 import random
-import triage { Budget, Encoded, Inbox, Label, MessageCount, Section, TooLarge }
+import triage { Budget, Encoded, Inbox, MessageCount, TooLarge }
+import ../samples { encoded, long_contents, long_report }
 
 // Encodes a report in messages that have `spare` more characters than it needs.
-fn encoded(revision: u32, contents: [List<u8>], messages: MessageCount, spare: Size) -> Encoded {
-  label = Label { report: 7, revision }
-  sections = contents.map(content => Section { content })
+fn with_room(revision: u32, contents: [List<u8>], messages: MessageCount, spare: Size) -> Encoded {
   var budget = Budget { messages, characters: 0 }
-  _ = triage.encode(label, sections, budget) catch TooLarge(too_large) {
+  _ = encoded(contents, budget, report: 7, revision: revision) catch TooLarge(too_large) {
     budget.characters = too_large.characters_needed + spare
   }
 
-  sent = triage.encode(label, sections, budget)
+  sent = encoded(contents, budget, report: 7, revision: revision)
   expect sent.messages.size == messages
   expect sent.messages.all(text => text.size <= budget.characters)
   expect sent.edition.thresholds.is_sorted()
@@ -42,7 +41,7 @@ test "every set of up to 10 messages yields exactly the sections that it should"
   var rng = random.new(1)
   messages = each(1..=10)
   contents = [12, 0, 45, 140].map(size => rng.bytes(size))
-  sent = encoded(0, contents, messages, 20)
+  sent = with_room(0, contents, messages, 20)
   for choice in 0..1 << messages {
     var inbox = Inbox()
     for index, text in sent.messages {
@@ -61,7 +60,7 @@ test "any report is recovered at each threshold, and not before" (
   seed: Int,
 ) {
   contents = [first] + rest
-  sent = encoded(0, contents, messages, spare)
+  sent = with_room(0, contents, messages, spare)
   thresholds = sent.edition.thresholds
   var texts = copy sent.messages, rng = random.new(seed), inbox = Inbox()
   rng.shuffle(edit texts)
@@ -78,7 +77,7 @@ test "any report is recovered at each threshold, and not before" (
 test "an edition of any size is listed from its first message, in order of arrival" {
   var inbox = Inbox(), expected = List<triage.Edition>()
   for messages in reverse 1..=256 {
-    sent = encoded(0, [[1, 2, 3]], messages, 0)
+    sent = with_room(0, [[1, 2, 3]], messages, 0)
     _ = inbox.receive(sent.messages[messages - 1])
     expected.push(sent.edition)
   }
@@ -96,7 +95,7 @@ test "revisions that arrive jumbled are never mixed" (steps: List<Step>) {
   totals = rng.bytes(10)
   contents = [rng.bytes(90), rng.bytes(90), rng.bytes(90)].map(detail => [totals, detail])
   reports = [(0, contents[0]), (1, contents[1]), (2, contents[1]), (2, contents[2])]
-  sent = reports.map(((revision, sections)) => encoded(u32(revision), sections, 6, 15))
+  sent = reports.map(((revision, sections)) => with_room(u32(revision), sections, 6, 15))
 
   var inbox = Inbox(), model = Set<(Version, Int)>(), finished = Set<Version>()
   for step in steps {
@@ -139,8 +138,7 @@ test "revisions that arrive jumbled are never mixed" (steps: List<Step>) {
 test "a typical report's header and check digits take 14 characters" {
   var rng = random.new(3)
   contents = [24, 110, 260, 420].map(size => rng.bytes(size))
-  sections = contents.map(content => Section { content })
-  sent = triage.encode(Label { report: 41, revision: 0 }, sections, Budget { messages: 12 })
+  sent = encoded(contents, Budget { messages: 12 })
   slice_characters = (sent.edition.slice_size * 14).ceil_div(11)
   expect sent.messages.all(text => text.size - slice_characters <= 14)
 }
@@ -158,18 +156,16 @@ fn through_gateway(text: Str) -> Text { text.bytes.map(code => "{gsm[code]}").jo
 
 test "that gateway changes no message" (revision: u32, content: List<u8>, messages: MessageCount) {
   expect through_gateway("@$_z") == "¡¤§z"
-  for text in encoded(revision, [content], messages, 0).messages {
+  for text in with_room(revision, [content], messages, 0).messages {
     expect through_gateway(text) == text
   }
 }
 
 test "a report gets through a gateway that mistakes ASCII for GSM" {
-  var rng = random.new(4), inbox = Inbox()
-  contents = [39, 73, 1065].map(size => rng.bytes(size))
-  sections = contents.map(content => Section { content })
-  sent = triage.encode(Label { report: 41, revision: 0 }, sections, Budget { messages: 14 })
+  sent = long_report()
+  var inbox = Inbox()
   for text in sent.messages { expect inbox.receive(through_gateway(text)) succeeds }
-  expect_reading(inbox, sent, contents, 14)
+  expect_reading(inbox, sent, long_contents, 14)
 
   for text in sent.messages {
     for at in 0..text.size {
@@ -183,8 +179,7 @@ test "a report gets through a gateway that mistakes ASCII for GSM" {
 test "160 characters hold 124 bytes: a header of 4, a size and a section of 119" {
   var rng = random.new(5), inbox = Inbox()
   content = each(rng.bytes(119), List.filled(119, u8(255)))
-  label = Label { report: 0, revision: 0 }
-  sent = triage.encode(label, [Section { content }], Budget { messages: 1, characters: 160 })
+  sent = encoded([content], Budget { messages: 1, characters: 160 }, report: 0)
   _ = inbox.receive(sent.messages[0])
   expect_reading(inbox, sent, [content], 1)
 }

@@ -1,7 +1,8 @@
 // Tops reports up over a channel that loses messages, using only what the package's users can see.
 
 import random
-import triage { Answer, Budget, Inbox, Label, MessageCount, Outbox, Section }
+import triage { Answer, Budget, Inbox, MessageCount, Outbox }
+import ../samples { ask, encoded, keeping, long_contents, long_report }
 
 test "any section of any report is topped up by its last message, and no sooner" (
   first: List<u8>,
@@ -11,17 +12,15 @@ test "any section of any report is topped up by its last message, and no sooner"
 ) {
   contents = [first] + rest
   characters = 60 + 4 * rest.size + 3 * contents.sum(content => content.size) / messages
-  sections = contents.map(content => Section { content })
-  sent = triage.encode(Label { report: 7, revision: 0 }, sections, Budget { messages, characters })
+  sent = encoded(contents, Budget { messages, characters }, report: 7)
 
-  var rng = random.new(seed), inbox = Inbox(), outbox = Outbox()
-  outbox.keep(sent, messages)
+  var rng = random.new(seed), inbox = Inbox(), outbox = keeping(sent, messages)
   rank = rng.below(contents.size)
   for text in rng.sample(sent.messages, rng.below(sent.edition.thresholds[rank])) {
     _ = inbox.receive(text)
   }
 
-  request = inbox.request(sent.edition, rank) else panic("there's no request")
+  request = ask(inbox, sent, rank)
   for text in outbox.answer(request).messages {
     expect inbox.read(sent.edition).sections.size <= rank
     _ = inbox.receive(text)
@@ -44,9 +43,8 @@ type Step =
 
 test "requests and answers agree with a plain model" (steps: List<Step>) {
   contents = [5, 30, 200].map(size => List.filled(size, u8(7)))
-  sections = contents.map(content => Section { content })
   budget = Budget { messages: 8, characters: 80 }
-  sent = [0, 1].map(at => triage.encode(Label { report: 7, revision: u32(at) }, sections, budget))
+  sent = [0, 1].map(at => encoded(contents, budget, report: 7, revision: u32(at)))
 
   var inbox = Inbox(), outbox = Outbox(), held = Set<Text>(), left: List<Size?> = [12, 12]
   for report in sent { outbox.keep(report, 12) }
@@ -97,13 +95,10 @@ test "requests and answers agree with a plain model" (steps: List<Step>) {
 
 test "with a fifth of texts lost, a report of 14 messages takes about 16 texts in all" {
   var rng = random.new(1), texts = 0
-  contents = [39, 73, 1065].map(size => rng.bytes(size))
-  sections = contents.map(content => Section { content })
-  sent = triage.encode(Label { report: 41, revision: 0 }, sections, Budget { messages: 14 })
+  sent = long_report()
 
   for _ in 0..500 {
-    var inbox = Inbox(), outbox = Outbox(), sending = copy sent.messages
-    outbox.keep(sent, 100)
+    var inbox = Inbox(), outbox = keeping(sent, 100), sending = copy sent.messages
     loop {
       texts += sending.size
       for text in sending {
@@ -115,7 +110,7 @@ test "with a fifth of texts lost, a report of 14 messages takes about 16 texts i
       sending = if rng.below(5) > 0 { outbox.answer(request).messages } else { [] }
     }
 
-    expect inbox.read(sent.edition).sections == contents
+    expect inbox.read(sent.edition).sections == long_contents
   }
 
   expect (F64(texts) / 500.0).round() == 16.0

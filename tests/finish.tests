@@ -1,15 +1,15 @@
 // Has messages arrive late, using only what the package's users can see.
 
-import random
-import triage { Budget, Encoded, Inbox, Label, Section }
+import triage { Inbox }
+import ../samples {
+  ask, contents_of, detail, inbox_of, keeping, long_contents, long_report, read_as_text,
+  short_report, totals,
+}
 
 test "a report that's been stored isn't asked for again when its last messages arrive" {
-  var rng = random.new(1), inbox = Inbox()
-  contents = [39, 73, 1065].map(size => rng.bytes(size))
-  sections = contents.map(content => Section { content })
-  sent = triage.encode(Label { report: 41, revision: 0 }, sections, Budget { messages: 14 })
-  for text in sent.messages[..12] { _ = inbox.receive(text) }
-  expect inbox.read(sent.edition).sections == contents
+  sent = long_report()
+  var inbox = inbox_of(sent.messages[..12])
+  expect inbox.read(sent.edition).sections == long_contents
 
   inbox.finish(sent.edition)
   for text in sent.messages[12..] { expect inbox.receive(text) fails :finished }
@@ -17,29 +17,9 @@ test "a report that's been stored isn't asked for again when its last messages a
   expect inbox.request(sent.edition) fails :finished
 }
 
-const totals = "cholera 3"
-const detail = "x".repeat(260)
-
-fn short_report(revision: u32 = 0, content: Str = totals) -> Encoded {
-  sections = [Section { content }, Section { content: detail }]
-  sent = triage.encode(Label { report: 41, revision }, sections, Budget { messages: 5 })
-  expect sent.edition.thresholds == [1, 3]
-  sent
-}
-
-fn holding(sent: Encoded, count: Size) -> Inbox {
-  var inbox = Inbox()
-  for text in sent.messages[..count] { _ = inbox.receive(text) }
-  inbox
-}
-
-fn texts(inbox: Inbox, sent: Encoded) -> List<Text> {
-  inbox.read(sent.edition).sections.map(section => section.utf8_lossy())
-}
-
 test "a finished edition's messages and requests are refused, however many were held" {
   sent = short_report()
-  var inbox = holding(sent, each(0..=5))
+  var inbox = inbox_of(sent.messages[..each(0..=5)])
   inbox.finish(sent.edition)
 
   before = copy inbox
@@ -52,33 +32,30 @@ test "a finished edition's messages and requests are refused, however many were 
 
 test "finishing leaves another revision alone, and a draft with the same label" {
   sent = short_report()
-  var inbox = holding(sent, 3)
-  expect texts(inbox, sent) == [totals, detail]
+  var inbox = inbox_of(sent.messages[..3])
+  expect read_as_text(inbox, sent) == [totals, detail]
   inbox.finish(sent.edition)
 
   (revision, content) = each((1, totals), (0, "cholera 2"))
-  other = short_report(u32(revision), content)
+  other = short_report(contents_of([content, detail]), u32(revision))
   expect inbox.receive(other.messages[0]).edition == other.edition
-  expect texts(inbox, other) == [content]
+  expect read_as_text(inbox, other) == [content]
 }
 
 test "forgetting undoes finishing" {
   sent = short_report()
-  var inbox = holding(sent, 3)
+  var inbox = inbox_of(sent.messages[..3])
   inbox.finish(sent.edition)
   inbox.forget(sent.edition)
   expect not inbox.receive(sent.messages[3]).is_duplicate
-  expect texts(inbox, sent) == [totals]
+  expect read_as_text(inbox, sent) == [totals]
   expect inbox.read(sent.edition).pending[0].more_needed == 2
 }
 
 test "an edition that's only forgotten comes back, and is asked for" {
   sent = short_report()
-  var inbox = holding(sent, 3), outbox = triage.Outbox()
+  var inbox = inbox_of(sent.messages[..3]), outbox = keeping(sent, 5)
   inbox.forget(sent.edition)
   for text in sent.messages[3..] { expect not inbox.receive(text).is_duplicate }
-
-  outbox.keep(sent, 5)
-  request = inbox.request(sent.edition) else panic("there's no request")
-  expect outbox.answer(request).messages == [sent.messages[0]]
+  expect outbox.answer(ask(inbox, sent)).messages == [sent.messages[0]]
 }

@@ -2,8 +2,7 @@
 
 import random
 import triage { Budget, Inbox, Keyword, Label, Outbox, Section }
-
-const label = Label { report: 41, revision: 0 }
+import ../samples { ask, label }
 
 test "a message that's pasted twice doesn't give a second total" {
   totals = "visits 1204, malaria 311, pneumonia 87, diarrhea 142, births 36, deaths 4, "
@@ -26,7 +25,7 @@ test "a message is unreadable with itself, its sibling, a revision or a request 
   revised = triage.encode(Label { ..label, revision: 1 }, [Section { content }], budget)
 
   var inbox = Inbox()
-  request = inbox.request(sent.edition) else panic("there's no request")
+  request = ask(inbox, sent)
   for second in [sent.messages[0], sent.messages[1], revised.messages[0], request] {
     expect inbox.receive(sent.messages[0] + second) fails :unreadable
   }
@@ -43,7 +42,7 @@ fn any_text(keyword: Keyword, edit rng: random.Rng) -> Text {
   text = sent.messages[rng.below(budget.messages)]
   match rng.below(4) {
     0 => text
-    1 => Inbox().request(sent.edition) else panic("there's no request")
+    1 => ask(Inbox(), sent)
     else => text[keyword.word.size + 1..]
   }
 }

@@ -1,27 +1,22 @@
 // Sends reports with a keyword, using only what the package's users can see.
 
-import triage { Budget, Encoded, Inbox, Keyword, Label, MessageCount, Outbox, Section, TooLarge }
+import triage { Budget, Encoded, Inbox, Keyword, MessageCount, Outbox, Section, TooLarge }
+import ../samples { ask, encoded, keeping, label, short_report, totals }
 
-const label = Label { report: 41, revision: 0 }
-
+// The short report's sizes, with bytes that vary, so that one which is out of place would show.
 const contents: List<List<u8>> = [
-  copy "cholera 3".bytes,
+  copy totals.bytes,
   List.filled_by(260, at => u8.wrap(at * at / 7)),
 ]
 
-fn sample(word: Str = "HEALTH") -> Encoded {
-  sections = contents.map(content => Section { content })
-  sent = triage.encode(label, sections, Budget { messages: 5 }, Keyword(word))
-  expect sent.edition.thresholds == [1, 3]
-  sent
-}
+fn sent_with(word: Str) -> Encoded { short_report(contents, keyword: Keyword(word)) }
 
 test "each message is the keyword, a space, and a plain message in the room that's left" {
   word = each("HEALTH", "H", "dhis2", "HEALTHREPORT")
   budget = Budget { messages: 5, characters: 160 - word.size - 1 }
-  plain = triage.encode(label, contents.map(content => Section { content }), budget)
-  expect sample(word).edition == plain.edition
-  expect sample(word).messages == plain.messages.map(text => "{word} {text}")
+  plain = encoded(contents, budget)
+  expect sent_with(word).edition == plain.edition
+  expect sent_with(word).messages == plain.messages.map(text => "{word} {text}")
 }
 
 test "a keyword can put a report over budget" {
@@ -51,7 +46,7 @@ test "a refusal names the size of the messages, keyword and all" (
 
 test "one message gives the urgent section, and three give both" {
   word = each("HEALTH", "H", "dhis2", "HEALTHREPORT")
-  sent = sample(word)
+  sent = sent_with(word)
   var inbox = Inbox(Keyword(word))
   _ = inbox.receive(sent.messages[4])
   expect inbox.read(sent.edition).sections == contents[..1]
@@ -64,7 +59,7 @@ fn stripped(text: Str) -> Str {
 }
 
 test "a gateway may change the keyword's case, add spaces or strip it" {
-  sent = sample()
+  sent = sent_with("HEALTH")
   var inbox = Inbox(Keyword("HEALTH"))
   _ = inbox.receive("health {stripped(sent.messages[0])}")
   _ = inbox.receive("Health  {stripped(sent.messages[1])}{each("\n", "\r\n", "  \n")}")
@@ -75,7 +70,7 @@ test "a gateway may change the keyword's case, add spaces or strip it" {
 }
 
 test "a text with any other word in front is unreadable, and so is the keyword alone" {
-  sent = sample()
+  sent = sent_with("HEALTH")
   var inbox = Inbox(Keyword("HEALTH"))
   for front in ["WATER ", "HEALTHY ", "HEALT ", "HEALTH", "HEALTH HEALTH ", "MY HEALTH "] {
     expect inbox.receive(front + stripped(sent.messages[0])) fails :unreadable
@@ -86,7 +81,7 @@ test "a text with any other word in front is unreadable, and so is the keyword a
 }
 
 test "an inbox without a keyword only reads a message once it's stripped" {
-  sent = sample()
+  sent = sent_with("HEALTH")
   var inbox = Inbox()
   expect inbox.receive(sent.messages[0]) fails :unreadable
   expect inbox.receive(stripped(sent.messages[0])).edition == sent.edition
@@ -102,12 +97,11 @@ test "a stripped message is read though it begins with the keyword's letters, or
 }
 
 test "a request has no keyword, and its answer does" {
-  sent = sample()
-  var inbox = Inbox(Keyword("HEALTH")), outbox = Outbox()
-  outbox.keep(sent, 5)
+  sent = sent_with("HEALTH")
+  var inbox = Inbox(Keyword("HEALTH")), outbox = keeping(sent, 5)
   _ = inbox.receive(sent.messages[1])
 
-  request = inbox.request(sent.edition) else panic("there's no request")
+  request = ask(inbox, sent)
   expect not request.contains("HEALTH") and not request.has(' ')
   expect inbox.receive(each(request, "HEALTH {request}")) fails :unreadable
   expect outbox.answer(each(sent.messages[0], "HEALTH {request}")) fails :unreadable
@@ -122,7 +116,7 @@ test "a request has no keyword, and its answer does" {
 }
 
 test "a report whose keyword has been changed or stripped isn't kept" {
-  var sent = sample(), outbox = Outbox()
+  var sent = sent_with("HEALTH"), outbox = Outbox()
   front = each("", "health ", "WATER ", " HEALTH ")
   for edit text in sent.messages[each(0, 4)..] { text = front + stripped(text) }
   expect outbox.keep(sent, 5) fails triage.Altered {}
@@ -130,12 +124,11 @@ test "a report whose keyword has been changed or stripped isn't kept" {
 }
 
 test "an edition that's kept again with another keyword is answered with that one" {
-  sent = sample("CLINIC")
-  var outbox = Outbox()
-  outbox.keep(sample(), 5)
+  sent = sent_with("CLINIC")
+  var outbox = keeping(sent_with("HEALTH"), 5)
   outbox.keep(sent, 5)
   expect outbox.editions() == [sent.edition]
 
-  request = Inbox().request(sent.edition) else panic("there's no request")
+  request = ask(Inbox(), sent)
   expect outbox.answer(request).messages == sent.messages[..3]
 }
