@@ -1,7 +1,8 @@
 import ./inbox { Inbox }
 import ./plan { Budget }
 import ./samples {
-  ask, damaged, encoded, holding, in_first, in_third, keeping, long_contents, long_report, up_to,
+  ask, damaged, encoded, holding, in_first, in_third, keeping, long_contents, long_report,
+  short_report, up_to,
 }
 
 fn answer_of(sent: Encoded, indexes: [Int], withheld: Size = 0) -> Answer {
@@ -45,6 +46,34 @@ test "a repeated request is answered until the allowance is spent" {
   outbox.keep(sent, 2)
   expect outbox.answer(text) == answer_of(sent, [1, 4])
   expect outbox.allowance(sent.edition) == 0 and outbox.editions() == [sent.edition]
+}
+
+test "an extra gets round a message that's always lost" {
+  sent = long_report()
+  var inbox = holding(sent, up_to(13, lost: [1, 8, 13])), outbox = keeping(sent, 20)
+  for _ in 0..2 {
+    expect outbox.answer(ask(inbox, sent)) == answer_of(sent, [1])
+  }
+
+  answer = outbox.answer(ask(inbox, sent, extra: 1))
+  expect answer == answer_of(sent, [1, 8])
+  expect outbox.allowance(sent.edition) == 16
+
+  _ = inbox.receive(answer.messages[1])
+  expect inbox.read(sent.edition).sections == long_contents
+  expect inbox.request(sent.edition) is none
+}
+
+test "an edition with an allowance of 0 is kept until it's forgotten" {
+  sent = short_report()
+  text = ask(Inbox(), sent)
+  var outbox = keeping(sent, 0)
+  expect outbox.answer(text) == answer_of(sent, [], withheld: 3)
+  expect outbox.editions() == [sent.edition] and outbox.allowance(sent.edition) == 0
+
+  for _ in 0..2 { outbox.forget(sent.edition) }
+  expect outbox.editions().is_empty()
+  expect outbox.answer(text) fails :not_kept(edition) and edition == sent.edition
 }
 
 test "keeping a report again replaces its allowance, and leaves its place in the list" {

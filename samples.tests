@@ -73,6 +73,11 @@ pub fn damaged(take sent: Encoded, index: Size, column: Size, flips: [u8] = [0x4
   sent
 }
 
+// Returns the body of a message that was sent with the keyword HEALTH.
+pub fn stripped(text: Str) -> Str {
+  text.strip_prefix("HEALTH ") else panic("there's no keyword")
+}
+
 pub fn inbox_of(texts: [Text]) -> Inbox {
   var inbox = Inbox()
   for text in texts {

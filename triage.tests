@@ -1,4 +1,4 @@
-const label = Label { report: 41, revision: 2 }
+import ./samples { label, tiny_report }
 
 // Offices won't all upgrade at once, so these must never change. They were worked out by a separate
 // program, from the description of the format.
@@ -10,12 +10,7 @@ const known_messages: List<Text> = [
 ]
 
 test "a whole report, as it's sent" {
-  sections = [
-    Section { content: "cholera 3" },
-    Section { content: "ORS 1200, zinc 340, amoxicillin 75" },
-  ]
-
-  sent = encode(label, sections, Budget { messages: 4, characters: 33 })
+  sent = tiny_report(revision: 2)
   expect sent.edition.thresholds == [2, 3]
   expect sent.messages == known_messages
 }
@@ -31,4 +26,25 @@ test "a report that's over budget is refused" {
   expect encode(label, [Section { content, max_threshold: 4 }], Budget {
     messages: 5,
   }) fails TooLarge { .. }
+}
+
+test "one more message can raise an urgent section's threshold, unless it has a limit" {
+  urgent = "x".repeat(28)
+  detail = "x".repeat(614)
+  var sections = [Section { content: urgent }, Section { content: detail }]
+  expect encode(label, sections, Budget { messages: 7 }).edition.thresholds == [1, 7]
+  expect encode(label, sections, Budget { messages: 8 }).edition.thresholds == [2, 7]
+
+  sections[0].max_threshold = 1
+  expect encode(label, sections, Budget { messages: 8 }).edition.thresholds == [1, 8]
+}
+
+test "the receiver's failures, as they're shown" {
+  expect "{Refusal.finished}" == "the message is part of an edition that's finished"
+  expect "{CannotAsk.finished}" == "the edition is finished"
+  expect "{Refusal.conflict}" == "the message contradicts an earlier copy of it"
+  expect "{CannotAsk.all_held}" == "every message is held, and they don't yield the section"
+
+  corrupt = Corrupt { sections: [] }
+  expect "{corrupt}" == "the messages don't add up to the report that they describe"
 }

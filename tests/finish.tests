@@ -1,9 +1,9 @@
 // Has messages arrive late, using only what the package's users can see.
 
-import triage { Inbox }
+import triage { Inbox, Keyword }
 import ../samples {
   ask, contents_of, detail, inbox_of, keeping, long_contents, long_report, read_as_text,
-  short_report, totals,
+  short_report, stripped, totals,
 }
 
 test "a report that's been stored isn't asked for again when its last messages arrive" {
@@ -58,4 +58,41 @@ test "an edition that's only forgotten comes back, and is asked for" {
   inbox.forget(sent.edition)
   for text in sent.messages[3..] { expect not inbox.receive(text).is_duplicate }
   expect outbox.answer(ask(inbox, sent)).messages == [sent.messages[0]]
+}
+
+test "one saved text is enough to finish an edition again after a restart" {
+  sent = short_report()
+  var inbox = inbox_of(sent.messages)
+  inbox.finish(sent.edition)
+
+  inbox = Inbox()
+  arrival = inbox.receive(sent.messages[4])
+  inbox.finish(arrival.edition)
+  for text in sent.messages { expect inbox.receive(text) fails :finished }
+  expect inbox.request(sent.edition) fails :finished
+  expect inbox.editions().is_empty()
+}
+
+test "forgetting once undoes finishing twice, and the edition comes back last in the list" {
+  sent = [0, 1, 2].map(revision => short_report(revision: u32(revision)))
+  editions = sent.map(report => report.edition)
+  var inbox = inbox_of(sent.map(report => report.messages[0]))
+  for _ in 0..2 { inbox.finish(editions[0]) }
+  expect inbox.editions() == editions[1..]
+
+  inbox.forget(editions[0])
+  expect not inbox.receive(sent[0].messages[0]).is_duplicate
+  expect inbox.editions() == [editions[1], editions[2], editions[0]]
+  expect editions.all(edition => inbox.count(edition) == 1)
+}
+
+test "a late message is refused as finished however its keyword arrives" {
+  keyword = Keyword("HEALTH")
+  sent = short_report(keyword: keyword)
+  var inbox = Inbox(keyword)
+  inbox.finish(sent.edition)
+
+  body = stripped(sent.messages[0])
+  for front in ["HEALTH ", "health ", ""] { expect inbox.receive(front + body) fails :finished }
+  expect inbox.receive("WATER {body}") fails :unreadable
 }

@@ -1,7 +1,7 @@
 // Sends reports with a keyword, using only what the package's users can see.
 
 import triage { Budget, Encoded, Inbox, Keyword, MessageCount, Outbox, Section, TooLarge }
-import ../samples { ask, encoded, keeping, label, short_report, totals }
+import ../samples { ask, encoded, keeping, label, short_report, stripped, totals }
 
 // The short report's sizes, with bytes that vary, so that one which is out of place would show.
 const contents: List<List<u8>> = [
@@ -52,10 +52,6 @@ test "one message gives the urgent section, and three give both" {
   expect inbox.read(sent.edition).sections == contents[..1]
   for index in [0, 2] { _ = inbox.receive(sent.messages[index]) }
   expect inbox.read(sent.edition).sections == contents
-}
-
-fn stripped(text: Str) -> Str {
-  text.strip_prefix("HEALTH ") else panic("there's no keyword")
 }
 
 test "a gateway may change the keyword's case, add spaces or strip it" {
