@@ -45,17 +45,20 @@ pub fn Inbox.request(self, edition: Edition, rank: Int? = none, extra: Size = 0)
   }
 
   // Without a bad text, it asks for just enough to reach the threshold, and the extras.
-  claim if @is_undamaged(edition)
-      and not @is_finished(edition)
-      and edition.thresholds.get(section) is some(threshold) {
-    succeeds
-      and if result is some(text) {
-        @count(edition) < threshold
-          and request.parse(text) is some(asked)
-          and @count(edition) + asked.indexes.size == min(threshold + extra, edition.message_count)
-      } else {
-        @count(edition) >= threshold
-      }
+  spec held = @count(edition)
+  claim every report: Report {
+    if @holds_no_bad_text(edition, report)
+        and not @is_finished(edition)
+        and edition.thresholds.get(section) is some(threshold) {
+      succeeds
+        and if result is some(text) {
+          held < threshold
+            and request.parse(text) is some(asked)
+            and held + asked.indexes.size == min(threshold + extra, edition.message_count)
+        } else {
+          held >= threshold
+        }
+    }
   }
 
   wanted = rank else (edition.thresholds.size - 1)
@@ -75,7 +78,11 @@ fn Inbox.need(self, edition: Edition, rank: Size) -> Size {
   require rank < edition.thresholds.size
 
   claim (result == 0) == (rank < @given(edition))
-  claim if @is_undamaged(edition) { result == max(edition.thresholds[rank] - @count(edition), 0) }
+  claim every report: Report {
+    if @holds_no_bad_text(edition, report) {
+      result == max(edition.thresholds[rank] - @count(edition), 0)
+    }
+  }
 
   (given, is_corrupt) = ((@read(edition).sections.size, false)) catch corrupt {
     (corrupt.sections.size, true)

@@ -159,7 +159,7 @@ pub fn gather(
 
   claim result.sections.size <= thresholds.size
 
-  // Undamaged slices give back the report's sections exactly.
+  // Good slices give back the report's sections exactly.
   claim every report: Report {
     if report.has_thresholds(thresholds) and start.follows(report) and report.has_slices(slices) {
       result.sections == report.sections[..thresholds.size]

@@ -132,9 +132,9 @@ pub fn Inbox.read(self, edition: Edition) -> Reading fails Corrupt {
     }
   }
 
-  // Undamaged messages are never called corrupt, and give back the sections exactly.
+  // Good messages are never called corrupt, and give back the sections exactly.
   claim every report: Report {
-    if sender.is_edition_of(edition, report) and report.has_slices(@slices(edition)) {
+    if @holds_no_bad_text(edition, report) {
       succeeds and result.sections.is_prefix_of(report.sections)
     }
   }
@@ -144,7 +144,7 @@ pub fn Inbox.read(self, edition: Edition) -> Reading fails Corrupt {
     sender.fingerprint_of(columns.joined(result.sections)) == edition.fingerprint
   }
 
-  // Until then, a few bad messages can't pass off a wrong section that has messages to spare.
+  // Until then, a few bad texts can't pass off a wrong section that has messages to spare.
   claim every report: Report {
     if sender.is_edition_of(edition, report) and succeeds and not result.pending.is_empty() {
       report.is_unchanged_by_few(result.sections, @slices(edition))
@@ -168,7 +168,7 @@ pub fn Inbox.read(self, edition: Edition) -> Reading fails Corrupt {
 
   // One bad text never costs a section that has two messages to spare.
   claim every report: Report {
-    if @has_one_bad_at_most(edition, report) {
+    if @holds_one_bad_text_at_most(edition, report) {
       if fails Corrupt { sections } {
         report.has_exactly(sections, @count(edition) - 2) and sections.is_prefix_of(report.sections)
       } else {
@@ -180,7 +180,7 @@ pub fn Inbox.read(self, edition: Edition) -> Reading fails Corrupt {
   // Nor does it cost a complete report that has one to spare, unless repair finds two different
   // reports with the fingerprint.
   claim every report: Report {
-    if @has_one_bad_at_most(edition, report)
+    if @holds_one_bad_text_at_most(edition, report)
         and edition.thresholds.all(threshold => threshold < @count(edition)) {
       if succeeds {
         result.sections == report.sections
@@ -195,8 +195,8 @@ pub fn Inbox.read(self, edition: Edition) -> Reading fails Corrupt {
   // Until it's complete, a text that two spares show to be bad isn't used. The sections come from
   // the other messages, and the reading fails just if those are too few for one of them.
   claim every report: Report {
-    if @has_one_bad_at_most(edition, report)
-        and report.shows_impostor(@slices(edition))
+    if @holds_one_bad_text_at_most(edition, report)
+        and report.shows_bad_text(@slices(edition))
         and edition.thresholds.any(threshold => threshold > @count(edition)) {
       fails == edition.thresholds.any(threshold => threshold == @count(edition))
         and if succeeds { result.sections.is_prefix_of(report.sections) }
@@ -210,8 +210,14 @@ pub fn Inbox.read(self, edition: Edition) -> Reading fails Corrupt {
   decode(edition, @slices(edition))
 }
 
-spec fn Inbox.has_one_bad_at_most(self, edition: Edition, report: Report) -> Bool {
-  sender.is_edition_of(edition, report) and report.impostors(@slices(edition)) <= 1
+// Whether this is an edition of the report, and each message that's held of it is one that was
+// sent.
+internal spec fn Inbox.holds_no_bad_text(self, edition: Edition, report: Report) -> Bool {
+  sender.is_edition_of(edition, report) and report.has_slices(@slices(edition))
+}
+
+spec fn Inbox.holds_one_bad_text_at_most(self, edition: Edition, report: Report) -> Bool {
+  sender.is_edition_of(edition, report) and report.bad_text_count(@slices(edition)) <= 1
 }
 
 fn decode(edition: Edition, slices: [Slice]) -> Reading {

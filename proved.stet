@@ -12,9 +12,9 @@ import ./routing { Keyword }
 import ./sender { Encoded, Section }
 import ./triage
 
-// `impostor` means that more texts than a law allows passed for messages of the report, though they
-// weren't sent. That takes the right check digits, and the edition's whole header and size.
-pub type Delivery = exact | wrong | not_sent | impostor
+// A bad text passes for a message of the report, though it wasn't sent. That takes the right check
+// digits, and the edition's whole header and size. Each law says how many it allows.
+pub type Delivery = exact | wrong | not_sent | too_many_bad_texts
 
 // The spec's main rule, from end to end. `texts` is whatever arrives: any of the report's messages,
 // in any order and any number of times, among any other texts.
@@ -28,12 +28,13 @@ pub fn deliver(
   claim result != :wrong
 
   sent = triage.encode(label, sections, budget, inbox.keyword) catch _ { return :not_sent }
+  spec report = sender.report_of(sections, sent.edition)
   inbox.forget(sent.edition)
 
   // The positions in `sent.messages` of the different messages that have arrived.
   var arrived = List<Size>()
   for text in texts {
-    invariant sender.report_of(sections, sent.edition).has_slices(inbox.slices(sent.edition))
+    invariant inbox.holds_no_bad_text(sent.edition, report)
     invariant arrived.size == inbox.count(sent.edition) and not inbox.is_finished(sent.edition)
     invariant every at, slice in inbox.slices(sent.edition) { arrived[at] == slice.index }
 
@@ -50,7 +51,7 @@ pub fn deliver(
       if not arrived.has(index) { arrived.push(index) }
     } else {
       arrival = inbox.receive(text) catch _ { continue }
-      if arrival.edition == sent.edition { return :impostor }
+      if arrival.edition == sent.edition { return :too_many_bad_texts }
     }
   }
 
@@ -92,11 +93,12 @@ pub fn deliver_with_bad_text(
   claim result != :wrong
 
   sent = triage.encode(label, sections, budget, inbox.keyword) catch _ { return :not_sent }
+  spec report = sender.report_of(sections, sent.edition)
   inbox.forget(sent.edition)
 
   var good = 0, bad = 0
   for text in texts {
-    invariant sender.report_of(sections, sent.edition).impostors(inbox.slices(sent.edition)) <= bad
+    invariant report.bad_text_count(inbox.slices(sent.edition)) <= bad
     invariant good >= 0 and 0 <= bad <= 1 and good + bad == inbox.count(sent.edition)
 
     arrival = inbox.receive(text) catch _ { continue }
@@ -107,7 +109,7 @@ pub fn deliver_with_bad_text(
       good += 1
     } else {
       bad += 1
-      if bad > 1 { return :impostor }
+      if bad > 1 { return :too_many_bad_texts }
     }
   }
 
@@ -393,7 +395,7 @@ pub fn top_up(
   sent = triage.encode(label, sections, budget, inbox.keyword) catch _ { return :not_sent }
   outbox.keep(sent, budget.messages) catch _ { return :wrong }
   inbox.forget(sent.edition)
-  if not receive_all(edit inbox, sent, sections, texts) { return :impostor }
+  if not receive_all(edit inbox, sent, sections, texts) { return :too_many_bad_texts }
 
   asked = inbox.request(sent.edition, rank, extra) catch _ { return :wrong }
   if asked is some(text) {
@@ -412,14 +414,16 @@ pub fn top_up(
 
 // Returns false if a bad text is filed under the edition.
 fn receive_all(edit inbox: Inbox, sent: Encoded, sections: [Section], texts: [Text]) -> Bool {
-  proved require is_encoding(sent, sections) and holds_no_bad_text(inbox, sent.edition, sections)
+  spec report = sender.report_of(sections, sent.edition)
+
+  proved require is_encoding(sent, sections) and inbox.holds_no_bad_text(sent.edition, report)
   proved require inbox.keyword == sent.keyword
 
-  claim if result { holds_no_bad_text(inbox, sent.edition, sections) }
+  claim if result { inbox.holds_no_bad_text(sent.edition, report) }
   claim inbox.is_finished(sent.edition) == (old inbox).is_finished(sent.edition)
 
   for text in texts {
-    invariant holds_no_bad_text(inbox, sent.edition, sections)
+    invariant inbox.holds_no_bad_text(sent.edition, report)
 
     arrival = inbox.receive(text) catch _ { continue }
     if find_original(sent, text) is some(index) {
@@ -441,18 +445,20 @@ fn receive_asked(
   indexes: [u8],
   rank: Size,
 ) -> Bool {
-  proved require is_encoding(sent, sections) and holds_no_bad_text(inbox, sent.edition, sections)
+  spec report = sender.report_of(sections, sent.edition)
+
+  proved require is_encoding(sent, sections) and inbox.holds_no_bad_text(sent.edition, report)
   proved require inbox.keyword == sent.keyword and not inbox.is_finished(sent.edition)
   proved require rank < sections.size and request.are_ascending(indexes, sent.messages.size)
   proved require every slice in inbox.slices(sent.edition) { not indexes.has(slice.index) }
 
-  claim holds_no_bad_text(inbox, sent.edition, sections)
+  claim inbox.holds_no_bad_text(sent.edition, report)
   claim inbox.count(sent.edition) == (old inbox).count(sent.edition) + indexes.size
   claim if result { inbox.count(sent.edition) > sent.edition.thresholds[rank] }
 
   var was_early = false
   for at, index in indexes {
-    invariant holds_no_bad_text(inbox, sent.edition, sections)
+    invariant inbox.holds_no_bad_text(sent.edition, report)
     invariant inbox.count(sent.edition) == (old inbox).count(sent.edition) + at
     invariant if was_early { inbox.count(sent.edition) > sent.edition.thresholds[rank] }
     invariant every slice in inbox.slices(sent.edition) { not indexes[at..].has(slice.index) }
@@ -473,8 +479,4 @@ spec fn is_encoding(sent: Encoded, sections: [Section]) -> Bool {
       and parsed.slice.index == index
       and report.has_slice(parsed.slice)
   }
-}
-
-spec fn holds_no_bad_text(inbox: Inbox, edition: Edition, sections: [Section]) -> Bool {
-  sender.report_of(sections, edition).has_slices(inbox.slices(edition))
 }

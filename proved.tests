@@ -27,12 +27,12 @@ test "a delivery with losses, repeats, stray texts and another revision is exact
 test "a forgery with the edition's own header is outside the law" {
   texts = [damaged(tiny_report(), 0, 1, [1]).messages[0]]
   var inbox = Inbox()
-  expect deliver(edit inbox, label, tiny_sections(), budget, texts) == :impostor
+  expect deliver(edit inbox, label, tiny_sections(), budget, texts) == :too_many_bad_texts
 }
 
 test "one forgery is inside the law for bad texts, and two are outside it" {
   var sent = tiny_report(), inbox = Inbox()
-  for index, expected in [Delivery.exact, Delivery.impostor] {
+  for index, expected in [Delivery.exact, Delivery.too_many_bad_texts] {
     sent = damaged(sent, index, 1, [1])
     delivery = deliver_with_bad_text(edit inbox, label, tiny_sections(), budget, sent.messages)
     expect delivery == expected

@@ -26,7 +26,7 @@ pub fn recover(edition: Edition, slices: [Slice]) -> List<List<u8>> fails Corrup
 
   claim every report: Report {
     if is_edition_of(edition, report)
-        and report.impostors(slices) <= 1
+        and report.bad_text_count(slices) <= 1
         and edition.thresholds.all(threshold => threshold < slices.size)
         and succeeds {
       result == report.sections
@@ -128,7 +128,7 @@ fn gather_agreed(edition: Edition, slices: [Slice]) -> Gathered {
   }
 
   claim every report: Report {
-    if is_edition_of(edition, report) and report.impostors(slices) <= 1 {
+    if is_edition_of(edition, report) and report.bad_text_count(slices) <= 1 {
       result.sections.size >= reached(edition, slices.size - 2).size
         and if result.sections.size < reached(edition, slices.size - 1).size {
           result.follows(report)
@@ -138,8 +138,8 @@ fn gather_agreed(edition: Edition, slices: [Slice]) -> Gathered {
 
   claim every report: Report {
     if is_edition_of(edition, report)
-        and report.impostors(slices) <= 1
-        and report.shows_impostor(slices) {
+        and report.bad_text_count(slices) <= 1
+        and report.shows_bad_text(slices) {
       result.sections == report.sections[..reached(edition, slices.size - 1).size]
     }
   }
@@ -157,12 +157,14 @@ fn without_dissenter(slices: [Slice], column: Size, height: Threshold) -> List<S
 
   claim if result is some(others) { others.size == slices.size - 1 and belong_together(others) }
   claim every report: Report {
-    if result is some(others) { report.impostors(others) <= report.impostors(slices) }
+    if result is some(others) {
+      report.bad_text_count(others) <= report.bad_text_count(slices)
+    }
   }
 
   // If just one slice is bad, it's found, and no good one is blamed.
   claim every report: Report {
-    if report.impostors(slices) <= 1 and report.is_disputed(slices, column, height) {
+    if report.bad_text_count(slices) <= 1 and report.is_disputed(slices, column, height) {
       result is some(others) and report.has_slices(others)
     }
   }
@@ -170,7 +172,7 @@ fn without_dissenter(slices: [Slice], column: Size, height: Threshold) -> List<S
   if column >= slices[0].bytes.size { return none }
   for suspect in 0..slices.size {
     invariant every report: Report {
-      if report.impostors(slices) <= 1 and report.is_disputed(slices, column, height) {
+      if report.bad_text_count(slices) <= 1 and report.is_disputed(slices, column, height) {
         report.has_slices(slices[..suspect])
       }
     }
@@ -188,7 +190,8 @@ fn without(slices: [Slice], at: Size) -> List<Slice> {
 
   claim result == slices.without(at) and belong_together(result)
   claim every report: Report {
-    report.impostors(result) == report.impostors(slices) - Int(not report.has_slice(slices[at]))
+    report.bad_text_count(result)
+      == report.bad_text_count(slices) - Int(not report.has_slice(slices[at]))
   }
 
   var others = copy slices

@@ -55,7 +55,7 @@ proof fn verdict_is_right(decoder: Decoder, report: Report, at: Int, values: [u8
   } else if report.is_trusted(slices, height, decoder.check)
       and dissent <= decoder.check.tolerated(slices.size - height) {
     // It agrees with as many good slices as it has bytes, and those determine it.
-    prove report.impostors(slices[..found.size]) <= report.impostors(slices)
+    prove report.bad_text_count(slices[..found.size]) <= report.bad_text_count(slices)
     points = witnesses(report, slices[..found.size], at, known, values)[..height]
     prove every row, point in wanted { found[row] == coded(column, point) } by {
       erasure.any_points_recover(column, known, values, points, point)
@@ -75,7 +75,7 @@ spec fn witnesses(report: Report, slices: [Slice], at: Int, known: [u8], values:
   require have_distinct_indexes(slices), every slice in slices { 0 <= at < slice.bytes.size }
 
   claim result.size
-    >= slices.size - report.impostors(slices) - dissenters(slices, at, known, values)
+    >= slices.size - report.bad_text_count(slices) - dissenters(slices, at, known, values)
   claim every index in result { slices.any(slice => slice.index == index) }
   claim every index in result {
     erasure.lagrange(known, values, index) == coded(report.column(at), index)

@@ -7,13 +7,6 @@ spec fn Inbox.given(self, edition: Edition) -> Int {
   (@read(edition).sections.size) catch corrupt { corrupt.sections.size }
 }
 
-// Whether every held message of the edition is a good one.
-spec fn Inbox.is_undamaged(self, edition: Edition) -> Bool {
-  any report: Report {
-    sender.is_edition_of(edition, report) and report.has_slices(@slices(edition))
-  }
-}
-
 // Whether none of these messages is held, and every other below them is.
 spec fn Inbox.are_lowest_missing(self, edition: Edition, indexes: [u8]) -> Bool {
   request.are_ascending(indexes, edition.message_count) and every index in indexes {

@@ -19,7 +19,7 @@ spec fn start_of(sections: [[u8]], rank: Int) -> Int {
 // What the sender spread. The receiver's claims are about every one that its slices could be from.
 pub spec data Report { sections: List<List<u8>>, thresholds: List<Threshold> }
 
-// Whether this is the undamaged slice of one of the report's messages.
+// Whether this is the slice of one of the report's messages, and not of a bad text.
 pub spec fn Report.has_slice(self, slice: Slice) -> Bool {
   opaque
   @column_start(slice.bytes.size) >= joined(@sections).size
@@ -63,8 +63,8 @@ pub spec fn Report.has_slices(self, slices: [Slice]) -> Bool {
   every slice in slices { @has_slice(slice) }
 }
 
-// How many of these slices aren't the report's.
-pub spec fn Report.impostors(self, slices: [Slice]) -> Int {
+// How many of these slices aren't the report's, and so came in bad texts.
+pub spec fn Report.bad_text_count(self, slices: [Slice]) -> Int {
   slices.count(slice => not @has_slice(slice))
 }
 
@@ -79,14 +79,14 @@ pub spec fn Report.has_exactly(self, sections: [List<u8>], highest: Int) -> Bool
 
 // Whether the slices that aren't the report's are at most half as many, rounded up, as those that
 // this threshold has to spare. So one spare slice allows for one bad one, wherever it is.
-pub spec fn Report.has_few_impostors(self, slices: [Slice], threshold: Int) -> Bool {
-  2 * @impostors(slices) <= slices.size - threshold + 1
+pub spec fn Report.has_few_bad_texts(self, slices: [Slice], threshold: Int) -> Bool {
+  2 * @bad_text_count(slices) <= slices.size - threshold + 1
 }
 
 // Whether each of these sections is the report's, unless it has more than a few bad slices.
 pub spec fn Report.is_unchanged_by_few(self, sections: [List<u8>], slices: [Slice]) -> Bool {
   sections.size <= min(@sections.size, @thresholds.size) and every rank, section in sections {
-    if @has_few_impostors(slices, @thresholds[rank]) { section == @sections[rank] }
+    if @has_few_bad_texts(slices, @thresholds[rank]) { section == @sections[rank] }
   }
 }
 
@@ -99,10 +99,10 @@ spec fn Report.has_section(self, rank: Int, threshold: Threshold) -> Bool {
 // Whether a section with this threshold can't be misread from these slices.
 pub spec fn Report.is_trusted(self, slices: [Slice], threshold: Int, check: Check) -> Bool {
   match check {
-    :no_spares => @impostors(slices) == 0
-    :first_spare => @impostors(slices) <= min(slices.size - threshold, 1)
-    :most_spares => @has_few_impostors(slices, threshold)
-    :all_spares => @impostors(slices) <= slices.size - threshold
+    :no_spares => @bad_text_count(slices) == 0
+    :first_spare => @bad_text_count(slices) <= min(slices.size - threshold, 1)
+    :most_spares => @has_few_bad_texts(slices, threshold)
+    :all_spares => @bad_text_count(slices) <= slices.size - threshold
   }
 }
 
@@ -120,7 +120,7 @@ pub spec fn Report.are_agreed(self, slices: [Slice], count: Int) -> Bool {
 }
 
 // Whether a slice is wrong in a section that has two to spare.
-pub spec fn Report.shows_impostor(self, slices: [Slice]) -> Bool {
+pub spec fn Report.shows_bad_text(self, slices: [Slice]) -> Bool {
   any rank, threshold in @thresholds {
     threshold + 2 <= slices.size and not @are_agreed(slices, rank + 1)
   }

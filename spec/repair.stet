@@ -18,7 +18,7 @@ spec fn can_be_completed(
   agreed: Gathered,
 ) -> Bool {
   is_edition_of(edition, report)
-    and report.impostors(slices) == 1
+    and report.bad_text_count(slices) == 1
     and agreed.follows(report)
     and agreed.sections.size < edition.thresholds.size
     and edition.thresholds[agreed.sections.size..].all(threshold => threshold + 1 == slices.size)
