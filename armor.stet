@@ -114,16 +114,16 @@ pub fn read(text: Str) -> List<u8>? {
 }
 
 fn read_groups(digits: [Digit]) -> List<u8>? {
-  claim if result is some(bytes) { digits == body_of(bytes) }
+  claim if result is some(bytes) { digits == data_digits_of(bytes) }
   claim every written: List<u8> {
-    if digits == body_of(written) { result == some(written) }
+    if digits == data_digits_of(written) { result == some(written) }
   }
 
   var bytes = List<u8>()
   for done in 0..digits.size.ceil_div(digits_per_group) {
     invariant digits[..min(digits_per_group * done, digits.size)] == group_digits(bytes, done)
     invariant every written: List<u8> {
-      if digits == body_of(written) {
+      if digits == data_digits_of(written) {
         bytes == written[..min(bytes_per_group * done, written.size)]
       }
     }
@@ -134,7 +134,9 @@ fn read_groups(digits: [Digit]) -> List<u8>? {
     for digit in group { number = number * base + digit }
     prove number == value_of(group)
     prove every written: List<u8> {
-      if digits == body_of(written) { is_number_of(number, group.size, group_at(written, done)) }
+      if digits == data_digits_of(written) {
+        is_number_of(number, group.size, group_at(written, done))
+      }
     } by {
       group_reads_back(written, done)
     }

@@ -8,7 +8,7 @@
 //   bits     one for each message, from the highest bit down, which is 1 if it's asked for
 //   0-7 bits zeros, up to a whole byte
 //
-// So all but the first byte is laid out as a message, whose slice is the request's body.
+// So all but the first byte is laid out as a message, whose slice is all that follows the header.
 
 part spec/request
 
@@ -42,13 +42,13 @@ fn write_bytes(request: Request) -> List<u8> {
   claim request.is_written_as(result)
   claim if request.edition.thresholds.size <= 50 { result.size <= 124 }
 
-  var body = List<u8>()
-  leb128.put(edit body, u64(request.edition.slice_size))
-  body.append(write_indexes(request.indexes, request.edition.message_count))
+  var fields = List<u8>()
+  leb128.put(edit fields, u64(request.edition.slice_size))
+  fields.append(write_indexes(request.indexes, request.edition.message_count))
 
-  carrier = request.edition.with_slice_size(body.size)
+  carrier = request.edition.with_slice_size(fields.size)
   proof message.header_is_short(carrier)
-  [impossible_start] + message.write_bytes(carrier, Slice { index: 0, bytes: body })
+  [impossible_start] + message.write_bytes(carrier, Slice { index: 0, bytes: fields })
 }
 
 fn write_indexes(indexes: [u8], message_count: PointCount) -> List<u8> {

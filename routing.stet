@@ -1,4 +1,5 @@
-// The keyword in front of a message, by which a shared short code routes it.
+// The keyword in front of a message, by which a shared short code routes it. A text's body is
+// what's left without that keyword and the whitespace around it.
 
 part spec/routing
 
@@ -43,8 +44,8 @@ pub fn prefix(keyword: Keyword?) -> Text {
   if keyword is some(given) { "{given.word} " } else { "" }
 }
 
-// Returns a text without the whitespace around it, and without the keyword if that's its first
-// word, in any case. A keyword could itself be a short message, so one that stands alone is left.
+// Returns a text's body. The keyword comes off if it's the first word, in any case. But it could
+// itself be a short message, so one that stands alone is left.
 pub fn strip(keyword: Keyword?, text: Str) -> Str {
   claim result.bytes == body_of(keyword, text.bytes)
 

@@ -33,7 +33,7 @@ spec fn is_checked(bytes: [u8]) -> Bool {
   digits = digits_of(bytes)
   digits.size >= check_size
     and remainder_of(digits) == last_remainder
-    and digits[..digits.size - check_size] == body_of(bytes)
+    and digits[..digits.size - check_size] == data_digits_of(bytes)
 }
 
 spec fn value_of(digits: [Digit]) -> Int {
@@ -77,9 +77,9 @@ proof fn group_lies(bytes: [u8], count: Int, at: Int) {
 }
 
 proof fn group_reads_back(bytes: [u8], at: Int) {
-  require 0 <= 14 * at < body_of(bytes).size
+  require 0 <= 14 * at < data_digits_of(bytes).size
 
-  spec digits = body_of(bytes)[14 * at..min(14 * at + 14, body_of(bytes).size)]
+  spec digits = data_digits_of(bytes)[14 * at..min(14 * at + 14, data_digits_of(bytes).size)]
   claim is_number_of(value_of(digits), digits.size, group_at(bytes, at))
 
   group = group_at(bytes, at)
@@ -152,16 +152,18 @@ proof fn digit_writes_back(character: u8, digit: Digit) {
 
 proof fn is_only_spelling(text: [u8], digits: [Digit], bytes: [u8]) {
   require spells(text, digits), digits.size >= check_size, remainder_of(digits) == last_remainder
-  require digits[..digits.size - check_size] == body_of(bytes)
+  require digits[..digits.size - check_size] == data_digits_of(bytes)
   require value_of(digits[digits.size - check_size..]) < modulus
 
   claim text == text_of(bytes)
 
-  body = body_of(bytes)
+  data_digits = data_digits_of(bytes)
   check = digits[digits.size - check_size..]
   prove value_of(check) == check[0] * base + check[1]
-  prove remainder_of(digits[..digits.size - 1]) == (remainder_of(body) * base + check[0]) % modulus
-  prove value_of(check) == (last_remainder - remainder_of(body) * base * base).floor_mod(modulus)
+  prove remainder_of(digits[..digits.size - 1])
+    == (remainder_of(data_digits) * base + check[0]) % modulus
+  prove value_of(check)
+    == (last_remainder - remainder_of(data_digits) * base * base).floor_mod(modulus)
   prove every at, character in text { alphabet[digits[at]] == character } by {
     digit_writes_back(character, digits[at])
   }

@@ -22,12 +22,13 @@ pub spec fn passes_check(text: [u8]) -> Bool {
 
 spec fn digits_of(bytes: [u8]) -> [Digit] {
   opaque
-  body = body_of(bytes)
-  body + numeral((last_remainder - remainder_of(body) * base * base).floor_mod(modulus), check_size)
+  data_digits = data_digits_of(bytes)
+  check = (last_remainder - remainder_of(data_digits) * base * base).floor_mod(modulus)
+  data_digits + numeral(check, check_size)
 }
 
 // All the digits but the check digits.
-spec fn body_of(bytes: [u8]) -> [Digit] {
+spec fn data_digits_of(bytes: [u8]) -> [Digit] {
   opaque
 
   claim result.size == digits_for(bytes.size)
