@@ -25,6 +25,12 @@ pub fn recover(edition: Edition, slices: [Slice]) -> List<List<u8>> fails Corrup
   proved require belong_together(slices)
 
   claim every report: Report {
+    if is_edition_of(edition, report) and report.has_slices(slices) {
+      succeeds and result == report.sections[..reached(edition, slices.size).size]
+    }
+  }
+
+  claim every report: Report {
     if is_edition_of(edition, report)
         and report.bad_text_count(slices) <= 1
         and edition.thresholds.all(threshold => threshold < slices.size)
@@ -33,33 +39,57 @@ pub fn recover(edition: Edition, slices: [Slice]) -> List<List<u8>> fails Corrup
     }
   }
 
-  thresholds = reached(edition, slices.size)
-  is_complete = thresholds.size == edition.thresholds.size
-  if is_complete {
-    // A text can be forged to match the fingerprint, but not a good spare as well. Checking all the
-    // spares would slow down every undamaged report.
-    sections = gather(slices, thresholds, :first_spare).sections
-    if adds_up(sections, edition, thresholds) { return sections }
+  if reached(edition, slices.size).size == edition.thresholds.size {
+    recover_complete(edition, slices)
+  } else {
+    recover_incomplete(edition, slices)
   }
+}
 
+// Every threshold has been reached, so the fingerprint judges each attempt.
+fn recover_complete(edition: Edition, slices: [Slice]) -> List<List<u8>> fails Corrupt {
+  proved require columns.are_enough(slices, edition.thresholds)
+
+  // First try the earliest slices. A text can be forged to match the fingerprint, but not a good
+  // spare as well. Checking all the spares would slow down every undamaged report.
+  sections = gather(slices, edition.thresholds, :first_spare).sections
+  if is_whole_report(sections, edition) { return sections }
+
+  // Then try what all the slices agree on, or all but one.
   agreed = gather_agreed(edition, slices)
-  if adds_up(agreed.sections, edition, thresholds) { return agreed.sections }
+  if is_whole_report(agreed.sections, edition) { return agreed.sections }
 
-  trusted = agreed.sections.first_items(reached(edition, slices.size - 2).size)
-  if is_complete {
-    matches = matching_reports(edition, slices, agreed)
-    if matches is [only] and only[..trusted.size] == trusted { return only }
+  // Last, let the fingerprint choose, unless it would overrule a section that has two to spare.
+  trusted = trusted_sections(edition, slices, agreed)
+  matches = matching_reports(edition, slices, agreed)
+  if matches is [only] and only[..trusted.size] == trusted { return only }
 
-    // Together they failed the fingerprint, so one is wrong, and nothing says which.
-    if trusted.size == thresholds.size { fail Corrupt { sections: [] } }
-  } else if thresholds.all(threshold => threshold < slices.size) {
-    // Good spares can overrule several bad ones. But some slice is now known to be bad, so every
-    // section has to have a spare.
+  // If they're the whole report, they've failed the fingerprint, and nothing says which is wrong.
+  fail Corrupt { sections: if trusted.size == edition.thresholds.size { [] } else { trusted } }
+}
+
+// The fingerprint covers sections that are still pending, so only the spares can judge.
+fn recover_incomplete(edition: Edition, slices: [Slice]) -> List<List<u8>> fails Corrupt {
+  proved require belong_together(slices)
+
+  // First try what all the slices agree on, or all but one.
+  thresholds = reached(edition, slices.size)
+  agreed = gather_agreed(edition, slices)
+  if agreed.sections.size == thresholds.size { return agreed.sections }
+
+  // Then let good spares overrule several bad ones. But some slice is now known to be bad, so every
+  // section has to have a spare.
+  if thresholds.all(threshold => threshold < slices.size) {
     sections = gather(slices, thresholds, :most_spares).sections
     if sections.size == thresholds.size { return sections }
   }
 
-  fail Corrupt { sections: trusted }
+  fail Corrupt { sections: trusted_sections(edition, slices, agreed) }
+}
+
+// Returns the agreed sections that have two to spare.
+fn trusted_sections(edition: Edition, slices: [Slice], agreed: Gathered) -> [List<u8>] {
+  agreed.sections.first_items(with_two_to_spare(edition, slices).size)
 }
 
 // Whether all the slices agree on each section whose threshold has been reached.
@@ -92,23 +122,31 @@ internal fn matching_reports(
   thresholds = edition.thresholds
   var matches = List<List<List<u8>>>()
   unchecked = gather(slices, thresholds, :no_spares).sections
-  if adds_up(unchecked, edition, thresholds) { matches.push(unchecked) }
+  if is_whole_report(unchecked, edition) { matches.push(unchecked) }
 
-  disputed = thresholds.get(agreed.sections.size) else return matches
-  if disputed + 1 != slices.size or thresholds.last() != disputed { return matches }
-  for suspect in 0..slices.size {
-    invariant every report: Report {
-      if can_be_completed(report, edition, slices, agreed) {
-        matches.has(report.sections) or report.has_slices(slices[..suspect])
+  if dispute_has_one_spare(edition, slices, agreed) {
+    for suspect in 0..slices.size {
+      invariant every report: Report {
+        if can_be_completed(report, edition, slices, agreed) {
+          matches.has(report.sections) or report.has_slices(slices[..suspect])
+        }
       }
-    }
 
-    // Starting afresh would build every lower threshold's table again, and can be 50 times slower.
-    sections = gather(without(slices, suspect), thresholds, :no_spares, copy agreed).sections
-    if adds_up(sections, edition, thresholds) { matches.push_unique(sections) }
+      // Starting afresh would rebuild every lower threshold's table, and can be 50 times slower.
+      sections = gather(without(slices, suspect), thresholds, :no_spares, copy agreed).sections
+      if is_whole_report(sections, edition) { matches.push_unique(sections) }
+    }
   }
 
   matches
+}
+
+// Whether some sections follow the agreed ones, and each of them has exactly one spare. Thresholds
+// never fall, so it's enough to look at the first and the last.
+fn dispute_has_one_spare(edition: Edition, slices: [Slice], agreed: Gathered) -> Bool {
+  edition.thresholds.get(agreed.sections.size) is some(threshold)
+    and threshold + 1 == slices.size
+    and edition.thresholds.last() == threshold
 }
 
 // Gathers the leading sections on which all the slices agree. If a section with two to spare shows
@@ -129,7 +167,7 @@ fn gather_agreed(edition: Edition, slices: [Slice]) -> Gathered {
 
   claim every report: Report {
     if is_edition_of(edition, report) and report.bad_text_count(slices) <= 1 {
-      result.sections.size >= reached(edition, slices.size - 2).size
+      result.sections.size >= with_two_to_spare(edition, slices).size
         and if result.sections.size < reached(edition, slices.size - 1).size {
           result.follows(report)
         }
@@ -145,7 +183,7 @@ fn gather_agreed(edition: Edition, slices: [Slice]) -> Gathered {
   }
 
   unanimous = gather(slices, reached(edition, slices.size), :all_spares)
-  height = reached(edition, slices.size - 2).get(unanimous.sections.size) else return unanimous
+  height = with_two_to_spare(edition, slices).get(unanimous.sections.size) else return unanimous
   others = without_dissenter(slices, unanimous.columns_done, height) else return unanimous
   gather(others, reached(edition, others.size), :all_spares)
 }
@@ -208,11 +246,13 @@ fn reached(edition: Edition, count: Int) -> [Threshold] {
   thresholds[..thresholds.find_where(threshold => threshold > count) else thresholds.size]
 }
 
-// Whether there's a section for each of these thresholds. The fingerprint covers the whole report,
-// so it's only checked once they're all here.
-fn adds_up(sections: [List<u8>], edition: Edition, thresholds: [Threshold]) -> Bool {
-  sections.size == thresholds.size
-    and (sections.size < edition.thresholds.size or has_fingerprint(sections, edition))
+// Returns the thresholds that these slices reach with two to spare.
+fn with_two_to_spare(edition: Edition, slices: [Slice]) -> [Threshold] {
+  reached(edition, slices.size - 2)
+}
+
+fn is_whole_report(sections: [List<u8>], edition: Edition) -> Bool {
+  sections.size == edition.thresholds.size and has_fingerprint(sections, edition)
 }
 
 fn has_fingerprint(sections: [List<u8>], edition: Edition) -> Bool {
