@@ -105,10 +105,11 @@ pub fn read(text: Str) -> List<u8>? {
 
   if digits.size < check_size or remainder(digits) != last_remainder { return none }
 
-  // Two digits go a little past the modulus, which would give the lowest checks a second spelling.
-  if Int(digits[digits.size - 2]) * base + digits[digits.size - 1] >= modulus { return none }
+  // Check digits go a little past the modulus, which would give the lowest ones a second spelling.
+  data_size = digits.size - check_size
+  if read_digits(digits[data_size..]) >= modulus { return none }
 
-  bytes = try read_groups(digits[..digits.size - check_size])
+  bytes = try read_groups(digits[..data_size])
   proof is_only_spelling(text.bytes, digits, bytes)
   bytes
 }
@@ -130,9 +131,7 @@ fn read_groups(digits: [Digit]) -> List<u8>? {
 
     group = digits[digits_per_group * done..].first_items(digits_per_group)
     byte_count = group.size * bytes_per_group / digits_per_group
-    var number: i128 = 0
-    for digit in group { number = number * base + digit }
-    prove number == value_of(group)
+    number = read_digits(group)
     prove every written: List<u8> {
       if digits == data_digits_of(written) {
         is_number_of(number, group.size, group_at(written, done))
@@ -151,6 +150,17 @@ fn read_groups(digits: [Digit]) -> List<u8>? {
   }
 
   bytes
+}
+
+fn read_digits(digits: [Digit]) -> i128 {
+  require digits.size <= digits_per_group
+
+  claim result >= 0
+  claim result == value_of(digits)
+
+  var number: i128 = 0
+  for digit in digits { number = number * base + digit }
+  number
 }
 
 fn append_bytes(edit bytes: List<u8>, number: i128, count: Size) {
