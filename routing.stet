@@ -1,7 +1,7 @@
 // The keyword in front of a message, by which a shared short code routes it. A text's body is
 // what's left without that keyword and the whitespace around it.
 
-part spec/routing
+part spec/routing, proofs/routing
 
 import ./armor
 
