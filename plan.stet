@@ -14,6 +14,8 @@ import ./message { Label, are_ranked, max_sections }
 pub data Budget { messages: PointCount, characters: Size = 160 }
 
 // The report would fit in this many messages if each could have `characters_needed` characters.
+// But if it has more sections than a header can count, no number would do, and that's the largest
+// Int.
 pub data TooLarge { messages: PointCount, characters_needed: Int }
 
 TooLarge is Shown {

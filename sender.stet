@@ -21,12 +21,15 @@ NoSections is Shown {
   fn text(self) -> Text { "a report needs at least one section" }
 }
 
+// Does the work of `triage.encode`, whose claims are the ones that users read. The claims here are
+// for the package's own proofs, which have to know what's inside each message.
 pub fn encode(
   label: Label,
   sections: [Section],
   budget: Budget,
   keyword: Keyword? = none,
 ) -> Encoded {
+  // `triage.encode` promises the budget to users. Claiming it here too keeps that proof short.
   claim if succeeds {
     result.messages.size == budget.messages and result.keyword == keyword
   }

@@ -1,7 +1,8 @@
 import ./samples { label, tiny_report }
 
-// Offices won't all upgrade at once, so these must never change. They were worked out by a separate
-// program, from the description of the format.
+// These were worked out by a separate program, from the description of the format. A change to the
+// format is costly: senders and receivers have to upgrade together, and saved texts can no longer
+// be read. If you make one, work these out again, and add to README.md's list of earlier formats.
 const known_messages: List<Text> = [
   `0)P%R7FZ)B>Uc!5AR"4=e1KorU&540dKV`,
   `0)P%S&FvM+i6vt8FDQ!KKU.O39sa4G5Vk`,
