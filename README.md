@@ -394,6 +394,14 @@ spare*.
 - A forger can match the fingerprint in seconds, so a complete reading isn't proof against forgery.
   One forged text can change a section with one to spare, if the last section has nothing to spare.
   Two that arrive first can change a complete report, however many messages it has to spare.
+- With nothing to spare, the order of arrival can decide whether a bad text costs the whole report.
+- A message that a gateway always drops is asked for again and again, until the allowance is spent.
+  An extra gets round it.
+- Only the check digits protect a message's label and length, so a text that's cut short is very
+  rarely listed as a new edition. They also miss some kinds of damage more often than once in 6,719
+  times, such as two wrong characters with one between them.
+- One more message in the budget can raise an urgent section's threshold. `max_threshold` prevents
+  that.
 - The proofs that run from `encode` to an inbox have the same keyword at both ends, or none.
 - They set no limit on time or memory. An inbox grows until its editions are forgotten, even
   finished ones.
