@@ -37,22 +37,28 @@
 - A newer revision doesn't displace an older one. Both are kept until the receiver finishes or
   forgets one.
 - The character right after a keyword has to be a space. Any further whitespace is ignored, as it
-  would be if the keyword and that space had been stripped. Only one keyword is taken off.
+  would be if the keyword and that space had been stripped. Only one keyword is taken off, and an
+  inbox without a keyword takes off none.
 
 **Bad texts**
+- Of the leading sections that have two to spare, those on which all the messages but one agree are
+  trusted, and go with `Corrupt`. It has to be the same one for every section, so if one text is
+  wrong in the first section and another in the second, only the first is trusted. If the trusted
+  sections make a whole report that fails its fingerprint, none of them is given.
 - A complete report with nothing to spare isn't repaired. Each section is decoded from the first
-  messages to arrive, and the report is read if that matches the fingerprint and the leading
-  sections that have two to spare and on which all the messages but one agree. The same is tried
-  when one bad text doesn't explain the damage.
+  messages to arrive, and the report is read if that matches the fingerprint and the trusted
+  sections. The same is tried when one bad text doesn't explain the damage.
 - If one bad text doesn't explain an incomplete report's damage, its sections are also decoded from
   the first messages to arrive. It's corrupt if one of them has no spare, or more than half of its
   spares contradict any part of it.
-- Held messages contradict each other if they don't all agree on the sections whose thresholds they
-  have reached. Damage to a later section can't be seen yet, so it may take a second request.
 
 **Asking and answering**
+- A request asks for a section's threshold less the number held, and for any extras, or for all that
+  are missing if that's fewer. If `read` fails, or the held messages contradict each other, the
+  section needs one more, and at least 1. A copy that was refused as a conflict adds nothing.
+- Held messages contradict each other if they don't all agree on the sections whose thresholds they
+  have reached. Damage to a later section can't be seen yet, so it may take a second request.
 - A request is unreadable if it asks for no message, or has a keyword in front.
-- An outbox lists its editions in the order that they were first kept. One whose allowance is spent
-  stays until it's forgotten.
+- An edition whose allowance is spent stays in the outbox until it's forgotten.
 - A keyword isn't part of an edition. If an outbox keeps the same edition again with another
   keyword, or none, it answers with the messages that were kept last.

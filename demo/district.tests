@@ -1,3 +1,4 @@
+import system { FakeLog, FakeStdout }
 import ../samples { ask, detail, label }
 
 // The short report, as a district saves it.
@@ -66,4 +67,17 @@ test "each report's allowance is given out once, whatever is asked or lost" (ste
       :restart => district.restart()
     }
   }
+}
+
+test "the demo gives out an allowance of 5, though it restarts before each request" {
+  var stdout = FakeStdout.new()
+  code = with Console = edit stdout, Log = FakeLog.new() { main() }
+  expect code == 0
+  expect stdout.out.utf8_lossy().lines() == [
+    "3 sent again, 0 withheld",
+    "that edition of report 41, revision 0, isn't kept",
+    "2 sent again, 1 withheld",
+    "that edition of report 41, revision 0, isn't kept",
+    "0 sent again, 3 withheld",
+  ]
 }

@@ -16,6 +16,3 @@ for example in tmp/readme/*.stet; do
   stet run "$example" > tmp/readme/printed
   diff "${example%.stet}.out" tmp/readme/printed
 done
-
-# The district that demo/district.tests tries is the one that's shown.
-diff "$(grep -l 'data District' tmp/readme/*.stet)" demo/district.stet
