@@ -165,9 +165,10 @@ fn gather_agreed(edition: Edition, slices: [Slice]) -> Gathered {
     }
   }
 
+  // One bad text can't stop it short of a section that has two to spare.
   claim every report: Report {
     if is_edition_of(edition, report) and report.bad_text_count(slices) <= 1 {
-      result.sections.size >= with_two_to_spare(edition, slices).size
+      result.sections.size >= reached(edition, slices.size - 2).size
         and if result.sections.size < reached(edition, slices.size - 1).size {
           result.follows(report)
         }
